@@ -1,0 +1,73 @@
+// The bench carries out a plan, one transfer at a time.
+import ./factor { Factor, undiluted }
+import ./plan { Plan, Step, Volume }
+
+// `filled` is what the vessel held before anything was drawn from it, and `left` what it holds now.
+pub data Vessel { filled: Int, left: Int, factor: Factor }
+
+pub type Bench {
+  pub readonly vessels: List<Vessel>,
+  // All the stock and water that has been brought to the bench.
+  pub readonly supplied: Int,
+}
+  claim @vessels.size >= 1
+  claim @vessels.sum(vessel => vessel.left) == @supplied
+  claim every vessel in @vessels { 0 <= vessel.left <= vessel.filled }
+
+pub fn Bench.new(stock_volume: Volume) -> Bench {
+  Bench {
+    vessels: [Vessel { filled: stock_volume, left: stock_volume, factor: undiluted }],
+    supplied: stock_volume,
+  }
+}
+
+// A vessel's dye is left × part ÷ whole. This says that dye(before) = dye(after) + dye(tube), with
+// the denominators multiplied out.
+spec fn shares_dye(before: Vessel, after: Vessel, tube: Vessel) -> Bool {
+  (b, a, t) = (before.factor, after.factor, tube.factor)
+  before.left * b.part * a.whole * t.whole
+    == after.left * a.part * b.whole * t.whole + tube.left * t.part * b.whole * a.whole
+}
+
+// Makes the next tube. Returns false if its source doesn't hold enough.
+pub fn Bench.mix(edit self, step: Step) -> Bool {
+  require step.source < @vessels.size
+  spec before = old @vessels[step.source]
+  spec count = old @vessels.size
+  claim result == (step.transfer <= before.left)
+  claim if not result { identical(self, old self) }
+  claim if result {
+    @vessels.size == count + 1 and @supplied == old @supplied + step.water
+  }
+
+  // The source loses exactly what the tube gains, both of liquid and of dye.
+  claim if result {
+    @vessels[step.source] == Vessel { ..before, left: before.left - step.transfer }
+  }
+
+  claim if result { @vessels[count].left == step.transfer + step.water }
+  claim if result { shares_dye(before, @vessels[step.source], @vessels[count]) }
+  claim every other in 0..count {
+    other == step.source or @vessels[other] == old @vessels[other]
+  }
+
+  source = @vessels[step.source]
+  if step.transfer > source.left { return false }
+  factor = source.factor.times(Factor { whole: step.total(), part: step.transfer })
+  @vessels[step.source].left -= step.transfer
+  @vessels.push(Vessel { filled: step.total(), left: step.total(), factor })
+  @supplied += step.water
+  true
+}
+
+// Carries out the plan, and stops short at a transfer whose source doesn't hold enough.
+pub fn run(stock_volume: Volume, plan: Plan) -> Bench {
+  var bench = Bench(stock_volume)
+  for step in plan.steps {
+    if not bench.mix(step) { break }
+  }
+
+  bench
+}
+
+pub fn Bench.tubes_made(self) -> Size { @vessels.size - 1 }

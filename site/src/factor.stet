@@ -1,0 +1,13 @@
+// A dilution factor is an exact fraction: `part` parts of stock in `whole` parts of liquid. It's
+// never reduced or rounded. Five tubes of the largest volume give a `whole` of about 3 × 10^26.
+pub data Factor { whole: i128, part: i128 } where whole > 0 and part > 0
+
+pub const undiluted = Factor { whole: 1, part: 1 }
+
+pub fn one_in(whole: Int) -> Factor { Factor { whole, part: 1 } }
+
+pub fn Factor.times(self, other: Factor) -> Factor {
+  Factor { whole: @whole * other.whole, part: @part * other.part }
+}
+
+pub fn Factor.is_one_in(self, target: Int) -> Bool { @whole == @part * target }

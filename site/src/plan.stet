@@ -1,0 +1,23 @@
+// A plan says how each tube is made. Vessels are numbered: the stock is 0, and the tubes follow.
+
+pub const stock = 0
+pub const max_tubes = 5
+
+// Volumes are whole tenths of a microliter, the finest setting of the pipette, so they add exactly.
+pub const tenths_per_microliter = 10
+pub const max_volume = 99_999
+pub type Volume = Int where 0 <= it <= max_volume
+
+pub fn microliters(count: Int) -> Volume { count * tenths_per_microliter }
+
+// One tube is made by a transfer from the stock or an earlier tube, and some water.
+pub data Step { source: Size, transfer: Volume, water: Volume } where transfer > 0
+
+pub fn Step.total(self) -> Int { @transfer + @water }
+
+// The step at index i makes vessel i + 1, so it can draw on any vessel up to i.
+pub data Plan { steps: List<Step> }
+  where steps.size <= max_tubes and (every i in 0..steps.size { steps[i].source <= i })
+
+// The plan as far as its first `count` tubes.
+pub fn Plan.first(self, count: Size) -> Plan { Plan { steps: @steps[..min(count, @steps.size)] } }
