@@ -1,5 +1,6 @@
 // The bench carries out a plan, one transfer at a time.
 import ./factor { Factor, undiluted }
+import ./on_paper
 import ./plan { Plan, Step, Volume }
 
 // `filled` is what the vessel held before anything was drawn from it, and `left` what it holds now.
@@ -60,10 +61,30 @@ pub fn Bench.mix(edit self, step: Step) -> Bool {
   true
 }
 
+// Whether the bench holds what the first `count` steps should leave on it.
+pub spec fn Bench.follows(self, stock_volume: Int, steps: [Step], count: Int) -> Bool {
+  0 <= count <= steps.size
+    and @vessels.size == count + 1
+    and (every i, vessel in @vessels {
+      vessel.filled == on_paper.put_in(stock_volume, steps, i)
+        and vessel.left == vessel.filled - on_paper.taken_out(steps[..count], i)
+        and vessel.factor.part == on_paper.stock_parts(steps, i)
+        and vessel.factor.whole == on_paper.all_parts(steps, i)
+    })
+}
+
 // Carries out the plan, and stops short at a transfer whose source doesn't hold enough.
 pub fn run(stock_volume: Volume, plan: Plan) -> Bench {
+  claim result.follows(stock_volume, plan.steps, result.tubes_made())
+  claim (result.tubes_made() == plan.steps.size)
+    == on_paper.never_runs_dry(stock_volume, plan.steps)
+  claim result.supplied == stock_volume + plan.steps[..result.tubes_made()].sum(step => step.water)
+
   var bench = Bench(stock_volume)
-  for step in plan.steps {
+  for done, step in plan.steps {
+    invariant bench.follows(stock_volume, plan.steps, done)
+    invariant bench.supplied == stock_volume + plan.steps[..done].sum(step => step.water)
+
     if not bench.mix(step) { break }
   }
 

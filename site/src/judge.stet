@@ -1,0 +1,19 @@
+// Decides whether a plan is accepted. It never sees the plan that a problem was built from.
+import ./bench { Bench }
+import ./on_paper
+import ./plan { Plan }
+import ./request { Request, Target }
+
+// How much liquid of exactly the target's strength is on the bench.
+pub fn amount_at(bench: Bench, target: Target) -> Int {
+  bench.vessels.sum(vessel => if vessel.factor.is_one_in(target.factor) { vessel.left } else { 0 })
+}
+
+pub fn accepts(request: Request, plan: Plan) -> Bool {
+  claim result == on_paper.works(request, plan.steps)
+
+  finished = bench.run(request.kit.stock_volume, plan)
+  plan.steps.all(step => request.kit.allows(step))
+    and finished.tubes_made() == plan.steps.size
+    and request.targets.all(target => amount_at(finished, target) >= target.amount)
+}

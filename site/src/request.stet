@@ -1,0 +1,19 @@
+// What the lab asks for, and what it gives the technician to work with.
+import ./plan { Step, Volume }
+
+pub data Kit { stock_volume: Volume, pipette_min: Volume, capacity: Volume }
+
+pub const max_factor = 100_000
+pub type TargetFactor = Int where 2 <= it <= max_factor
+
+// `amount` of dye at 1 in `factor` has to be there when the plan is finished.
+pub data Target { factor: TargetFactor, amount: Volume } where amount > 0
+
+pub data Request { kit: Kit, targets: List<Target> }
+
+// A volume of 0 isn't pipetted at all, so the minimum doesn't apply to it.
+pub fn Kit.can_pipette(self, volume: Volume) -> Bool { volume == 0 or volume >= @pipette_min }
+
+pub fn Kit.allows(self, step: Step) -> Bool {
+  @can_pipette(step.transfer) and @can_pipette(step.water) and step.total() <= @capacity
+}
