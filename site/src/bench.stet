@@ -54,7 +54,7 @@ pub fn Bench.mix(edit self, step: Step) -> Bool {
 
   source = @vessels[step.source]
   if step.transfer > source.left { return false }
-  factor = source.factor.times(Factor { whole: step.total(), part: step.transfer })
+  factor = source.factor.times(step.factor())
   @vessels[step.source].left -= step.transfer
   @vessels.push(Vessel { filled: step.total(), left: step.total(), factor })
   @supplied += step.water

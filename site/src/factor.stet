@@ -10,4 +10,13 @@ pub fn Factor.times(self, other: Factor) -> Factor {
   Factor { whole: @whole * other.whole, part: @part * other.part }
 }
 
+pub fn Factor.plus(self, other: Factor) -> Factor {
+  Factor { whole: @whole * other.part + other.whole * @part, part: @part * other.part }
+}
+
 pub fn Factor.is_one_in(self, target: Int) -> Bool { @whole == @part * target }
+
+pub fn Factor.is_weaker_than(self, target: Int) -> Bool { @whole > @part * target }
+
+// This is rounded, so it's only for drawing and describing, and never for judging.
+pub fn Factor.approximate(self) -> F64 { F64(@whole) / F64(@part) }

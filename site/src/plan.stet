@@ -1,4 +1,5 @@
 // A plan says how each tube is made. Vessels are numbered: the stock is 0, and the tubes follow.
+import ./factor { Factor, undiluted }
 
 pub const stock = 0
 pub const max_tubes = 5
@@ -15,9 +16,28 @@ pub data Step { source: Size, transfer: Volume, water: Volume } where transfer >
 
 pub fn Step.total(self) -> Int { @transfer + @water }
 
+pub fn Step.factor(self) -> Factor { Factor { whole: @total(), part: @transfer } }
+
 // The step at index i makes vessel i + 1, so it can draw on any vessel up to i.
 pub data Plan { steps: List<Step> }
   where steps.size <= max_tubes and (every i in 0..steps.size { steps[i].source <= i })
 
 // The plan as far as its first `count` tubes.
 pub fn Plan.first(self, count: Size) -> Plan { Plan { steps: @steps[..min(count, @steps.size)] } }
+
+pub fn Plan.tubes(self) -> List<Size> { List.filled_by(@steps.size, i => i + 1) }
+
+pub fn Plan.step_for(self, tube: Size) -> Step { @steps[tube - 1] }
+
+// The tubes that the dye passes through to reach a vessel, in order and including that one.
+pub fn Plan.chain_to(self, vessel: Size) -> List<Size> {
+  if vessel == stock { return [] }
+  @chain_to(@step_for(vessel).source) + [vessel]
+}
+
+// The strength that the written volumes give, whether or not there's enough liquid to get there.
+pub fn Plan.factor_of(self, vessel: Size) -> Factor {
+  if vessel == stock { return undiluted }
+  step = @step_for(vessel)
+  @factor_of(step.source).times(step.factor())
+}
