@@ -1,0 +1,96 @@
+// Everything that the page has to say about one run of a plan.
+import ./bench { Bench }
+import ./on_paper
+import ./outcome { Outcome }
+import ./plan { Plan, Step }
+import ./request { Kit, Request }
+import ./skill { Skill }
+
+// A limit of the equipment that a step breaks.
+pub type Limit = transfer_too_small | water_too_small | overflows | source_runs_dry
+pub data Breach { tube: Size, limit: Limit }
+
+pub type Review {
+  pub readonly request: Request,
+  pub readonly plan: Plan,
+  pub readonly bench: Bench,
+  pub readonly breaches: List<Breach>,
+  // There's one for each of the request's targets.
+  pub readonly outcomes: List<Outcome>,
+}
+  // The page finds fault with a plan if it doesn't work, and only then.
+  claim (@breaches.is_empty() and @outcomes.all(it => it is :met))
+    == on_paper.works(@request, @plan.steps)
+
+pub fn Review.new(request: Request, plan: Plan) -> Review {
+  claim result.request == request and result.plan == plan
+
+  finished = bench.run(request.kit.stock_volume, plan)
+  var breaches = kit_breaches(request.kit, plan.steps)
+  if finished.tubes_made() < plan.steps.size {
+    breaches.push(Breach { tube: finished.tubes_made() + 1, limit: :source_runs_dry })
+  }
+
+  outcomes = request.targets.map(target => outcome.outcome_of(request, plan, finished, target))
+  Review { request, plan, bench: finished, breaches, outcomes }
+}
+
+fn kit_breaches(kit: Kit, steps: [Step]) -> List<Breach> {
+  claim result.is_empty() == steps.all(step => kit.allows(step))
+
+  var found = List<Breach>()
+  for i, step in steps {
+    tube = i + 1
+    if not kit.can_pipette(step.transfer) {
+      found.push(Breach { tube, limit: :transfer_too_small })
+    }
+
+    if not kit.can_pipette(step.water) { found.push(Breach { tube, limit: :water_too_small }) }
+    if step.total() > kit.capacity { found.push(Breach { tube, limit: :overflows }) }
+  }
+
+  found
+}
+
+pub fn Review.is_accepted(self) -> Bool {
+  claim result == on_paper.works(@request, @plan.steps)
+
+  @breaches.is_empty() and @outcomes.all(it => it is :met)
+}
+
+// Whether a step asks for liquid that its source once had, but has already given away.
+pub fn Review.forgot_earlier_draw(self, breach: Breach) -> Bool {
+  step = @plan.step_for(breach.tube)
+  breach.limit == :source_runs_dry and step.transfer <= @bench.vessels[step.source].filled
+}
+
+fn Review.shows(self, skill: Skill) -> Bool {
+  match skill {
+    :parts => @outcomes.any(it => it is :misread(found) and not found.as_parts.is_empty())
+    :factors => @outcomes.any(it => it is :misread(found) and not found.added.is_empty())
+    :leftover =>
+      @outcomes.any(it => it is :drawn_down(_)) or @breaches.any(it => @forgot_earlier_draw(it))
+  }
+}
+
+// The known mistakes that the plan shows.
+pub fn Review.slips(self) -> List<Skill> {
+  // Nobody is told of a mistake, or drilled on one, for a plan that works.
+  claim if on_paper.works(@request, @plan.steps) { result.is_empty() }
+
+  Skill.all.filter(skill => @shows(skill))
+}
+
+// The tubes whose steps need another look.
+pub fn Review.faulty_tubes(self) -> List<Size> {
+  blamed = @breaches.map(breach => breach.tube) + @outcomes.flat_map(tubes_to_blame)
+  @plan.tubes().filter(tube => blamed.has(tube))
+}
+
+fn tubes_to_blame(outcome: Outcome) -> List<Size> {
+  match outcome {
+    :misread(found) => found.slipped_tubes()
+    :drawn_down(tube) | :too_little(tube) | :missed(_, tube) => [tube]
+    :met | :interrupted | :inherited(_) | :unattempted => []
+  }
+}

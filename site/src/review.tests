@@ -1,0 +1,70 @@
+import ./helpers { any_plan, plan_of, request_for }
+
+fn review(targets: [(Int, Int)], steps: [(Int, Int, Int)]) -> Review {
+  Review(request_for(targets), plan_of(steps))
+}
+
+test "a plan that works has nothing against it" {
+  found = review([(40, 200)], [(0, 20, 60), (1, 20, 180)])
+  expect found.is_accepted() and found.slips() == [] and found.faulty_tubes() == []
+}
+
+test "parts taken for totals are blamed on the tube where it happened" {
+  found = review([(50, 100)], [(0, 20, 200), (1, 20, 80)])
+  expect found.slips() == [:parts] and found.faulty_tubes() == [1]
+}
+
+test "a habit is recognized even when it also overflows the tube" {
+  found = review([(25, 500)], [(0, 20, 500)])
+  expect found.slips() == [:parts]
+  expect found.breaches == [Breach { tube: 1, limit: :overflows }]
+}
+
+test "added factors are blamed on the tube that was added" {
+  found = review([(40, 200)], [(0, 20, 380), (1, 20, 380)])
+  expect found.slips() == [:factors] and found.faulty_tubes() == [2]
+}
+
+test "a tube that was full enough until it fed the next shows forgotten liquid" {
+  found = review([(10, 200), (100, 200)], [(0, 20, 180), (1, 20, 180)])
+  expect found.outcomes == [:drawn_down(1), :met] and found.slips() == [:leftover]
+}
+
+test "a tube that was never full enough doesn't" {
+  found = review([(10, 300), (100, 200)], [(0, 20, 180), (1, 20, 180)])
+  expect found.outcomes == [:too_little(1), :met] and found.slips() == []
+}
+
+test "drawing the same liquid twice shows forgotten liquid, but one huge draw doesn't" {
+  twice = review([(2, 120), (4, 240)], [(0, 60, 60), (0, 60, 180)])
+  expect twice.breaches == [Breach { tube: 2, limit: :source_runs_dry }]
+  expect twice.outcomes == [:met, :interrupted] and twice.slips() == [:leftover]
+  expect review([(2, 300)], [(0, 150, 150)]).slips() == []
+}
+
+test "each limit of the equipment is named" {
+  found = review([(10, 100)], [(0, 10, 90), (1, 30, 5), (2, 30, 480)])
+  expect found.breaches.map(it => (it.tube, it.limit))
+    == [(1, :transfer_too_small), (2, :water_too_small), (3, :overflows)]
+}
+
+test "an unexplained miss is traced to the first tube that's too weak, or else the last" {
+  expect review([(12, 100)], [(0, 20, 380), (1, 50, 50)]).outcomes == [:missed(2, 1)]
+  expect review([(40, 100)], [(0, 20, 480), (1, 20, 180)]).outcomes == [:missed(2, 2)]
+  expect review([(40, 100)], [(0, 20, 60), (1, 20, 80)]).outcomes == [:missed(2, 2)]
+}
+
+test "a right step isn't blamed for the tube above it" {
+  found = review([(10, 100), (50, 100)], [(0, 20, 280), (1, 20, 80)])
+  expect found.outcomes == [:missed(1, 1), :inherited(2)] and found.faulty_tubes() == [1]
+}
+
+test "a tube that meets one target isn't taken as a try at another" {
+  expect review([(10, 100), (50, 100)], [(0, 20, 180)]).outcomes == [:met, :unattempted]
+}
+
+test "any plan at all can be reviewed" (request: Request, steps: List<Step>) {
+  found = Review(request, any_plan(steps))
+  expect found.outcomes.size == request.targets.size
+  expect not found.is_accepted() or (found.slips() == [] and found.faulty_tubes() == [])
+}
