@@ -1,0 +1,83 @@
+// Chooses the recipes in which each difficulty comes up. Volumes are in whole microliters.
+import ./recipe { Recipe, Rung }
+import ./skill { Level, Skill }
+
+// Each is a pipette's minimum and a tube's capacity.
+const equipment = [(5, 200), (10, 200), (10, 500), (20, 200), (20, 500), (50, 500), (50, 1000)]
+const step_factors = [2, 3, 4, 5, 6, 8, 10, 20, 25]
+const amounts = [60, 80, 100, 120, 150, 200, 240, 300, 400, 600]
+const deepest_factor = 20_000
+
+// How many tubes the ladder has, and how many of the last ones are targets.
+table shape(skill: Skill, level: Level) -> (Int, Int) {
+  :parts    | 1 => (1, 1)
+  :parts    | 2 => (2, 1)
+  :parts    | _ => (3, 1)
+  :factors  | 1 => (2, 1)
+  :factors  | 2 => (2, 2)
+  :factors  | _ => (3, 1)
+  :leftover | 1 => (2, 2)
+  :leftover | 2 => (3, 3)
+  :leftover | _ => (4, 3)
+}
+
+// As in a real dilution series, every step after the first has the same factor.
+fn ladders(tubes: Int, targets: Int) -> List<List<Rung>> {
+  var found = List<List<Rung>>()
+  for first in step_factors {
+    for later in step_factors {
+      if tubes == 1 and later != first { continue }
+      for amount in amounts {
+        found.push(List.filled_by(tubes, i => Rung {
+          factor: if i == 0 { first } else { later },
+          keep: if i >= tubes - targets { amount } else { 0 },
+        }))
+      }
+    }
+  }
+
+  found
+}
+
+// The arithmetic should be about dilution, and not about long division.
+fn is_tidy(recipe: Recipe) -> Bool {
+  factor = recipe.factor_after(recipe.rungs.size)
+  factor <= deepest_factor
+    and "{factor}".replace("0", "").size <= 2
+    and recipe.rungs.all(rung => rung.keep % rung.factor == 0)
+}
+
+// Whether making exactly the amount asked for takes a transfer that the pipette can handle.
+fn invites_exact_amounts(recipe: Recipe) -> Bool {
+  recipe.rungs.all(rung => rung.keep == 0 or rung.keep / rung.factor >= recipe.pipette_min)
+}
+
+fn brings_up(recipe: Recipe, skill: Skill, level: Level) -> Bool {
+  (reach, tubes) = (recipe.reach(), recipe.rungs.size)
+  (first, last) = (recipe.factor_after(1), recipe.factor_after(tubes))
+  needs_every_tube = last > reach.pow(tubes - 1)
+  match (skill, level) {
+    (:parts, 1) => last >= 4 and invites_exact_amounts(recipe)
+    // The smaller a step, the more one extra part throws it off.
+    (:parts, _) => needs_every_tube and recipe.rungs.all(rung => 3 <= rung.factor <= 10)
+    // One tube can't get there, and two factors that add up to the target would fit the equipment.
+    (:factors, 1) => reach < last <= 2 * reach
+    (:factors, 2) => reach < last <= first + reach
+    (:factors, _) => needs_every_tube and last >= 1000
+    // The weakest target is out of the stock's reach, so some tube has to feed another.
+    (:leftover, _) => last > reach and invites_exact_amounts(recipe)
+  }
+}
+
+pub fn recipes(skill: Skill, level: Level) -> List<Recipe> {
+  (tubes, targets) = shape(skill, level)
+  var found = List<Recipe>()
+  for rungs in ladders(tubes, targets) {
+    for (pipette_min, capacity) in equipment {
+      recipe = Recipe { pipette_min, capacity, rungs }
+      if brings_up(recipe, skill, level) and is_tidy(recipe) { found.push(recipe) }
+    }
+  }
+
+  found
+}

@@ -1,0 +1,84 @@
+// The catalog is finite, so these try every problem that the page can set.
+import ./plan { Step }
+import ./review { Review }
+
+fn all_problems(skill: Skill, level: Level) -> List<Problem> {
+  var rng = random.new(1)
+  catalog.recipes(skill, level).filter_map(recipe => build(recipe, edit rng))
+}
+
+// These three write the plan that a learner with one habit would.
+fn taking_parts_for_totals(problem: Problem) -> Plan {
+  Plan { steps: problem.working_plan.steps.map(step => Step { ..step, water: step.total() }) }
+}
+
+fn adding_factors(problem: Problem) -> Plan {
+  targets = problem.request.targets
+  factor = targets[targets.size - 1].factor
+  first = if targets.size > 1 { targets[0].factor } else { factor / 2 }
+  transfer = if factor > 100 { 1 } else { problem.request.kit.pipette_min }
+  var steps: List<Step> = [
+    Step { source: 0, transfer, water: transfer * (first - 1) },
+    Step { source: 1, transfer, water: transfer * (factor - first - 1) },
+  ]
+
+  // If the first tube is a target too, she makes enough of it.
+  if targets.size > 1 { steps[0] = problem.working_plan.steps[0] }
+  Plan { steps }
+}
+
+fn forgetting_transfers(problem: Problem) -> Plan {
+  var steps = problem.working_plan.steps
+  for i, target in problem.request.targets {
+    edit step = steps[steps.size - problem.request.targets.size + i]
+    transfer = target.amount * step.transfer / step.total()
+    step = Step { ..step, transfer, water: target.amount - transfer }
+  }
+
+  Plan { steps }
+}
+
+test "every skill and level has plenty of problems, and each one's own plan is accepted" {
+  problems = all_problems(each(Skill.all), each(1..=3))
+  expect problems.size >= 30
+  for problem in problems {
+    expect Review(problem.request, problem.working_plan).is_accepted()
+    expect not problem.request.targets.is_empty()
+    expect problem.request.targets.all(target => problem.stock_strength % target.factor == 0)
+  }
+}
+
+test "every problem on parts catches a learner who takes parts for totals" {
+  for problem in all_problems(:parts, each(1..=3)) {
+    expect Review(problem.request, taking_parts_for_totals(problem)).slips() == [:parts]
+  }
+}
+
+test "every problem on factors needs a second tube, and catches a learner who adds" {
+  level = each(1..=3)
+  for problem in all_problems(:factors, level) {
+    kit = problem.request.kit
+    expect problem.request.targets.any(target => target.factor * kit.pipette_min > kit.capacity)
+    review = Review(problem.request, adding_factors(problem))
+    expect review.slips() == [:factors]
+
+    // Below the top level, nothing about the equipment warns her off.
+    expect level == 3 or review.breaches.is_empty()
+  }
+}
+
+test "every problem on leftovers catches a learner who makes just the amount asked for" {
+  for problem in all_problems(:leftover, each(1..=3)) {
+    review = Review(problem.request, forgetting_transfers(problem))
+    expect review.slips() == [:leftover] and review.breaches.is_empty()
+  }
+}
+
+test "a ticket always gives the same problem, and seeds give different ones" {
+  requests = List.filled_by(12, seed => {
+    Problem(Ticket { skill: :parts, level: 1, seed: u32(seed % 6) }).request
+  })
+
+  expect requests[..6] == requests[6..]
+  expect Set.of(requests).size >= 5
+}

@@ -1,0 +1,54 @@
+// A recipe is the outline of a ladder. Its volumes are worked out first, and the request is then
+// written to fit them. Volumes here are in whole microliters.
+import ./plan { Plan, Step, microliters }
+import ./request { Kit, Request, Target }
+
+// One tube dilutes the one before by `factor`, and has to end with `keep` in it.
+pub data Rung { factor: Int, keep: Int }
+pub data Recipe { pipette_min: Int, capacity: Int, rungs: List<Rung> }
+
+const vial_sizes = [10, 20, 30, 50, 80, 100, 150, 200, 300, 500, 1000]
+
+// The most that a single tube can dilute by.
+pub fn Recipe.reach(self) -> Int { @capacity / @pipette_min }
+
+// The overall factor after the first `count` rungs.
+pub fn Recipe.factor_after(self, count: Size) -> Int {
+  var factor = 1
+  for rung in @rungs[..count] { factor *= rung.factor }
+  factor
+}
+
+// Works from the last tube back to the first, since each has to supply the next. Returns none if a
+// tube would overflow.
+pub fn Recipe.working_plan(self) -> Plan? {
+  var steps = List<Step>(), passed_on = 0
+  for source, rung in reverse @rungs {
+    transfer = max((rung.keep + passed_on).ceil_div(rung.factor), @pipette_min)
+    if transfer * rung.factor > @capacity { return none }
+    water = transfer * (rung.factor - 1)
+    steps.insert(0, Step { source, transfer: microliters(transfer), water: microliters(water) })
+    passed_on = transfer
+  }
+
+  some(Plan { steps })
+}
+
+// The vial holds at least half as much again as the plan takes, to leave room for other plans.
+pub fn Recipe.request_for(self, plan: Plan) -> Request {
+  taken = plan.step_for(1).transfer
+  vial = vial_sizes.first_where(size => 2 * microliters(size) >= 3 * taken) else @capacity
+  kit = Kit {
+    stock_volume: microliters(vial),
+    pipette_min: microliters(@pipette_min),
+    capacity: microliters(@capacity),
+  }
+
+  var targets = List<Target>()
+  for i, rung in @rungs {
+    if rung.keep == 0 { continue }
+    targets.push(Target { factor: @factor_after(i + 1), amount: microliters(rung.keep) })
+  }
+
+  Request { kit, targets }
+}
