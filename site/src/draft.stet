@@ -1,0 +1,112 @@
+// A plan as it's being typed, when any field may be blank or wrong.
+import json { Json }
+import ./plan { Plan, Step, Volume, max_tubes, max_volume, tenths_per_microliter }
+
+pub data Row { source: Size = 0, transfer: Text = "", water: Text = "" }
+Row is Json
+
+pub data Draft { rows: List<Row> = [Row {}] }
+  where 1 <= rows.size <= max_tubes and (every i in 0..rows.size { rows[i].source <= i })
+
+Draft is Json
+
+pub table Typo | advice: Str {
+  blank        | "Enter a volume."
+  not_a_number | "Enter a number of microliters, such as 20 or 12.5."
+  too_fine     | "The pipette is set in steps of 0.1 µL."
+  too_large    | "No tube holds that much."
+  no_transfer  | "A tube needs some dye, so take more than 0."
+}
+
+// A comma before three last digits separates thousands, as in the volumes that the page writes. Any
+// other comma is a decimal mark.
+fn without_commas(text: Str) -> Text {
+  (before, some(after)) = text.cut(',') else return text
+  is_thousands =
+    after.cut('.').0.size == 3 and not before.is_empty() and not before.starts_with("0")
+  if is_thousands { before + after } else { "{before}.{after}" }
+}
+
+pub fn read_volume(typed: Str) -> Volume {
+  if typed.is_blank() { fail Typo.blank }
+  text = without_commas(typed.trim())
+  (whole, after_point) = text.cut('.')
+  decimals = after_point else ""
+  digits = whole + decimals
+  if digits.is_empty() or not digits.bytes.all(it => it.is_digit()) { fail Typo.not_a_number }
+  if decimals.size > 1 and decimals.bytes[1..].any(it => it != '0') { fail Typo.too_fine }
+  tenths = "{whole}{decimals}0".first_bytes(whole.size + 1).to_int() else fail Typo.too_large
+  Volume.of(tenths) else fail Typo.too_large
+}
+
+fn read_transfer(typed: Str) -> Volume {
+  transfer = read_volume(typed)
+  if transfer == 0 { fail Typo.no_transfer }
+  transfer
+}
+
+pub fn Row.transfer_typo(self) -> Typo? {
+  _ = read_transfer(@transfer) catch typo { return typo }
+  none
+}
+
+pub fn Row.water_typo(self) -> Typo? {
+  _ = read_volume(@water) catch typo { return typo }
+  none
+}
+
+pub fn Row.step(self) -> Step? {
+  transfer = read_transfer(@transfer) catch _ { return none }
+  water = read_volume(@water) catch _ { return none }
+  Step { source: @source, transfer, water }
+}
+
+pub fn Row.is_blank(self) -> Bool { @transfer.is_blank() and @water.is_blank() }
+
+// Tubes at the end that were added but never filled in aren't part of the plan.
+pub fn Draft.rows_in_use(self) -> Size {
+  (@rows.find_last_where(row => not row.is_blank()) else 0) + 1
+}
+
+// Returns none if any field can't be read.
+pub fn Draft.plan(self) -> Plan? {
+  var steps = List<Step>()
+  for row in @rows[..@rows_in_use()] { steps.push(try row.step()) }
+  some(Plan { steps })
+}
+
+// How many of the plan's first steps are still written as they are there.
+pub fn Draft.steps_matching(self, plan: Plan) -> Size {
+  var count = 0
+  while count < min(@rows.size, plan.steps.size) and @rows[count].step() == plan.steps[count] {
+    count += 1
+  }
+
+  count
+}
+
+// A new tube draws on the last one, as in most ladders.
+pub fn Draft.add_tube(edit self) {
+  if @rows.size < max_tubes { @rows.push(Row { source: @rows.size }) }
+}
+
+// Whatever drew on the removed tube then draws on that tube's own source.
+pub fn Draft.remove_tube(edit self, tube: Size) {
+  if @rows.size == 1 or not (1 <= tube <= @rows.size) { return }
+  var rows = @rows
+  removed = rows.remove(tube - 1)
+  for edit row in rows {
+    if row.source == tube {
+      row.source = removed.source
+    } else if row.source > tube {
+      row.source -= 1
+    }
+  }
+
+  @rows = rows
+}
+
+// Does nothing if there's no such tube, since another tab may have just removed it.
+pub fn Draft.set_row(edit self, tube: Size, row: Row) {
+  if 1 <= tube <= @rows.size and row.source < tube { @rows[tube - 1] = row }
+}

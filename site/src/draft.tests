@@ -1,0 +1,43 @@
+import ./helpers { plan_of }
+import ./notation
+
+test "volumes are read as people write them" {
+  expect read_volume(" 20 ") == 200
+  expect read_volume(each("12.5", "12,5", "012.50")) == 125
+  expect read_volume(each("1000", "1,000", "1,000.0", "1000.")) == 10_000
+  expect read_volume(each(".5", "0,500", ",5")) == 5
+}
+
+test "each kind of typo is told apart" {
+  expect read_volume(" ") fails Typo.blank
+  expect read_volume(each("-5", "ten", ".", "1.2.3", "1e3", "1,2,3", "２")) fails Typo.not_a_number
+  expect read_volume(each("33.33", "0,125")) fails Typo.too_fine
+  expect read_volume(each("10000", "9".repeat(30))) fails Typo.too_large
+  expect Row { transfer: "0", water: "0" }.transfer_typo() == some(:no_transfer)
+  expect Row { transfer: "0", water: "0" }.water_typo() is none
+}
+
+test "any volume that the page writes reads back the same" (tenths: Volume) {
+  expect read_volume(notation.bare_volume(tenths)) == tenths
+}
+
+test "any text is either read or refused" (transfer: Text, water: Text) {
+  row = Row { transfer, water }
+  expect (row.step() is none) == (row.transfer_typo() is not none or row.water_typo() is not none)
+}
+
+test "blank tubes at the end are left out, but not those in the middle" {
+  filled = Row { transfer: "20", water: "180" }
+  expect Draft { rows: [filled, Row {}] }.plan() == plan_of([(0, 20, 180)])
+  expect Draft { rows: [Row {}, filled] }.plan() is none
+  expect Draft {}.plan() is none
+}
+
+test "removing a tube joins up the ladder around it" {
+  var draft = Draft {}
+  for _ in 0..9 { draft.add_tube() }
+  expect draft.rows.map(row => row.source) == [0, 1, 2, 3, 4]
+  draft.set_row(5, Row { source: 2 })
+  draft.remove_tube(2)
+  expect draft.rows.map(row => row.source) == [0, 1, 2, 1]
+}

@@ -1,0 +1,40 @@
+import ./factor { one_in }
+import ./helpers { any_plan }
+import ./plan { Plan, Step, max_volume }
+
+expect [volume(0), volume(5), volume(200), volume(12_345)]
+  == ["0 µL", "0.5 µL", "20 µL", "1,234.5 µL"]
+
+expect [title(0), title(1), vessel(0), vessel(5)] == ["Stock", "Tube A", "the stock", "tube E"]
+expect listed(["A"]) == "A" and listed(["A", "B", "C"]) == "A, B and C"
+
+test "an exact number is written in full, and any other is marked" {
+  expect number(20_000, 1) == "20,000"
+  expect number(401, 40) == "10.025"
+  expect number(1, 20) == "0.05"
+  expect number(2, 3) == "≈0.6667"
+  expect number(299_999, 30_000) == "≈10"
+  expect ratio(Factor { whole: 1000, part: 333 }) == "≈1 in 3.003"
+}
+
+test "strengths and masses take the unit that suits them" {
+  expect strength(2000, one_in(1)) == "2 mg/mL"
+  expect strength(2000, one_in(2)) == "1 mg/mL"
+  expect strength(2000, one_in(11)) == "≈181.8 µg/mL"
+  expect strength(2000, one_in(8000)) == "250 ng/mL"
+  expect dye_mass(2000, one_in(10), 1500) == "30 µg"
+  expect dye_mass(2000, one_in(10), 0) == "0 µg"
+}
+
+test "the extremes of what can be typed can be written" {
+  transfer = each(1, 7, max_volume)
+  steps = List.filled_by(5, i => Step { source: i, transfer, water: max_volume })
+  factor = Plan { steps }.factor_of(5)
+  expect ratio(factor).size < 24 and dye_mass(20_000, factor, 2 * max_volume).size < 24
+}
+
+test "a factor is never written like a whole number unless it is one" (steps: List<Step>) {
+  plan = any_plan(steps)
+  factor = plan.factor_of(plan.steps.size)
+  if times(factor).replace(",", "").to_int() is some(whole) { expect factor.is_one_in(whole) }
+}
