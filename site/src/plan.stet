@@ -1,4 +1,5 @@
 // A plan says how each tube is made. Vessels are numbered: the stock is 0, and the tubes follow.
+import json { Json }
 import ./factor { Factor, undiluted }
 
 pub const stock = 0
@@ -13,6 +14,7 @@ pub fn microliters(count: Int) -> Volume { count * tenths_per_microliter }
 
 // One tube is made by a transfer from the stock or an earlier tube, and some water.
 pub data Step { source: Size, transfer: Volume, water: Volume } where transfer > 0
+Step is Json
 
 pub fn Step.total(self) -> Int { @transfer + @water }
 
@@ -21,6 +23,8 @@ pub fn Step.factor(self) -> Factor { Factor { whole: @total(), part: @transfer }
 // The step at index i makes vessel i + 1, so it can draw on any vessel up to i.
 pub data Plan { steps: List<Step> }
   where steps.size <= max_tubes and (every i in 0..steps.size { steps[i].source <= i })
+
+Plan is Json
 
 // The plan as far as its first `count` tubes.
 pub fn Plan.first(self, count: Size) -> Plan { Plan { steps: @steps[..min(count, @steps.size)] } }

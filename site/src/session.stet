@@ -1,0 +1,67 @@
+// All that the page remembers, and the moves that change it.
+import json { Json }
+import ./draft { Draft }
+import ./plan { Plan }
+import ./problem { Problem, Ticket }
+import ./progress { Progress }
+import ./review { Review }
+import ./skill { Skill }
+
+// A problem stays solved once any run has been accepted, so she can go on to try other plans.
+pub type Stage = open | won | solved
+Stage is Json
+
+// Everyone starts with the same gentle problem.
+const first_ticket = Ticket { skill: :parts, level: 1, seed: 368 }
+
+pub data Session {
+  ticket: Ticket = first_ticket,
+  draft: Draft = Draft {},
+  last_run: Plan? = none,
+  stage: Stage = :open,
+  progress: Progress = Progress {},
+}
+
+Session is Json
+
+// Runs the draft, unless it has a typo.
+pub fn Session.run(edit self) {
+  plan = @draft.plan() else return
+  @draft.rows.truncate(plan.steps.size)
+  @record(Review(Problem(@ticket).request, plan))
+}
+
+fn Session.record(edit self, review: Review) {
+  // Only a problem's first run can earn a win, and the working plan is hidden until after that.
+  claim if old @last_run is not none or not review.is_accepted() {
+    every skill: Skill { @progress.wins(skill) == old @progress.wins(skill) }
+  }
+
+  // What she tries after solving a problem is never held against her.
+  claim if old @stage != :open { @progress == old @progress and @stage == old @stage }
+
+  is_first_run = @last_run is none
+  @last_run = review.plan
+  if @stage != :open { return }
+  if not review.is_accepted() {
+    for slip in review.slips() { @progress.record_slip(slip) }
+  } else if is_first_run {
+    @stage = :won
+    @progress.record_win(@ticket.skill)
+  } else {
+    @stage = :solved
+  }
+}
+
+// Sets a new problem on a skill, at the level that she has reached in it.
+pub fn Session.move_on(edit self, skill: Skill, seed: u32) {
+  targets = Problem(@ticket).request.targets
+  var ticket = Ticket { skill, level: @progress.level(skill), seed }
+  while Problem(ticket).request.targets == targets { ticket.seed = ticket.seed +% 1 }
+  self = Session { ticket, progress: @progress }
+}
+
+// Whether moving on would throw away something that she's in the middle of.
+pub fn Session.has_unfinished_work(self) -> Bool {
+  @stage == :open and @last_run is none and not @draft.rows.all(row => row.is_blank())
+}
