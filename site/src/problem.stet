@@ -2,8 +2,10 @@
 import json { Json }
 import random
 import ./catalog
-import ./dye { Dye }
+import ./dye { Color, Dye }
+import ./factor { Factor }
 import ./judge
+import ./notation
 import ./on_paper
 import ./plan { Plan }
 import ./recipe { Recipe }
@@ -47,4 +49,13 @@ pub fn Problem.new(ticket: Ticket) -> Problem {
   }
 
   panic("the catalog has no recipe that works for this skill and level")
+}
+
+pub fn Problem.color_at(self, factor: Factor) -> Color {
+  weakest = @request.targets.map(target => target.factor).max() else panic("there's no target")
+  @dye.color(factor, weakest)
+}
+
+pub fn Problem.strength_at(self, factor: Factor) -> Text {
+  notation.strength(@stock_strength, factor)
 }

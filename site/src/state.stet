@@ -1,0 +1,30 @@
+// The page's state. The session is saved at every change, and the rest is derived from it.
+import storage
+import ./draft { Row }
+import ./problem { Problem }
+import ./review { Review }
+import ./session { Session }
+
+live saved = storage.slot("dilution-ladder", Session {})
+
+pub live ticket = @saved.value.ticket
+pub live draft = @saved.value.draft
+pub live stage = @saved.value.stage
+live last_run = @saved.value.last_run
+
+pub live problem = Problem(@ticket)
+pub live review = @last_run.map(plan => Review(@problem.request, plan))
+pub live is_edited_since_run = @last_run is not none and @draft.plan() != @last_run
+
+pub fn set_row(tube: Size, row: Row) { @saved.change(it => it.draft.set_row(tube, row)) }
+
+pub fn add_tube() { @saved.change(it => it.draft.add_tube()) }
+
+pub fn remove_tube(tube: Size) { @saved.change(it => it.draft.remove_tube(tube)) }
+
+pub fn run_plan() { @saved.change(it => it.run()) }
+
+pub fn next_problem() {
+  seed = u32(Random.below(1 << 32))
+  @saved.change(it => it.move_on(it.progress.next_skill(), seed))
+}

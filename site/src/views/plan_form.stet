@@ -1,0 +1,126 @@
+// Where the learner writes her plan, a row for each tube.
+import icons { Icon }
+import ../draft { Row, Typo }
+import ../notation
+import ../plan { max_tubes }
+import ../state
+
+pub view PlanForm() {
+  // Typos are pointed out once she has tried to run the plan, and not while she's first typing it.
+  var checked_rows = 0
+  live faulty_tubes = if state.is_edited_since_run {
+    []
+  } else {
+    state.review?.faulty_tubes() else []
+  }
+
+  fn run() {
+    rows = state.draft.rows[..state.draft.rows_in_use()]
+    if rows.find_where(row => row.step() is none) is some(i) {
+      @checked_rows = rows.size
+      field = if rows[i].transfer_typo() is none { "water" } else { "transfer" }
+      return Window.focus("{field}-{i + 1}")
+    }
+
+    @checked_rows = 0
+    state.run_plan()
+  }
+
+  fn add_tube() {
+    state.add_tube()
+    Window.focus("transfer-{state.draft.rows.size}")
+  }
+
+  fn remove_tube(tube: Size) {
+    state.remove_tube(tube)
+    @checked_rows = 0
+    Window.focus("transfer-{min(tube, state.draft.rows.size)}")
+  }
+
+  <form class="panel plan" aria-labelledby="plan-title" on.submit={run()}>
+    <h2 id="plan-title">"Your plan"</h2>
+    <div class="step headings" aria-hidden="true">
+      <span>"Tube"</span><span>"Take"</span><span>"From"</span><span>"Add water"</span>
+    </div>
+    for i, row in state.draft.rows key i {
+      <StepRow
+        tube={i + 1}
+        row={row}
+        shows_typos={i < @checked_rows}
+        is_faulty={@faulty_tubes.has(i + 1)}
+        on.remove={remove_tube(i + 1)}
+      />
+    }
+    <div class="row">
+      <button type="button" disabled={state.draft.rows.size == max_tubes} on.click={add_tube()}>
+        <Icon name={icons.plus}/>"Add a tube"
+      </button>
+      <button class="end" class.primary={state.stage == :open}>
+        <Icon name={icons.pipette}/>"Run the plan"
+      </button>
+    </div>
+  </form>
+}
+
+view StepRow(tube: Size, row: Row, shows_typos: Bool, is_faulty: Bool, on.remove) {
+  live name = notation.vessel(tube)
+  live transfer_typo = if shows_typos { row.transfer_typo() } else { none }
+  live water_typo = if shows_typos { row.water_typo() } else { none }
+
+  <div class="step" class.faulty={is_faulty} role="group" aria-label={notation.title(tube)}>
+    <span class="letter">{notation.letter(tube)}</span>
+    <VolumeField
+      id="transfer-{tube}"
+      label="Transfer into {@name}"
+      text={row.transfer}
+      typo={@transfer_typo}
+      on.type={state.set_row(tube, Row { ..row, transfer: value })}
+    />
+    <select
+      aria-label="Source of {@name}"
+      value={row.source}
+      on.change={state.set_row(tube, Row { ..row, source: value })}
+    >
+      for source in 0..tube { <option value={source}>{notation.title(source)}</option> }
+    </select>
+    <VolumeField
+      id="water-{tube}"
+      label="Water in {@name}"
+      text={row.water}
+      typo={@water_typo}
+      on.type={state.set_row(tube, Row { ..row, water: value })}
+    />
+    <button
+      type="button"
+      class="ghost icon"
+      aria-label="Remove {@name}"
+      disabled={state.draft.rows.size == 1}
+      on.click={on.remove()}
+    >
+      <Icon name={icons.x}/>
+    </button>
+    if @transfer_typo is some(typo) {
+      <p class="typo" id="transfer-{tube}-typo">"Take: {typo.advice}"</p>
+    }
+    if @water_typo is some(typo) {
+      <p class="typo" id="water-{tube}-typo">"Water: {typo.advice}"</p>
+    }
+  </div>
+}
+
+view VolumeField(id: HtmlName, label: Str, text: Text, typo: Typo?, on.type: Text) {
+  <div class="input">
+    <input
+      id={id}
+      inputmode="decimal"
+      autocomplete="off"
+      maxlength="12"
+      aria-label={label}
+      aria-invalid={typo is not none}
+      aria-describedby="{id}-typo"
+      value={text}
+      on.input={on.type(value)}
+    />
+    <span>"µL"</span>
+  </div>
+}

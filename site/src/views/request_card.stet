@@ -1,0 +1,41 @@
+// What has to be made, and what there is to make it with.
+import ../dye { Color }
+import ../factor { one_in, undiluted }
+import ../notation { volume }
+import ../plan { max_tubes }
+import ../state
+
+pub view RequestCard() {
+  live kit = state.problem.request.kit
+
+  <section class="panel request" aria-labelledby="request-title">
+    <p class="eyebrow">"{state.ticket.skill.title} · Level {state.ticket.level}"</p>
+    <h2 id="request-title" tabindex="-1">"Dilute the {state.problem.dye.title} to make"</h2>
+    <ul class="targets">
+      for target in state.problem.request.targets key target.factor {
+        factor = one_in(target.factor)
+        <li>
+          <Swatch color={state.problem.color_at(factor)}/>
+          <strong>"{volume(target.amount)} at {state.problem.strength_at(factor)}"</strong>
+          // From the second level on, finding the factor is part of the problem.
+          if state.ticket.level == 1 { <span class="badge">{notation.ratio(factor)}</span> }
+        </li>
+      }
+    </ul>
+    <dl class="kit">
+      <div>
+        <dt>"Stock"</dt>
+        <dd>{state.problem.strength_at(undiluted)}</dd>
+        <dd>"{volume(@kit.stock_volume)} in the vial"</dd>
+      </div>
+      <div><dt>"Pipette"</dt><dd>{volume(@kit.pipette_min)}</dd><dd>"at the least"</dd></div>
+      <div>
+        <dt>"{max_tubes} tubes"</dt><dd>{volume(@kit.capacity)}</dd><dd>"each, at most"</dd>
+      </div>
+    </dl>
+  </section>
+}
+
+pub view Swatch(color: Color) {
+  <span class="swatch" style.background-color="rgb({color.red} {color.green} {color.blue})"></span>
+}
