@@ -9,7 +9,8 @@
   --font-heading: "Iowan Old Style", "Palatino Linotype", Charter, Georgia, "Liberation Serif", serif;
 }
 
-body { background: light-dark(#f2f0ea, #12161b); font-variant-numeric: tabular-nums }
+html, body { background: light-dark(#f2f0ea, #0d1014) }
+body { font-variant-numeric: tabular-nums }
 h1, h2, h3, p, ul, ol, dl, dd, figure { margin: 0 }
 [tabindex="-1"]:focus { outline: none }
 

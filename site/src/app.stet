@@ -1,5 +1,6 @@
 import ./state
 import ./views/plan_form { PlanForm }
+import ./views/rack { Rack }
 import ./views/report { Report }
 import ./views/request_card { RequestCard }
 
@@ -14,6 +15,7 @@ view Page() {
         <PlanForm key={state.ticket.seed}/>
       </div>
       <div class="column">
+        <Rack problem={state.problem} scene={state.rack} faulty_tubes={state.faulty_tubes}/>
         if state.review is some(review) { <Report review={review}/> }
       </div>
     </main>

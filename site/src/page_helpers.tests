@@ -1,7 +1,15 @@
 import json
 import test_tabs { BrowserTab, open_blank_tab, wait }
 import ./notation
+import ./problem { Ticket }
 import ./session { Session }
+
+// Both of these have a 20 µL pipette and 500 µL tubes.
+// From 30 µL of blue at 2 mg/mL, make 200 µL at 1 in 40.
+pub const two_steps = Session { ticket: Ticket { skill: :factors, level: 1, seed: 156 } }
+
+// From 50 µL of red at 500 µg/mL, make 200 µL each at 1 in 10 and 1 in 100.
+pub const two_targets = Session { ticket: Ticket { skill: :leftover, level: 1, seed: 135 } }
 
 pub fn open_with(session: Session) -> BrowserTab {
   tab = open_blank_tab()

@@ -8,11 +8,6 @@ import ../state
 pub view PlanForm() {
   // Typos are pointed out once she has tried to run the plan, and not while she's first typing it.
   var checked_rows = 0
-  live faulty_tubes = if state.is_edited_since_run {
-    []
-  } else {
-    state.review?.faulty_tubes() else []
-  }
 
   fn run() {
     rows = state.draft.rows[..state.draft.rows_in_use()]
@@ -47,7 +42,7 @@ pub view PlanForm() {
         tube={i + 1}
         row={row}
         shows_typos={i < @checked_rows}
-        is_faulty={@faulty_tubes.has(i + 1)}
+        is_faulty={state.faulty_tubes.has(i + 1)}
         on.remove={remove_tube(i + 1)}
       />
     }

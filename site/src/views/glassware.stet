@@ -1,0 +1,56 @@
+// Drawings of a tube and of the stock's vial. Each is 64 units wide and 170 high.
+import ../dye { Color }
+
+const tube_bottom = 164.0
+const cone_height = 48.0
+const barrel_height = 84.0
+const vial_bottom = 164.0
+const vial_height = 62.0
+
+// How high the liquid stands when the tube is `share` full. The tip is a cone, which holds a third
+// of what the barrel would, so the first drops rise fastest. Too much stops at the brim.
+pub fn tube_level(share: F64) -> F64 {
+  cone = cone_height / 3.0
+  held = min(share, 1.1) * (cone + barrel_height)
+  if held < cone { cone_height * (held / cone).cbrt() } else { cone_height + held - cone }
+}
+
+expect tube_level(0.0) == 0.0 and tube_level(0.02) == 24.0 and tube_level(1.0) == 132.0
+
+pub view Tube(share: F64, color: Color) {
+  <svg class="glassware" viewBox="0 0 64 170" aria-hidden="true">
+    <path class="glass" d="M12 16V116L28 162Q32 169 36 162L52 116V16Z"/>
+    <g class="inside-tube"><Fill top={tube_bottom - tube_level(share)} color={color}/></g>
+    for quarter in 1..=4 {
+      y = tube_bottom - tube_level(F64(quarter) / 4.0)
+      <line class="graduation" x1={if quarter % 2 == 0 { 38 } else { 43 }} x2="52" y1={y} y2={y}/>
+    }
+    <path class="shine" d="M18 26V113L26 138"/>
+    <path class="outline" d="M12 16V116L28 162Q32 169 36 162L52 116V16"/>
+    <rect class="rim" x="7" y="10" width="50" height="7" rx="2.5"/>
+  </svg>
+}
+
+pub view Vial(share: F64, color: Color) {
+  <svg class="glassware" viewBox="0 0 64 170" aria-hidden="true">
+    <path
+      class="glass"
+      d="M21 66V80Q6 84 6 98V158Q6 166 14 166H50Q58 166 58 158V98Q58 84 43 80V66Z"
+    />
+    <g class="inside-vial"><Fill top={vial_bottom - share * vial_height} color={color}/></g>
+    <path class="shine" d="M13 102V154"/>
+    <path
+      class="outline"
+      d="M21 66V80Q6 84 6 98V158Q6 166 14 166H50Q58 166 58 158V98Q58 84 43 80V66"
+    />
+    <rect class="rim" x="16" y="60" width="32" height="8" rx="2.5"/>
+  </svg>
+}
+
+// The liquid is a tall block that slides up inside the glass, so that CSS can animate its level.
+view Fill(top: F64, color: Color) {
+  <g class="liquid" style.translate="0 {top}px">
+    <rect width="64" height="170" fill="rgb({color.red} {color.green} {color.blue})"/>
+    <rect class="surface" width="64" height="1.5"/>
+  </g>
+}

@@ -1,0 +1,91 @@
+/* Color is judged against white, so the light box stays light in dark mode. */
+.rack {
+  --headroom: 92px;
+  --glass-height: 170px;
+  display: flex;
+  gap: 0;
+  padding: 0;
+  overflow: hidden;
+  color: #1b2530;
+  background: radial-gradient(ellipse at 45% 45%, #fff 45%, #edf2f6);
+}
+
+.working, .wanted {
+  position: relative;
+  display: flex;
+  flex-basis: 0;
+  min-width: 0;
+  padding-top: var(--headroom);
+  background: linear-gradient(#c3ccd5 0 3px, #e6ebf0 0) 0 calc(var(--headroom) + var(--glass-height) - 3px) no-repeat;
+}
+
+/* This is the rail that holds the tubes upright. */
+.working::before, .wanted::before {
+  content: "";
+  position: absolute;
+  inset: calc(var(--headroom) + 104px) 0 auto;
+  height: 9px;
+  border-block: 1px solid #d3dae1;
+  background: #e6ebf0;
+}
+
+.wanted { max-width: fit-content; padding-inline: 10px; border-inline-start: 1px dashed #aab5c0 }
+.wanted .place { width: 110px; flex: 0 1 auto }
+
+.place { position: relative; display: grid; flex: 1 1 0; grid-template-columns: minmax(0, 1fr); place-content: start; justify-items: center; min-width: 0 }
+.place figcaption { display: grid; align-content: start; justify-items: center; min-height: 84px; padding: 10px 2px; font-size: 0.85rem; line-height: 1.4; text-align: center; color: inherit }
+.place b { padding-inline: 8px; border-radius: 10px; white-space: nowrap }
+.faulty b { background: #ffe2a8; color: #6b3f00 }
+.faint { color: #566370 }
+
+.transfer {
+  position: absolute;
+  bottom: calc(100% - var(--headroom) - 2px);
+  margin-left: 7px;
+  border: 1.5px solid #74828f;
+  border-bottom: 0;
+  border-radius: 50% 50% 0 0 / 100% 100% 0 0;
+}
+
+.transfer::after {
+  content: "";
+  position: absolute;
+  right: -5.5px;
+  bottom: -6px;
+  border: 5px solid transparent;
+  border-top: 8px solid #74828f;
+  border-bottom: 0;
+}
+
+/* The vial is shorter than a tube, so its arch has a longer leg. */
+.from-stock::before {
+  content: "";
+  position: absolute;
+  top: 100%;
+  left: -1.5px;
+  height: 50px;
+  border-left: 1.5px solid #74828f;
+}
+
+.transfer span {
+  position: absolute;
+  top: 0;
+  left: 50%;
+  z-index: 1;
+  translate: -50% -50%;
+  padding: 0 7px;
+  border: 1px solid #c3ccd5;
+  border-radius: 10px;
+  background: #fff;
+  font-size: 0.8rem;
+  font-weight: 600;
+  white-space: nowrap;
+}
+
+@media (width < 700px) {
+  .crowded .wanted { display: none }
+  .wanted { padding-inline: 2px }
+  .wanted .place { width: 72px }
+  .place figcaption, .transfer span { font-size: 0.72rem }
+  .place b, .transfer span { padding-inline: 3px }
+}

@@ -1,0 +1,88 @@
+// The stock and the tubes on a light box, with the targets beside them to compare.
+import ../dye
+import ../factor { one_in }
+import ../notation
+import ../plan { Step, stock }
+import ../problem { Problem }
+import ../scene { Liquid, Scene }
+import ./glassware { Tube, Vial }
+
+pub view Rack(problem: Problem, scene: Scene, faulty_tubes: [Size]) {
+  live targets = problem.request.targets
+  live count = scene.liquids.size
+
+  <section
+    class="panel light rack"
+    class.crowded={@count + @targets.size > 5}
+    aria-label="The rack"
+  >
+    <div class="working" style.flex-grow={@count}>
+      for i, step in scene.steps key i { <Transfer step={step} tube={i + 1} count={@count}/> }
+      for i, liquid in scene.liquids key i {
+        <Place
+          problem={problem}
+          name={notation.title(i)}
+          liquid={liquid}
+          is_stock={i == stock}
+          is_faulty={faulty_tubes.has(i)}
+        />
+      }
+    </div>
+    <div class="wanted" style.flex-grow={@targets.size}>
+      for target in @targets key target.factor {
+        liquid = Liquid { volume: target.amount, factor: one_in(target.factor) }
+        <Place problem={problem} name="Target" liquid={liquid}/>
+      }
+    </div>
+  </section>
+}
+
+view Place(
+  problem: Problem,
+  name: Str,
+  liquid: Liquid,
+  is_stock: Bool = false,
+  is_faulty: Bool = false,
+) {
+  live kit = problem.request.kit
+  live color = liquid.factor.map(it => problem.color_at(it)) else dye.water
+
+  <figure class="place" class.faulty={is_faulty}>
+    if is_stock {
+      <Vial share={F64(liquid.volume) / F64(@kit.stock_volume)} color={@color}/>
+    } else {
+      <Tube share={F64(liquid.volume) / F64(@kit.capacity)} color={@color}/>
+    }
+    <figcaption>
+      <b>{name}</b>
+      if liquid.factor is some(factor) {
+        <span class="strength">{problem.strength_at(factor)}</span>
+      } else {
+        <span class="strength faint">
+          if liquid.volume > 0 { "water" } else { "empty" }
+        </span>
+      }
+      if liquid.volume > 0 or liquid.factor is not none {
+        <span class="held faint">{notation.volume(liquid.volume)}</span>
+      }
+    </figcaption>
+  </figure>
+}
+
+// How far across the rack the middle of a place is, as a percentage.
+fn middle_of(vessel: Size, count: Size) -> F64 { (F64(vessel) + 0.5) * 100.0 / F64(count) }
+
+// An arch from the source to the tube. One that passes over other tubes is taller.
+view Transfer(step: Step, tube: Size, count: Size) {
+  live from = middle_of(step.source, count)
+
+  <div
+    class="transfer"
+    class.from-stock={step.source == stock}
+    style.left="{@from}%"
+    style.width="calc({middle_of(tube, count) - @from}% - 10px)"
+    style.height="{14 + 15 * (tube - step.source)}px"
+  >
+    <span>{notation.volume(step.transfer)}</span>
+  </div>
+}

@@ -1,0 +1,45 @@
+import test_tabs { css, open_tab }
+import ../page_helpers { open_with, run_plan, two_targets }
+
+with test_tabs
+
+test "each vessel is labeled with the strength and volume that her plan leaves in it" {
+  tab = open_with(two_targets)
+  expect tab.texts(css(".working .strength")) == ["500 µg/mL", "empty"]
+  expect tab.texts(css(".wanted .strength")) == ["50 µg/mL", "5 µg/mL"]
+  run_plan(tab, [(20, 200), (30, 90)])
+  expect tab.texts(css(".working .strength")) == ["500 µg/mL", "≈45.45 µg/mL", "≈11.36 µg/mL"]
+  expect tab.texts(css(".working .held")) == ["30 µL", "190 µL", "120 µL"]
+  expect tab.texts(css(".transfer")) == ["20 µL", "30 µL"]
+}
+
+test "a tube takes the color and the level that her volumes give, right or wrong" {
+  tab = open_tab("/")
+  (tube, target) = (".working .inside-tube .liquid", ".wanted .liquid")
+  run_plan(tab, [(20, 180)])
+  expect tab.attribute(css("{tube} rect:first-child"), "fill") == "rgb(130 188 236)"
+  expect tab.attribute(css("{target} rect:first-child"), "fill") == "rgb(130 188 236)"
+
+  // Two fifths of the tube is the cone's 48 units and 24 more, up from 164.
+  expect tab.attribute(css(tube), "style")?.contains("92px") == true
+
+  // At 1 in 5, the light is 236 × e^-1.2, 244 × e^-0.52 and 249 × e^-0.11.
+  run_plan(tab, [(20, 80)])
+  expect tab.attribute(css("{tube} rect:first-child"), "fill") == "rgb(71 145 223)"
+  expect tab.attribute(css(tube), "style")?.contains("112px") == true
+}
+
+test "editing a step empties its tube, and gives the source its liquid back" {
+  tab = open_with(two_targets)
+  run_plan(tab, [(20, 180), (20, 180)])
+  tab.type("Water in tube B", "100")
+  expect tab.texts(css(".working .strength")) == ["500 µg/mL", "50 µg/mL", "empty"]
+  expect tab.texts(css(".working .held")) == ["30 µL", "200 µL"]
+}
+
+test "tubes stay empty from the step that asks for more than its source has" {
+  tab = open_with(two_targets)
+  run_plan(tab, [(20, 80), (150, 150), (20, 20)])
+  expect tab.texts(css(".working .strength")) == ["500 µg/mL", "100 µg/mL", "empty", "empty"]
+  expect tab.texts(css(".faulty b")).has("Tube B")
+}
