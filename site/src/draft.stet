@@ -1,6 +1,6 @@
 // A plan as it's being typed, when any field may be blank or wrong.
 import json { Json }
-import ./plan { Plan, Step, Volume, max_tubes, max_volume, tenths_per_microliter }
+import ./plan { Plan, Step, Volume, max_tubes }
 
 pub data Row { source: Size = 0, transfer: Text = "", water: Text = "" }
 Row is Json

@@ -1,5 +1,7 @@
 // What the page has to say about the last run.
 import icons { Icon }
+import ../findings/finding { Finding }
+import ../notation
 import ../review { Review }
 import ../state
 
@@ -19,5 +21,19 @@ pub view Report(review: Review) {
     if state.is_edited_since_run {
       <p class="stale">"You’ve changed the plan since this run. Run it again to check it."</p>
     }
+    if review.is_accepted() {
+      <p class="delivered">
+        "You made {notation.listed(finding.deliveries(state.problem, review))}, within every limit."
+      </p>
+    }
+    for i, found in finding.findings(state.problem, review) key i { <FindingCard found={found}/> }
   </section>
+}
+
+view FindingCard(found: Finding) {
+  <article class="finding">
+    <h3>{found.heading}</h3>
+    <p class="detail">{found.detail}</p>
+    <p class="advice"><Icon name={icons.corner_down_right}/><span>{found.advice}</span></p>
+  </article>
 }

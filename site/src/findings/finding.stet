@@ -1,0 +1,57 @@
+// Puts a review into words, using the learner's own volumes.
+import ../factor { one_in }
+import ../judge
+import ../notation { vessel, volume }
+import ../outcome { Outcome }
+import ../plan
+import ../problem { Problem }
+import ../request { Target }
+import ../review { Review }
+import ./habits
+import ./limits
+import ./misses
+
+pub data Finding { heading: Text, detail: Text, advice: Text }
+
+pub fn findings(problem: Problem, review: Review) -> List<Finding> {
+  var found = List<Finding>()
+  for i, target in review.request.targets {
+    // One slip can spoil several targets. It's told once, for the weakest, which has gone furthest.
+    for finding in about_outcome(problem, review, target, review.outcomes[i]) {
+      found.retain(earlier => earlier.heading != finding.heading)
+      found.push(finding)
+    }
+  }
+
+  found + review.breaches.map(breach => limits.about_breach(review, breach))
+}
+
+fn about_outcome(
+  problem: Problem,
+  review: Review,
+  target: Target,
+  outcome: Outcome,
+) -> List<Finding> {
+  match outcome {
+    :met | :interrupted => []
+    :misread(found) => {
+      parts = found.as_parts.first().map(tube => habits.parts_for_total(review, found, tube))
+      added = found.added.first().map(tube => habits.added_factors(review, found, tube, target))
+      [parts, added].filter_map(it => it)
+    }
+    :drawn_down(tube) => [habits.drawn_down(review, tube, target)]
+    :too_little(tube) => [misses.too_little(review, tube, target)]
+    :missed(tube, culprit) => [misses.missed(problem, review, tube, culprit, target)]
+    :inherited(tube) => [misses.inherited(review, tube)]
+    :unattempted => [misses.unattempted(problem, target)]
+  }
+}
+
+// Says where each target ended up, for a plan that was accepted.
+pub fn deliveries(problem: Problem, review: Review) -> List<Text> {
+  review.request.targets.map(target => {
+    tubes = outcome.tubes_at(review.plan, target).filter(it => review.bench.vessels[it].left > 0)
+    amount = volume(judge.amount_at(review.bench, target))
+    "{amount} at {problem.strength_at(one_in(target.factor))} in {notation.listed(tubes.map(vessel))}"
+  })
+}

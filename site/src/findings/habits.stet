@@ -1,0 +1,58 @@
+// Words for the three mistakes that the page recognizes.
+import ../factor
+import ../misreading { Misreading }
+import ../notation { ratio, times, title, vessel, volume }
+import ../request { Target }
+import ../review { Review }
+import ./finding { Finding }
+import ./misses { step_needed }
+
+pub fn parts_for_total(review: Review, found: Misreading, tube: Size) -> Finding {
+  step = review.plan.step_for(tube)
+  (transfer, water) = (volume(step.transfer), volume(step.water))
+  meant = ratio(found.step_factor(review.plan, tube))
+  others = notation.listed(found.as_parts[1..].map(vessel))
+  Finding {
+    heading: "Parts confused with the total in {vessel(tube)}",
+    detail: "It looks as if you meant {transfer} with {water} of water to be {meant}. But the "
+      + "transfer is part of the total too, and {transfer} in {volume(step.total())} is "
+      + "{ratio(step.factor())}."
+      + (if others.is_empty() { "" } else { " The same happened in {others}." }),
+    advice: "For {meant}, {water} is the total, so the water is {water} − {transfer} = "
+      + "{volume(step.water - step.transfer)}.",
+  }
+}
+
+pub fn added_factors(review: Review, found: Misreading, tube: Size, target: Target) -> Finding {
+  start = found.expected_at(review.plan, review.plan.step_for(tube).source)
+  factors = [start] + found.added.map(it => found.step_factor(review.plan, it))
+  var product = factor.undiluted
+  for it in factors { product = product.times(it) }
+  Finding {
+    heading: "Factors added together in {vessel(tube)}",
+    detail: "It looks as if you added: {factors.map(times).join(" + ")} = "
+      + "{target.factor.with_commas()}. But {vessel(tube)} dilutes what is already diluted, so the "
+      + "factors multiply: {factors.map(times).join(" × ")} = {times(product)}.",
+    advice: step_needed(review, start, target),
+  }
+}
+
+// Gives "20 µL to tube B and 30 µL to tube C", for the transfers that were made from a vessel.
+pub fn gifts_from(review: Review, source: Size) -> Text {
+  made = review.plan.first(review.bench.tubes_made())
+  takers = made.tubes().filter(tube => made.step_for(tube).source == source)
+  notation.listed(takers.map(tube => "{volume(made.step_for(tube).transfer)} to {vessel(tube)}"))
+}
+
+pub fn drawn_down(review: Review, tube: Size, target: Target) -> Finding {
+  held = review.bench.vessels[tube]
+  given = held.filled - held.left
+  Finding {
+    heading: "Liquid forgotten after a transfer from {vessel(tube)}",
+    detail: "{title(tube)} has the right strength. You made {volume(held.filled)}, but it then gave "
+      + "{gifts_from(review, tube)}. That leaves {volume(held.left)}, and "
+      + "{volume(target.amount)} is needed.",
+    advice: "Make enough to keep and to pass on: at least {volume(target.amount)} + "
+      + "{volume(given)} = {volume(target.amount + given)}.",
+  }
+}

@@ -1,0 +1,51 @@
+// Words for a step that the equipment can't carry out.
+import ../notation { title, vessel, volume }
+import ../plan { stock }
+import ../review { Breach, Review }
+import ./finding { Finding }
+import ./habits { gifts_from }
+
+pub fn about_breach(review: Review, breach: Breach) -> Finding {
+  (kit, step, name) = (review.request.kit, review.plan.step_for(breach.tube), vessel(breach.tube))
+  too_small = "is less than the pipette’s {volume(kit.pipette_min)} minimum."
+  scale_up = "Scale up both volumes. If they no longer fit, get there in two steps."
+  match breach.limit {
+    :transfer_too_small => Finding {
+      heading: "The transfer into {name} is too small",
+      detail: "{volume(step.transfer)} {too_small}",
+      advice: scale_up,
+    }
+    :water_too_small => Finding {
+      heading: "The water for {name} is too little to measure",
+      detail: "{volume(step.water)} {too_small}",
+      advice: "Scale up both volumes, or share the dilution more evenly between the tubes.",
+    }
+    :overflows => Finding {
+      heading: "{title(breach.tube)} overflows",
+      detail: "{volume(step.transfer)} + {volume(step.water)} = {volume(step.total())}, and a tube "
+        + "holds {volume(kit.capacity)}.",
+      advice: "Scale down both volumes. If the pipette can’t go that low, get there in two steps.",
+    }
+    :source_runs_dry => runs_dry(review, breach)
+  }
+}
+
+fn runs_dry(review: Review, breach: Breach) -> Finding {
+  step = review.plan.step_for(breach.tube)
+  (source, held) = (vessel(step.source), review.bench.vessels[step.source])
+  asks = "{title(breach.tube)} asks for {volume(step.transfer)}, but {source}"
+  advice = if step.source == stock {
+    "That’s all the stock there is. Take less, or draw on a tube that you’ve already made."
+  } else {
+    "Make at least {volume(held.filled - held.left + step.transfer)} in {source}, or take less."
+  }
+
+  if not review.forgot_earlier_draw(breach) {
+    detail = "{asks} has only {volume(held.left)}, so the run stopped there."
+    return Finding { heading: "There isn’t enough in {source}", detail, advice }
+  }
+
+  detail = "{asks} has already given {gifts_from(review, step.source)}. That leaves "
+    + "{volume(held.left)} of its {volume(held.filled)}, so the run stopped there."
+  Finding { heading: "Liquid forgotten after a transfer from {source}", detail, advice }
+}

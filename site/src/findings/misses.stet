@@ -1,0 +1,82 @@
+// Words for a target that was missed, where no known habit explains it.
+import ../factor { Factor, one_in }
+import ../judge
+import ../notation { ratio, times, title, vessel, volume }
+import ../problem { Problem }
+import ../request { Target }
+import ../review { Review }
+import ./finding { Finding }
+
+// A miss this small is probably a rounded volume.
+const near_miss = 0.01
+
+pub fn too_little(review: Review, tube: Size, target: Target) -> Finding {
+  have = judge.amount_at(review.bench, target)
+  enough = review.bench.vessels[tube].filled + target.amount - have
+  Finding {
+    heading: "Too little in {vessel(tube)}",
+    detail: "The strength is right, but you end with {volume(have)} of it, and "
+      + "{volume(target.amount)} is needed.",
+    advice: "Scale up the transfer and the water together, to make at least {volume(enough)}.",
+  }
+}
+
+pub fn missed(
+  problem: Problem,
+  review: Review,
+  tube: Size,
+  culprit: Size,
+  target: Target,
+) -> Finding {
+  step = review.plan.step_for(culprit)
+  (reached, wanted) = (review.plan.factor_of(culprit), one_in(target.factor))
+  fault = if reached.is_weaker_than(target.factor) { "too weak" } else { "too strong" }
+  remark = if (reached.approximate() / wanted.approximate() - 1.0).abs() < near_miss {
+    " It’s very close, but it has to be exact, so choose volumes that need no rounding."
+  } else if culprit != tube {
+    " No later tube can make it stronger."
+  } else {
+    ""
+  }
+
+  Finding {
+    heading: "{title(culprit)} is {fault} for {problem.strength_at(wanted)}",
+    detail: "{volume(step.transfer)} from {vessel(step.source)} in a total of "
+      + "{volume(step.total())} is a factor of {times(step.factor())}. That brings it to "
+      + "{ratio(reached)}, and the target is {ratio(wanted)}.{remark}",
+    advice: step_needed(review, review.plan.factor_of(step.source), target),
+  }
+}
+
+pub fn inherited(review: Review, tube: Size) -> Finding {
+  step = review.plan.step_for(tube)
+  Finding {
+    heading: "{title(tube)} inherits the error",
+    detail: "Its own factor of {times(step.factor())} is right, but it draws on {vessel(step.source)}.",
+    advice: "Mend {vessel(step.source)}, and this strength will follow.",
+  }
+}
+
+pub fn unattempted(problem: Problem, target: Target) -> Finding {
+  wanted = one_in(target.factor)
+  Finding {
+    heading: "No tube makes {problem.strength_at(wanted)}",
+    detail: "Each strength needs a tube of its own, and this one is {ratio(wanted)}.",
+    advice: "Add a tube for it.",
+  }
+}
+
+// Says how much further there is to go from a strength, and whether one tube can do it.
+pub fn step_needed(review: Review, start: Factor, target: Target) -> Text {
+  kit = review.request.kit
+  needed = Factor { whole: start.part * target.factor, part: start.whole }
+  sum = if start.is_one_in(1) {
+    "From full strength, the factor to make is {times(needed)}."
+  } else {
+    "From {ratio(start)}, the factor still to make is {target.factor.with_commas()} ÷ "
+      + "{times(start)} = {times(needed)}."
+  }
+
+  if needed.whole * kit.pipette_min <= needed.part * kit.capacity { return sum }
+  "{sum} That’s more than one tube can do, so split it into steps."
+}

@@ -1,0 +1,110 @@
+import test_tabs { BrowserTab, css, open_tab }
+import ../page_helpers { open_with, run_plan, two_steps, two_targets }
+
+with test_tabs
+
+fn headings(tab: BrowserTab) -> List<Text> { tab.texts(css(".finding h3")) }
+
+fn words(tab: BrowserTab) -> List<Text> { tab.texts(css(".finding .detail, .finding .advice")) }
+
+test "parts taken for totals are explained in her own volumes" {
+  tab = open_tab("/")
+  run_plan(tab, [(25, 250)])
+  expect headings(tab) == ["Parts confused with the total in tube A"]
+  expect words(tab) == [
+    "It looks as if you meant 25 µL with 250 µL of water to be 1 in 10. But the transfer is part "
+      + "of the total too, and 25 µL in 275 µL is 1 in 11.",
+    "For 1 in 10, 250 µL is the total, so the water is 250 µL − 25 µL = 225 µL.",
+  ]
+}
+
+test "a habit that spoils two targets is told once" {
+  tab = open_with(two_targets)
+  run_plan(tab, [(25, 250), (20, 200)])
+  expect headings(tab) == ["Parts confused with the total in tube A"]
+  expect words(tab)[0].ends_with("The same happened in tube B.")
+}
+
+test "added factors are explained in her own volumes" {
+  tab = open_with(two_steps)
+  run_plan(tab, [(20, 300), (20, 460)])
+  expect headings(tab) == ["Factors added together in tube B"]
+  expect words(tab) == [
+    "It looks as if you added: 16 + 24 = 40. But tube B dilutes what is already diluted, so the "
+      + "factors multiply: 16 × 24 = 384.",
+    "From 1 in 16, the factor still to make is 40 ÷ 16 = 2.5.",
+  ]
+}
+
+test "forgotten liquid is explained in her own volumes, and following the advice works" {
+  tab = open_with(two_targets)
+  run_plan(tab, [(21, 189), (30, 270)])
+  expect headings(tab) == ["Liquid forgotten after a transfer from tube A"]
+  expect words(tab) == [
+    "Tube A has the right strength. You made 210 µL, but it then gave 30 µL to tube B. That leaves "
+      + "180 µL, and 200 µL is needed.",
+    "Make enough to keep and to pass on: at least 200 µL + 30 µL = 230 µL.",
+  ]
+
+  run_plan(tab, [(23, 207), (30, 270)])
+  expect headings(tab) == []
+  expect tab.texts(css(".delivered")) == [
+    "You made 200 µL at 50 µg/mL in tube A and 300 µL at 5 µg/mL in tube B, within every limit.",
+  ]
+}
+
+test "a miss with no known habit is traced to its tube" {
+  tab = open_with(two_steps)
+  run_plan(tab, [(20, 80), (50, 250)])
+  expect headings(tab) == ["Tube B is too strong for 50 µg/mL"]
+  expect words(tab) == [
+    "50 µL from tube A in a total of 300 µL is a factor of 6. That brings it to 1 in 30, and the "
+      + "target is 1 in 40.",
+    "From 1 in 5, the factor still to make is 40 ÷ 5 = 8.",
+  ]
+}
+
+test "a near miss, a missing tube and an inherited error each get their own words" {
+  tab = open_with(two_targets)
+  run_plan(tab, [(30, 271)])
+  expect headings(tab) == ["Tube A is too weak for 50 µg/mL", "No tube makes 5 µg/mL"]
+  expect words(tab)[0].contains("≈1 in 10.03, and the target is 1 in 10. It’s very close")
+  run_plan(tab, [(30, 210), (20, 180)])
+  expect headings(tab) == ["Tube A is too strong for 50 µg/mL", "Tube B inherits the error"]
+}
+
+test "too little of the right strength says how much to make" {
+  tab = open_with(two_steps)
+  run_plan(tab, [(20, 180), (30, 90)])
+  expect words(tab) == [
+    "The strength is right, but you end with 120 µL of it, and 200 µL is needed.",
+    "Scale up the transfer and the water together, to make at least 200 µL.",
+  ]
+}
+
+test "the right strength is still refused if the equipment can't make it" {
+  tab = open_with(two_steps)
+  run_plan(tab, [(5, 195)])
+  expect words(tab)[0] == "5 µL is less than the pipette’s 20 µL minimum."
+  run_plan(tab, [(20, 780)])
+  expect words(tab)[0] == "20 µL + 780 µL = 800 µL, and a tube holds 500 µL."
+  run_plan(tab, [(40, 360), (50, 150)])
+  expect words(tab)[0]
+    == "Tube A asks for 40 µL, but the stock has only 30 µL, so the run stopped there."
+  expect headings(tab).size == 1 and tab.is_visible("Not there yet")
+}
+
+test "drawing the same liquid twice is forgotten liquid too" {
+  tab = open_with(two_targets)
+  run_plan(tab, [(20, 80), (110, 110), (20, 380)])
+  tab.type("Transfer into tube B", "100")
+  tab.type("Water in tube B", "100")
+  tab.type("Source of tube C", "Tube A")
+  run_plan(tab, [])
+  expect headings(tab) == ["Liquid forgotten after a transfer from tube A"]
+  expect words(tab) == [
+    "Tube C asks for 20 µL, but tube A has already given 100 µL to tube B. That leaves 0 µL of its "
+      + "100 µL, so the run stopped there.",
+    "Make at least 120 µL in tube A, or take less.",
+  ]
+}
