@@ -69,11 +69,14 @@ fn candidates(chain: List<Size>) -> List<Misreading> {
   found
 }
 
-// Finds a misreading by which the tube would be 1 in `target`.
-pub fn explain(plan: Plan, tube: Size, target: Int) -> Misreading? {
+// Finds a misreading by which the tube would be 1 in `target`. It never puts a slip in one of the
+// `trusted` tubes, which came out as she meant them to.
+pub fn explain(plan: Plan, tube: Size, target: Int, trusted: [Size] = []) -> Misreading? {
   claim if result is some(found) { found.expected_at(plan, tube).is_one_in(target) }
 
   candidates(plan.chain_to(tube)).first_where(candidate => {
-    candidate.is_plausible(plan) and candidate.expected_at(plan, tube).is_one_in(target)
+    candidate.is_plausible(plan)
+      and not candidate.slipped_tubes().any(slipped => trusted.has(slipped))
+      and candidate.expected_at(plan, tube).is_one_in(target)
   })
 }

@@ -43,8 +43,10 @@ pub fn outcome_of(request: Request, plan: Plan, bench: Bench, target: Target) ->
 fn wrong_strength(request: Request, plan: Plan, target: Target) -> Outcome {
   claim result is :misread(_) | :inherited(_) | :missed(_, _) | :unattempted
 
+  trusted = request.targets.flat_map(it => tubes_at(plan, it)).flat_map(it => plan.chain_to(it))
   for tube in spare_tubes(request, plan).reversed() {
-    if misreading.explain(plan, tube, target.factor) is some(found) { return :misread(found) }
+    explanation = misreading.explain(plan, tube, target.factor, trusted: trusted)
+    if explanation is some(found) { return :misread(found) }
   }
 
   tube = intended_tube(request, plan, target) else return :unattempted

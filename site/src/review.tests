@@ -14,6 +14,12 @@ test "parts taken for totals are blamed on the tube where it happened" {
   expect found.slips() == [:parts] and found.faulty_tubes() == [1]
 }
 
+test "a tube that hits its own target isn't blamed for the next" {
+  // Taking either tube's parts for its total would give 3 × 4, but the first was meant as 1 in 4.
+  found = review([(4, 100), (12, 100)], [(0, 50, 150), (1, 50, 150)])
+  expect found.slips() == [:parts] and found.faulty_tubes() == [2]
+}
+
 test "a habit is recognized even when it also overflows the tube" {
   found = review([(25, 500)], [(0, 20, 500)])
   expect found.slips() == [:parts]
