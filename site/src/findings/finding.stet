@@ -10,8 +10,9 @@ import ../review { Review }
 import ./habits
 import ./limits
 import ./misses
+import ./picture { Picture }
 
-pub data Finding { heading: Text, detail: Text, advice: Text }
+pub data Finding { heading: Text, detail: Text, advice: Text, picture: Picture? = none }
 
 pub fn findings(problem: Problem, review: Review) -> List<Finding> {
   var found = List<Finding>()

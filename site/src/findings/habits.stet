@@ -6,6 +6,7 @@ import ../request { Target }
 import ../review { Review }
 import ./finding { Finding }
 import ./misses { step_needed }
+import ./picture
 
 pub fn parts_for_total(review: Review, found: Misreading, tube: Size) -> Finding {
   step = review.plan.step_for(tube)
@@ -20,6 +21,7 @@ pub fn parts_for_total(review: Review, found: Misreading, tube: Size) -> Finding
       + (if others.is_empty() { "" } else { " The same happened in {others}." }),
     advice: "For {meant}, {water} is the total, so the water is {water} − {transfer} = "
       + "{volume(step.water - step.transfer)}.",
+    picture: picture.of_parts(step),
   }
 }
 
@@ -34,6 +36,7 @@ pub fn added_factors(review: Review, found: Misreading, tube: Size, target: Targ
       + "{target.factor.with_commas()}. But {vessel(tube)} dilutes what is already diluted, so the "
       + "factors multiply: {factors.map(times).join(" × ")} = {times(product)}.",
     advice: step_needed(review, start, target),
+    picture: picture.of_factors(factors),
   }
 }
 
@@ -54,5 +57,6 @@ pub fn drawn_down(review: Review, tube: Size, target: Target) -> Finding {
       + "{volume(target.amount)} is needed.",
     advice: "Make enough to keep and to pass on: at least {volume(target.amount)} + "
       + "{volume(given)} = {volume(target.amount + given)}.",
+    picture: picture.of_leftover(target.amount, held.filled, held.left),
   }
 }

@@ -4,6 +4,7 @@ import ../plan { stock }
 import ../review { Breach, Review }
 import ./finding { Finding }
 import ./habits { gifts_from }
+import ./picture
 
 pub fn about_breach(review: Review, breach: Breach) -> Finding {
   (kit, step, name) = (review.request.kit, review.plan.step_for(breach.tube), vessel(breach.tube))
@@ -47,5 +48,10 @@ fn runs_dry(review: Review, breach: Breach) -> Finding {
 
   detail = "{asks} has already given {gifts_from(review, step.source)}. That leaves "
     + "{volume(held.left)} of its {volume(held.filled)}, so the run stopped there."
-  Finding { heading: "Liquid forgotten after a transfer from {source}", detail, advice }
+  Finding {
+    heading: "Liquid forgotten after a transfer from {source}",
+    detail,
+    advice,
+    picture: picture.of_leftover(step.transfer, held.filled, held.left),
+  }
 }

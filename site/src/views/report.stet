@@ -1,9 +1,11 @@
 // What the page has to say about the last run.
 import icons { Icon }
+import ../factor { one_in }
 import ../findings/finding { Finding }
 import ../notation
 import ../review { Review }
 import ../state
+import ./bars { Bars }
 
 pub view Report(review: Review) {
   <section class="panel report" aria-label="Result">
@@ -34,6 +36,9 @@ view FindingCard(found: Finding) {
   <article class="finding">
     <h3>{found.heading}</h3>
     <p class="detail">{found.detail}</p>
+    if found.picture is some(picture) {
+      <Bars picture={picture} color={state.problem.color_at(one_in(2))}/>
+    }
     <p class="advice"><Icon name={icons.corner_down_right}/><span>{found.advice}</span></p>
   </article>
 }

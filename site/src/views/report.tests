@@ -16,6 +16,8 @@ test "parts taken for totals are explained in her own volumes" {
       + "of the total too, and 25 µL in 275 µL is 1 in 11.",
     "For 1 in 10, 250 µL is the total, so the water is 250 µL − 25 µL = 225 µL.",
   ]
+
+  expect tab.texts(css(".bars .reading")) == ["1 in 10", "1 in 11"]
 }
 
 test "a habit that spoils two targets is told once" {
@@ -34,6 +36,8 @@ test "added factors are explained in her own volumes" {
       + "factors multiply: 16 × 24 = 384.",
     "From 1 in 16, the factor still to make is 40 ÷ 16 = 2.5.",
   ]
+
+  expect tab.texts(css(".bars .reading")) == ["16 + 24 = 40", "16 × 24 = 384"]
 }
 
 test "forgotten liquid is explained in her own volumes, and following the advice works" {
@@ -46,6 +50,7 @@ test "forgotten liquid is explained in her own volumes, and following the advice
     "Make enough to keep and to pass on: at least 200 µL + 30 µL = 230 µL.",
   ]
 
+  expect tab.texts(css(".bars .reading")) == ["200 µL", "210 − 30 = 180 µL"]
   run_plan(tab, [(23, 207), (30, 270)])
   expect headings(tab) == []
   expect tab.texts(css(".delivered")) == [
