@@ -1,4 +1,5 @@
 import ./state
+import ./views/ledger_table { LedgerTable }
 import ./views/plan_form { PlanForm }
 import ./views/rack { Rack }
 import ./views/report { Report }
@@ -16,7 +17,10 @@ view Page() {
       </div>
       <div class="column">
         <Rack problem={state.problem} scene={state.rack} faulty_tubes={state.faulty_tubes}/>
-        if state.review is some(review) { <Report review={review}/> }
+        if state.review is some(review) {
+          <Report review={review}/>
+          <LedgerTable problem={state.problem} review={review}/>
+        }
       </div>
     </main>
   </div>
