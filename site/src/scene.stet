@@ -1,6 +1,7 @@
 // What stands in the rack at one moment.
 import ./bench
 import ./factor { Factor }
+import ./notation { vessel, volume }
 import ./plan { Plan, Step, Volume }
 
 // The factor is none if there's no dye in it.
@@ -8,8 +9,11 @@ pub data Liquid { volume: Int, factor: Factor? }
 
 pub const nothing = Liquid { volume: 0, factor: none }
 
+// The pipette stands at a vessel, and `load` is the liquid that it's moving.
+pub data Pipette { vessel: Size, is_lowered: Bool, is_full: Bool, load: Factor }
+
 // There's a liquid for the stock and for each tube, and a step for each transfer that's been made.
-pub data Scene { liquids: List<Liquid>, steps: List<Step> }
+pub data Scene { liquids: List<Liquid>, steps: List<Step>, pipette: Pipette? = none }
 
 // The rack once the plan has gone as far as it can. Any further tubes stand empty.
 pub fn after(stock_volume: Volume, plan: Plan, tubes: Size) -> Scene {
@@ -17,4 +21,40 @@ pub fn after(stock_volume: Volume, plan: Plan, tubes: Size) -> Scene {
   var liquids = finished.vessels.map(it => Liquid { volume: it.left, factor: it.factor })
   while liquids.size <= tubes { liquids.push(nothing) }
   Scene { liquids, steps: plan.steps[..finished.tubes_made()] }
+}
+
+// Each tube is made in these four movements.
+pub table Phase | duration: Duration {
+  watering      | 480ms
+  drawing       | 520ms
+  carrying      | 480ms
+  mixing        | 620ms
+}
+
+pub data Frame { plan: Plan, tube: Size, phase: Phase }
+
+// The rack partway through making a tube.
+pub fn Frame.scene(self, stock_volume: Volume, tubes: Size) -> Scene {
+  step = @plan.step_for(@tube)
+  var scene =
+    after(stock_volume, @plan.first(if @phase == :mixing { @tube } else { @tube - 1 }), tubes)
+  is_full = @phase is :drawing | :carrying
+  if @phase != :mixing {
+    scene.liquids[@tube] = Liquid { volume: step.water, factor: none }
+  }
+
+  if is_full { scene.liquids[step.source].volume -= step.transfer }
+  scene.pipette = Pipette {
+    vessel: if @phase is :watering | :drawing { step.source } else { @tube },
+    is_lowered: @phase is :drawing | :mixing,
+    is_full,
+    load: @plan.factor_of(step.source),
+  }
+
+  scene
+}
+
+pub fn Frame.caption(self) -> Text {
+  step = @plan.step_for(@tube)
+  "{notation.title(@tube)}: {volume(step.water)} of water, and {volume(step.transfer)} from {vessel(step.source)}"
 }

@@ -25,16 +25,22 @@ fn stretches(dye: F64, water: F64, unnoticed: F64) -> List<Stretch> {
 }
 
 // Both bars are one part of dye, made up to a factor.
-fn two_factors(meant: Factor, made: Factor, unit: F64, readings: (Text, Text)) -> Picture {
+fn two_factors(
+  meant: Factor,
+  made: Factor,
+  unit: F64,
+  labels: (Text, Text),
+  readings: (Text, Text),
+) -> Picture {
   water = min(meant.approximate(), made.approximate()) - 1.0
   extra = made.approximate() - meant.approximate()
   bars: List<Bar> = [
     Bar {
-      label: "Meant",
+      label: labels.0,
       stretches: stretches(1.0, meant.approximate() - 1.0, 0.0),
       reading: readings.0,
     },
-    Bar { label: "Made", stretches: stretches(1.0, water, extra), reading: readings.1 },
+    Bar { label: labels.1, stretches: stretches(1.0, water, extra), reading: readings.1 },
   ]
 
   Picture { bars, unit }
@@ -42,7 +48,7 @@ fn two_factors(meant: Factor, made: Factor, unit: F64, readings: (Text, Text)) -
 
 pub fn of_parts(step: Step) -> Picture {
   meant = Factor { whole: step.water, part: step.transfer }
-  two_factors(meant, step.factor(), 1.0, (ratio(meant), ratio(step.factor())))
+  two_factors(meant, step.factor(), 1.0, ("Meant", "Made"), (ratio(meant), ratio(step.factor())))
 }
 
 pub fn of_factors(factors: [Factor]) -> Picture {
@@ -50,7 +56,7 @@ pub fn of_factors(factors: [Factor]) -> Picture {
   for factor in factors[1..] { (sum, product) = (sum.plus(factor), product.times(factor)) }
   terms = factors.map(times)
   readings = ("{terms.join(" + ")} = {times(sum)}", "{terms.join(" × ")} = {times(product)}")
-  two_factors(sum, product, factors[0].approximate(), readings)
+  two_factors(sum, product, factors[0].approximate(), ("Added", "Multiplied"), readings)
 }
 
 pub fn of_leftover(needed: Int, filled: Int, left: Int) -> Picture {

@@ -10,8 +10,8 @@
 .inside-tube { clip-path: path("M13 16V116L29 161.5Q32 166.5 35 161.5L51 116V16Z") view-box }
 .inside-vial { clip-path: path("M7 90V157Q7 164 14 164H50Q57 164 57 157V90Z") view-box }
 
-.liquid { transition: translate 0.4s ease-in-out }
-.liquid rect { transition: fill 0.5s ease-out }
+.liquid { transition: translate 0.3s 0.18s ease-in-out }
+.liquid rect { transition: fill 0.4s 0.18s ease-out }
 
 @media (prefers-reduced-motion: reduce) {
   .liquid, .liquid rect { transition: none }

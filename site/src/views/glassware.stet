@@ -18,7 +18,7 @@ pub fn tube_level(share: F64) -> F64 {
 expect tube_level(0.0) == 0.0 and tube_level(0.02) == 24.0 and tube_level(1.0) == 132.0
 
 pub view Tube(share: F64, color: Color) {
-  <svg class="glassware" viewBox="0 0 64 170" aria-hidden="true">
+  <svg class="glassware" viewBox="0 0 64 170" preserveAspectRatio="none" aria-hidden="true">
     <path class="glass" d="M12 16V116L28 162Q32 169 36 162L52 116V16Z"/>
     <g class="inside-tube"><Fill top={tube_bottom - tube_level(share)} color={color}/></g>
     for quarter in 1..=4 {
@@ -32,7 +32,7 @@ pub view Tube(share: F64, color: Color) {
 }
 
 pub view Vial(share: F64, color: Color) {
-  <svg class="glassware" viewBox="0 0 64 170" aria-hidden="true">
+  <svg class="glassware" viewBox="0 0 64 170" preserveAspectRatio="none" aria-hidden="true">
     <path
       class="glass"
       d="M21 66V80Q6 84 6 98V158Q6 166 14 166H50Q58 166 58 158V98Q58 84 43 80V66Z"

@@ -25,3 +25,12 @@
 
 .faulty .letter { background: var(--warning-soft); color: var(--warning); box-shadow: 0 0 0 2px var(--warning-mark) }
 .typo { grid-column: 2 / -1; color: var(--destructive); font-size: 0.85rem }
+
+@media (width < 560px) {
+  .step { grid-template-columns: 30px minmax(0, 1fr) 104px minmax(0, 1fr) 32px; column-gap: 5px }
+  .unit { display: none }
+}
+
+@media (width >= 560px) {
+  .heading-unit { display: none }
+}

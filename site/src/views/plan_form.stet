@@ -19,6 +19,7 @@ pub view PlanForm() {
 
     @checked_rows = 0
     state.run_plan()
+    Window.scroll_into_view("rack")
   }
 
   fn add_tube() {
@@ -35,7 +36,7 @@ pub view PlanForm() {
   <form class="panel plan" aria-labelledby="plan-title" on.submit={run()}>
     <h2 id="plan-title">"Your plan"</h2>
     <div class="step headings" aria-hidden="true">
-      <span>"Tube"</span><span>"Take"</span><span>"From"</span><span>"Add water"</span>
+      <span>"Tube"</span><span>"Take"<Unit/></span><span>"From"</span><span>"Water"<Unit/></span>
     </div>
     for i, row in state.draft.rows key i {
       <StepRow
@@ -56,6 +57,9 @@ pub view PlanForm() {
     </div>
   </form>
 }
+
+// A phone has no room for the unit in each field, so there it goes in the heading.
+view Unit() { <span class="heading-unit">", µL"</span> }
 
 view StepRow(tube: Size, row: Row, shows_typos: Bool, is_faulty: Bool, on.remove) {
   live name = notation.vessel(tube)
@@ -116,6 +120,6 @@ view VolumeField(id: HtmlName, label: Str, text: Text, typo: Typo?, on.type: Tex
       value={text}
       on.input={on.type(value)}
     />
-    <span>"µL"</span>
+    <span class="unit">"µL"</span>
   </div>
 }

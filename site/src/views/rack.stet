@@ -6,12 +6,14 @@ import ../plan { Step, stock }
 import ../problem { Problem }
 import ../scene { Liquid, Scene }
 import ./glassware { Tube, Vial }
+import ./pipette { Pipette }
 
 pub view Rack(problem: Problem, scene: Scene, faulty_tubes: [Size]) {
   live targets = problem.request.targets
   live count = scene.liquids.size
 
   <section
+    id="rack"
     class="panel light rack"
     class.crowded={@count + @targets.size > 5}
     aria-label="The rack"
@@ -25,6 +27,14 @@ pub view Rack(problem: Problem, scene: Scene, faulty_tubes: [Size]) {
           liquid={liquid}
           is_stock={i == stock}
           is_faulty={faulty_tubes.has(i)}
+        />
+      }
+      if scene.pipette is some(pipette) {
+        <Pipette
+          across={middle_of(pipette.vessel, @count)}
+          is_lowered={pipette.is_lowered}
+          is_full={pipette.is_full}
+          color={problem.color_at(pipette.load)}
         />
       }
     </div>
