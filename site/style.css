@@ -37,8 +37,6 @@ main { display: grid; grid-template-columns: 450px minmax(0, 1fr); gap: 16px; al
 
 .panel h2 { font-size: 1.3rem }
 
-.playing { display: flex; flex-wrap: wrap; align-items: center; justify-content: space-between; padding-block: 14px }
-
 .eyebrow {
   color: var(--muted-foreground);
   font-size: 0.75rem;

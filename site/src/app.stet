@@ -1,12 +1,9 @@
-import icons { Icon }
 import ./playback
-import ./scene { Frame }
 import ./state
-import ./views/ledger_table { LedgerTable }
 import ./views/plan_form { PlanForm }
 import ./views/rack { Rack }
-import ./views/report { Report }
 import ./views/request_card { RequestCard }
+import ./views/results { Results }
 
 view Page() {
   live announcement = match state.review {
@@ -26,24 +23,15 @@ view Page() {
         <PlanForm key={state.ticket.seed}/>
       </div>
       <div class="column">
-        <Rack problem={state.problem} scene={state.rack} faulty_tubes={state.faulty_tubes}/>
-        if playback.frame is some(frame) {
-          <Playing frame={frame}/>
-        } else if state.review is some(review) {
-          <Report review={review}/>
-          <LedgerTable problem={state.problem} review={review}/>
-        }
+        <Rack
+          problem={state.problem}
+          scene={state.rack}
+          faulty_tubes={if state.showing == :her_plan { state.faulty_tubes } else { [] }}
+          label={state.showing.title}
+        />
+        if state.review is some(review) { <Results review={review}/> }
       </div>
     </main>
     <p class="sr-only" role="status">{@announcement}</p>
-  </div>
-}
-
-view Playing(frame: Frame) {
-  <div class="panel playing">
-    <p>{frame.caption()}</p>
-    <button class="ghost" on.click={playback.stop()}>
-      "Skip to the result"<Icon name={icons.fast_forward}/>
-    </button>
   </div>
 }

@@ -8,7 +8,15 @@ import ./review { Review }
 import ./scene
 import ./session { Session }
 
-live saved = storage.slot("dilution-ladder", Session {}, on.outside_change: playback.stop())
+pub table Showing | title: Str {
+  her_plan        | "Your plan"
+  working_plan    | "A working plan"
+}
+
+live saved = storage.slot("dilution-ladder", Session {}, on.outside_change: return_to_her_plan())
+
+// Which plan is on the rack.
+pub var showing = Showing.her_plan
 
 pub live ticket = @saved.value.ticket
 pub live draft = @saved.value.draft
@@ -17,6 +25,7 @@ live last_run = @saved.value.last_run
 
 pub live problem = Problem(@ticket)
 pub live review = @last_run.map(plan => Review(@problem.request, plan))
+pub live working_review = Review(@problem.request, @problem.working_plan)
 pub live is_edited_since_run = @last_run is not none and @draft.plan() != @last_run
 
 pub live faulty_tubes = if @is_edited_since_run or playback.frame is not none {
@@ -34,11 +43,16 @@ live standing_plan = if @last_run is some(ran) {
 }
 
 pub live rack = {
-  (stock_volume, tubes) = (@problem.request.kit.stock_volume, @draft.rows.size)
+  stock_volume = @problem.request.kit.stock_volume
+  (plan, tubes) = match @showing {
+    :her_plan => (@standing_plan, @draft.rows.size)
+    :working_plan => (@problem.working_plan, @problem.working_plan.steps.size)
+  }
+
   if playback.frame is some(frame) {
     frame.scene(stock_volume, max(tubes, frame.plan.steps.size))
   } else {
-    scene.after(stock_volume, @standing_plan, tubes)
+    scene.after(stock_volume, plan, tubes)
   }
 }
 
@@ -59,6 +73,7 @@ pub fn remove_tube(tube: Size) {
 
 // The run is saved before it's played, so nothing depends on the playing being finished.
 pub fn run_plan() {
+  return_to_her_plan()
   standing = @standing_plan.steps.size
   @saved.change(it => it.run())
   ran = @review else return
@@ -68,8 +83,21 @@ pub fn run_plan() {
   playback.play(ran.plan, if standing < made { standing + 1 } else { 1 }, made)
 }
 
-pub fn next_problem() {
+fn return_to_her_plan() {
   playback.stop()
+  @showing = :her_plan
+}
+
+pub fn show(choice: Showing) {
+  return_to_her_plan()
+  if choice == :working_plan {
+    @showing = :working_plan
+    playback.play(@problem.working_plan, 1, @problem.working_plan.steps.size)
+  }
+}
+
+pub fn next_problem() {
+  return_to_her_plan()
   seed = u32(Random.below(1 << 32))
   @saved.change(it => it.move_on(it.progress.next_skill(), seed))
 }

@@ -2,6 +2,7 @@
 .rack {
   --headroom: 92px;
   --glass-height: 170px;
+  position: relative;
   display: flex;
   gap: 0;
   padding: 0;
@@ -9,6 +10,8 @@
   color: #1b2530;
   background: radial-gradient(ellipse at 45% 45%, #fff 45%, #edf2f6);
 }
+
+.eyebrow { position: absolute; top: 12px; left: 16px; color: #566370 }
 
 .working, .wanted {
   position: relative;

@@ -8,7 +8,7 @@ import ../scene { Liquid, Scene }
 import ./glassware { Tube, Vial }
 import ./pipette { Pipette }
 
-pub view Rack(problem: Problem, scene: Scene, faulty_tubes: [Size]) {
+pub view Rack(problem: Problem, scene: Scene, faulty_tubes: [Size], label: Str) {
   live targets = problem.request.targets
   live count = scene.liquids.size
 
@@ -18,6 +18,7 @@ pub view Rack(problem: Problem, scene: Scene, faulty_tubes: [Size]) {
     class.crowded={@count + @targets.size > 5}
     aria-label="The rack"
   >
+    <p class="eyebrow">{label}</p>
     <div class="working" style.flex-grow={@count}>
       for i, step in scene.steps key i { <Transfer step={step} tube={i + 1} count={@count}/> }
       for i, liquid in scene.liquids key i {

@@ -1,3 +1,5 @@
+.report { display: grid; gap: 16px }
+
 .verdict { display: flex; flex-wrap: wrap; align-items: center; gap: 10px }
 .verdict > :global(svg) { width: 26px; height: 26px; color: var(--warning) }
 .verdict.accepted > :global(svg) { color: var(--success) }

@@ -8,7 +8,7 @@ import ../state
 import ./bars { Bars }
 
 pub view Report(review: Review) {
-  <section class="panel report" aria-label="Result">
+  <section class="report" aria-label="Result">
     <header class="verdict" class.accepted={review.is_accepted()}>
       <Icon name={if review.is_accepted() { icons.circle_check } else { icons.search }}/>
       <h2>
