@@ -57,6 +57,8 @@ main { display: grid; grid-template-columns: 450px minmax(0, 1fr); gap: 16px; al
 
 @media (width < 980px) {
   main { grid-template-columns: minmax(0, 1fr) }
+  .column { display: contents }
+  .progress { order: 1 }
 }
 
 @media (width < 560px) {

@@ -1,13 +1,17 @@
-import ./playback
+import widgets/dialog
 import ./state
 import ./views/plan_form { PlanForm }
+import ./views/progress_panel { ProgressPanel }
 import ./views/rack { Rack }
 import ./views/request_card { RequestCard }
 import ./views/results { Results }
 
+// Progress is only ever erased after she has said yes.
+claim before state.erase_progress() { dialog.confirm returned true }
+
 view Page() {
   live announcement = match state.review {
-    some(_) if playback.frame is not none => "Running the plan."
+    some(_) if state.is_running => "Running the plan."
     some(review) if review.is_accepted() => "The plan was accepted."
     some(_) => "The plan wasn’t accepted. The reasons are under Result."
     none => ""
@@ -21,6 +25,7 @@ view Page() {
       <div class="column">
         <RequestCard/>
         <PlanForm key={state.ticket.seed}/>
+        <ProgressPanel/>
       </div>
       <div class="column">
         <Rack
@@ -32,6 +37,7 @@ view Page() {
         if state.review is some(review) { <Results review={review}/> }
       </div>
     </main>
+    <dialog.ConfirmDialog/>
     <p class="sr-only" role="status">{@announcement}</p>
   </div>
 }

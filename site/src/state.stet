@@ -7,6 +7,7 @@ import ./problem { Problem }
 import ./review { Review }
 import ./scene
 import ./session { Session }
+import ./skill { Skill }
 
 pub table Showing | title: Str {
   her_plan        | "Your plan"
@@ -20,8 +21,14 @@ pub var showing = Showing.her_plan
 
 pub live ticket = @saved.value.ticket
 pub live draft = @saved.value.draft
-pub live stage = @saved.value.stage
+pub live has_unfinished_work = @saved.value.has_unfinished_work()
 live last_run = @saved.value.last_run
+
+// While a run plays, the score is shown as it was before, so as not to give the result away.
+var before_run = Session {}
+pub live is_running = playback.frame is not none and @showing == :her_plan
+pub live stage = if @is_running { @before_run.stage } else { @saved.value.stage }
+pub live progress = if @is_running { @before_run.progress } else { @saved.value.progress }
 
 pub live problem = Problem(@ticket)
 pub live review = @last_run.map(plan => Review(@problem.request, plan))
@@ -75,6 +82,7 @@ pub fn remove_tube(tube: Size) {
 pub fn run_plan() {
   return_to_her_plan()
   standing = @standing_plan.steps.size
+  @before_run = @saved.value
   @saved.change(it => it.run())
   ran = @review else return
   made = ran.bench.tubes_made()
@@ -96,8 +104,14 @@ pub fn show(choice: Showing) {
   }
 }
 
-pub fn next_problem() {
+// With no skill, the page chooses one.
+pub fn move_on(skill: Skill?) {
   return_to_her_plan()
   seed = u32(Random.below(1 << 32))
-  @saved.change(it => it.move_on(it.progress.next_skill(), seed))
+  @saved.change(it => it.move_on(skill else it.progress.next_skill(), seed))
+}
+
+pub fn erase_progress() {
+  return_to_her_plan()
+  @saved.set(Session {})
 }

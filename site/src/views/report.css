@@ -11,3 +11,4 @@
 .finding h3 { font-size: 1.05rem }
 .advice { display: flex; gap: 8px; color: var(--primary-text); font-weight: 550 }
 .advice > :global(svg) { flex: none; margin-top: 3px }
+.consequence { color: var(--muted-foreground) }

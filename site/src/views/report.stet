@@ -3,9 +3,12 @@ import icons { Icon }
 import ../factor { one_in }
 import ../findings/finding { Finding }
 import ../notation
+import ../progress { repeats }
 import ../review { Review }
+import ../session { Stage }
 import ../state
 import ./bars { Bars }
+import ./leaving
 
 pub view Report(review: Review) {
   <section class="report" aria-label="Result">
@@ -15,7 +18,7 @@ pub view Report(review: Review) {
         if review.is_accepted() { "Plan accepted" } else { "Not there yet" }
       </h2>
       if state.stage != :open {
-        <button class="primary" on.click={state.next_problem()}>
+        <button class="primary" on.click={leaving.leave_for(none)}>
           "Next problem"<Icon name={icons.arrow_right}/>
         </button>
       }
@@ -29,7 +32,21 @@ pub view Report(review: Review) {
       </p>
     }
     for i, found in finding.findings(state.problem, review) key i { <FindingCard found={found}/> }
+    if consequence(state.stage, review) is some(text) { <p class="consequence">{text}</p> }
   </section>
+}
+
+// What this run means for the problems to come.
+fn consequence(stage: Stage, review: Review) -> Text? {
+  slips = review.slips().map(skill => "“{skill.title}”")
+  match stage {
+    :open if slips.is_empty() => none
+    :open =>
+      "{notation.listed(slips)} will come back until you’ve won {repeats} problems of that kind."
+    _ if not review.is_accepted() => "You’ve already solved this one, so this run isn’t counted."
+    :won => "Your first run worked, so this problem is a win."
+    :solved => "You got there. The next one is a win if its first run works."
+  }
 }
 
 view FindingCard(found: Finding) {

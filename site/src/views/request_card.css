@@ -1,4 +1,6 @@
-.request { gap: 10px }
+.request { gap: 10px; padding-top: 14px }
+.request header { display: flex; align-items: center; gap: 8px }
+.request header button { margin-inline: auto -8px }
 
 .targets { display: grid; gap: 4px; padding: 0; list-style: none }
 .targets li { display: flex; flex-wrap: wrap; align-items: center; gap: 0 12px; font-size: 1.45rem }

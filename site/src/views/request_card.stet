@@ -1,15 +1,24 @@
 // What has to be made, and what there is to make it with.
+import icons { Icon }
 import ../dye { Color }
 import ../factor { one_in, undiluted }
 import ../notation { volume }
 import ../plan { max_tubes }
 import ../state
+import ./leaving
 
 pub view RequestCard() {
   live kit = state.problem.request.kit
+  live is_repeat = state.review is none and state.progress.repeats_owed(state.ticket.skill) > 0
 
   <section class="panel request" aria-labelledby="request-title">
-    <p class="eyebrow">"{state.ticket.skill.title} · Level {state.ticket.level}"</p>
+    <header>
+      <p class="eyebrow">"{state.ticket.skill.title} · Level {state.ticket.level}"</p>
+      if @is_repeat { <span class="badge warning">"Again"</span> }
+      <button class="ghost small" aria-label="Skip this problem" on.click={leaving.leave_for(none)}>
+        "Skip"<Icon name={icons.skip_forward}/>
+      </button>
+    </header>
     <h2 id="request-title" tabindex="-1">"Dilute the {state.problem.dye.title} to make"</h2>
     <ul class="targets">
       for target in state.problem.request.targets key target.factor {

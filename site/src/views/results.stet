@@ -6,6 +6,7 @@ import ../review { Review }
 import ../scene { Frame }
 import ../state { Showing }
 import ../walkthrough
+import ./leaving
 import ./ledger_table { LedgerTable }
 import ./report { Report }
 
@@ -50,7 +51,7 @@ view WorkingPlan() {
   <div class="working-plan">
     <header>
       <h2>"One plan that works"</h2>
-      <button on.click={state.next_problem()}>
+      <button on.click={leaving.leave_for(none)}>
         "Next problem"<Icon name={icons.arrow_right}/>
       </button>
     </header>

@@ -1,0 +1,34 @@
+// The ways to leave a problem. Each asks first if something would be lost.
+import widgets/dialog
+import ../skill { Skill }
+import ../state
+
+// With no skill, the page chooses one.
+pub action leave_for(skill: Skill?) {
+  skip if running
+
+  if state.has_unfinished_work {
+    detail = "You haven’t run this plan yet, and it won’t be kept."
+    if not await dialog.confirm("Leave this problem?", detail: detail, accept: "Leave it") {
+      return
+    }
+  }
+
+  state.move_on(skill)
+  Window.focus("request-title")
+}
+
+pub action start_over() {
+  skip if running
+
+  detail = "This erases all the wins and mistakes that this browser has kept."
+  if await dialog.confirm(
+    "Start over?",
+    detail: detail,
+    accept: "Erase my progress",
+    is_destructive: true,
+  ) {
+    state.erase_progress()
+    Window.focus("request-title")
+  }
+}

@@ -1,0 +1,49 @@
+// How far she has come in each skill, and which mistakes are due to come back.
+import ../progress { repeats, wins_to_master }
+import ../skill { Skill, max_level }
+import ../state
+import ./leaving
+
+pub view ProgressPanel() {
+  <section class="panel progress" aria-labelledby="progress-title">
+    <h2 id="progress-title">"Your progress"</h2>
+    <ul>
+      for skill in Skill.all { <SkillRow skill={skill}/> }
+    </ul>
+    <p class="note">
+      "A problem is a win if your first run works. A mistake comes back until you’ve won {repeats} "
+      "problems of its kind. "
+      <button class="link" on.click={leaving.start_over()}>"Start over"</button>
+    </p>
+  </section>
+}
+
+view SkillRow(skill: Skill) {
+  live wins = min(state.progress.wins(skill), wins_to_master)
+  live owed = state.progress.repeats_owed(skill)
+
+  <li>
+    <div>
+      <b>{skill.title}</b>
+      <span class="standing" class.owed={@owed > 0}>
+        if @owed > 0 {
+          "Coming back, {@owed.with_noun("win", "wins")} to clear"
+        } else if @wins == wins_to_master {
+          "Mastered"
+        } else {
+          "Level {state.progress.level(skill)} of {max_level}"
+        }
+      </span>
+    </div>
+    <span class="drops" role="img" aria-label="{@wins} of {wins_to_master} wins">
+      for i in 0..wins_to_master { <span class="drop" class.earned={i < @wins}></span> }
+    </span>
+    <button
+      class="ghost small"
+      aria-label="Practice {skill.title}"
+      on.click={leaving.leave_for(skill)}
+    >
+      "Practice"
+    </button>
+  </li>
+}

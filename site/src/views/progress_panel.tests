@@ -1,0 +1,86 @@
+import test_tabs { BrowserTab, css, open_tab, role, wait }
+import ../page_helpers { open_with, run_plan, two_steps, two_targets, write_plan }
+import ../progress { Progress }
+import ../session { Session }
+
+with test_tabs
+
+fn standings(tab: BrowserTab) -> List<Text> { tab.texts(css(".standing")) }
+
+fn topic(tab: BrowserTab) -> Text { tab.texts(css(".request .eyebrow"))[0] }
+
+// Reads "200 µL at 10 µg/mL" and "1 in 10" off the page, and makes that in one tube.
+fn solve_in_one_tube(tab: BrowserTab) {
+  amount = tab.texts(css(".targets strong"))[0].cut(' ').0.to_int() else panic("no amount")
+  factor =
+    tab.texts(css(".targets .badge"))[0].replace("1 in ", "").to_int() else panic("no factor")
+  run_plan(tab, [(amount / factor, amount - amount / factor)])
+}
+
+test "a win earns a drop once the run has played, and the next skill takes its turn" {
+  tab = open_tab("/")
+  write_plan(tab, [(20, 180)])
+  tab.click("Run the plan")
+  expect tab.count(css(".earned")) == 0
+  wait(5s)
+  expect tab.count(css(".earned")) == 1 and tab.is_visible(role(:img, "1 of 6 wins"))
+  expect tab.texts(css(".consequence")) == ["Your first run worked, so this problem is a win."]
+  tab.click("Next problem")
+  expect topic(tab) == "Multiplying factors · Level 1" and not tab.is_visible("Again")
+}
+
+test "a mistake comes back until two of its kind are won, whatever problem it was made in" {
+  tab = open_with(Session { ..two_steps, progress: Progress { parts: 1 } })
+  run_plan(tab, [(20, 200), (50, 200)])
+  expect standings(tab) == ["Coming back, 2 wins to clear", "Level 1 of 3", "Level 1 of 3"]
+  expect tab.texts(css(".consequence"))
+    == ["“Parts and totals” will come back until you’ve won 2 problems of that kind."]
+  run_plan(tab, [(20, 180), (50, 150)])
+  for standing in ["Coming back, 1 win to clear", "Level 1 of 3"] {
+    tab.click("Next problem")
+    expect topic(tab) == "Parts and totals · Level 1" and tab.is_visible("Again")
+    solve_in_one_tube(tab)
+    expect standings(tab)[0] == standing
+  }
+
+  tab.click("Next problem")
+  expect topic(tab) == "Multiplying factors · Level 1" and tab.count(css(".earned")) == 1
+}
+
+test "skipping doesn't get round a mistake" {
+  tab = open_with(two_targets)
+  run_plan(tab, [(20, 180), (20, 180)])
+  tab.click("Skip this problem")
+  expect topic(tab) == "What’s left behind · Level 1" and tab.is_visible("Again")
+}
+
+test "a skill can be chosen, and comes at the level that she has reached" {
+  tab = open_with(Session { progress: Progress { parts: 9, factors: 3, leftover: 4 } })
+  expect standings(tab) == ["Mastered", "Level 2 of 3", "Level 3 of 3"]
+  expect tab.count(css(".earned")) == 13
+  tab.click("Practice What’s left behind")
+  expect topic(tab) == "What’s left behind · Level 3"
+  expect tab.count(css(".targets li")) == 3 and tab.count(css(".targets .badge")) == 0
+}
+
+test "a plan that hasn't been run isn't thrown away without asking" {
+  tab = open_tab("/")
+  tab.type("Transfer into tube A", "20")
+  tab.click("Skip this problem")
+  tab.click("Cancel")
+  expect tab.value("Transfer into tube A") == "20"
+  tab.click("Practice Multiplying factors")
+  tab.click("Leave it")
+  expect tab.value("Transfer into tube A") == "" and topic(tab) == "Multiplying factors · Level 1"
+}
+
+test "starting over asks first" {
+  tab = open_with(Session { ..two_steps, progress: Progress { parts: 3 } })
+  tab.click("Start over")
+  tab.press("escape")
+  expect tab.count(css(".earned")) == 3
+  tab.click("Start over")
+  tab.click("Erase my progress")
+  tab.reload()
+  expect tab.count(css(".earned")) == 0 and topic(tab) == "Parts and totals · Level 1"
+}
