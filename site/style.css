@@ -16,8 +16,9 @@ h1, h2, h3, p, ul, ol, dl, dd, figure { margin: 0 }
 
 .page { max-width: 1240px; margin-inline: auto; padding: 0 20px 40px }
 
-.masthead { display: flex; flex-wrap: wrap; align-items: center; gap: 10px 20px; padding-block: 14px }
+.masthead { display: flex; flex-wrap: wrap; align-items: center; gap: 2px 20px; padding-block: 14px }
 .masthead h1 { display: flex; align-items: center; gap: 10px; margin-inline-end: auto; font-size: 1.6rem }
+.masthead p { color: var(--muted-foreground) }
 .masthead img { width: 30px; height: 30px }
 
 main { display: grid; grid-template-columns: 450px minmax(0, 1fr); gap: 16px; align-items: start }

@@ -1,5 +1,6 @@
 import widgets/dialog
 import ./state
+import ./views/briefing { Briefing }
 import ./views/plan_form { PlanForm }
 import ./views/progress_panel { ProgressPanel }
 import ./views/rack { Rack }
@@ -20,6 +21,7 @@ view Page() {
   <div class="page">
     <header class="masthead">
       <h1><img src="/icon.svg" alt=""/>"Dilution Ladder"</h1>
+      <p>"Plan the transfers, watch them run, and see where the dye goes."</p>
     </header>
     <main>
       <div class="column">
@@ -34,7 +36,11 @@ view Page() {
           faulty_tubes={if state.showing == :her_plan { state.faulty_tubes } else { [] }}
           label={state.showing.title}
         />
-        if state.review is some(review) { <Results review={review}/> }
+        if state.review is some(review) {
+          <Results review={review}/>
+        } else {
+          <Briefing key={state.ticket.seed}/>
+        }
       </div>
     </main>
     <dialog.ConfirmDialog/>
