@@ -50,13 +50,16 @@ pub fn gifts_from(review: Review, source: Size) -> Text {
 pub fn drawn_down(review: Review, tube: Size, target: Target) -> Finding {
   held = review.bench.vessels[tube]
   given = held.filled - held.left
+  short = review.faulty_tubes().first_where(it => review.plan.step_for(it).source == tube)
+  caution =
+    short.map(it => " Mend {vessel(it)} first, since it may need a larger transfer.") else ""
   Finding {
     heading: "Liquid forgotten after a transfer from {vessel(tube)}",
     detail: "{title(tube)} has the right strength. You made {volume(held.filled)}, but it then gave "
       + "{gifts_from(review, tube)}. That leaves {volume(held.left)}, and "
       + "{volume(target.amount)} is needed.",
     advice: "Make enough to keep and to pass on: at least {volume(target.amount)} + "
-      + "{volume(given)} = {volume(target.amount + given)}.",
+      + "{volume(given)} = {volume(target.amount + given)}.{caution}",
     picture: picture.of_leftover(target.amount, held.filled, held.left),
   }
 }

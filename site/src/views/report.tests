@@ -113,3 +113,13 @@ test "drawing the same liquid twice is forgotten liquid too" {
     "Make at least 120 µL in tube A, or take less.",
   ]
 }
+
+test "where one short tube feeds another, she's told to mend the later one first" {
+  tab = open_with(two_targets)
+  run_plan(tab, [(20, 180), (20, 180), (20, 180)])
+  expect tab.texts(css(".advice")) == [
+    "Make enough to keep and to pass on: at least 200 µL + 20 µL = 220 µL. Mend tube B first, since "
+      + "it may need a larger transfer.",
+    "Make enough to keep and to pass on: at least 200 µL + 20 µL = 220 µL.",
+  ]
+}
