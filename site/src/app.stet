@@ -29,11 +29,11 @@ view Page() {
         <PlanForm key={state.ticket.seed}/>
         <ProgressPanel/>
       </div>
-      <div class="column">
+      <div class="column" tabindex="-1">
         <Rack
           problem={state.problem}
           scene={state.rack}
-          faulty_tubes={if state.showing == :her_plan { state.faulty_tubes } else { [] }}
+          review={state.rack_review}
           label={state.showing.title}
         />
         if state.review is some(review) {

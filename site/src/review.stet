@@ -1,9 +1,10 @@
 // Everything that the page has to say about one run of a plan.
 import ./bench { Bench }
+import ./judge
 import ./on_paper
 import ./outcome { Outcome }
 import ./plan { Plan, Step }
-import ./request { Kit, Request }
+import ./request { Kit, Request, Target }
 import ./skill { Skill }
 
 // A limit of the equipment that a step breaks.
@@ -85,6 +86,16 @@ pub fn Review.slips(self) -> List<Skill> {
 pub fn Review.faulty_tubes(self) -> List<Size> {
   blamed = @breaches.map(breach => breach.tube) + @outcomes.flat_map(tubes_to_blame)
   @plan.tubes().filter(tube => blamed.has(tube))
+}
+
+// The tubes that hold a target that has been met, and have nothing against them.
+pub fn Review.finished_tubes(self) -> List<Size> {
+  met = @request.targets.filter(target => judge.amount_at(@bench, target) >= target.amount)
+  met.flat_map(target => @tubes_holding(target)).filter(tube => not @faulty_tubes().has(tube))
+}
+
+pub fn Review.tubes_holding(self, target: Target) -> List<Size> {
+  outcome.tubes_at(@plan, target).filter(tube => (@bench.vessels.get(tube)?.left else 0) > 0)
 }
 
 fn tubes_to_blame(outcome: Outcome) -> List<Size> {

@@ -35,11 +35,8 @@ pub live review = @last_run.map(plan => Review(@problem.request, plan))
 pub live working_review = Review(@problem.request, @problem.working_plan)
 pub live is_edited_since_run = @last_run is not none and @draft.plan() != @last_run
 
-pub live faulty_tubes = if @is_edited_since_run or playback.frame is not none {
-  []
-} else {
-  @review?.faulty_tubes() else []
-}
+// Her last run, for as long as it's a fair picture of the plan that's written.
+pub live current_review = if @is_edited_since_run or @is_running { none } else { @review }
 
 // An edit empties its tube and those after it, so no tube shows a color that her plan wouldn't
 // give.
@@ -61,6 +58,12 @@ pub live rack = {
   } else {
     scene.after(stock_volume, plan, tubes)
   }
+}
+
+// The review that the rack's tubes are marked by.
+pub live rack_review = match @showing {
+  :her_plan => @current_review
+  :working_plan => if playback.frame is none { some(@working_review) } else { none }
 }
 
 pub fn set_row(tube: Size, row: Row) {

@@ -51,7 +51,7 @@ fn about_outcome(
 // Says where each target ended up, for a plan that was accepted.
 pub fn deliveries(problem: Problem, review: Review) -> List<Text> {
   review.request.targets.map(target => {
-    tubes = outcome.tubes_at(review.plan, target).filter(it => review.bench.vessels[it].left > 0)
+    tubes = review.tubes_holding(target)
     amount = volume(judge.amount_at(review.bench, target))
     "{amount} at {problem.strength_at(one_in(target.factor))} in {notation.listed(tubes.map(vessel))}"
   })

@@ -43,7 +43,7 @@ pub view PlanForm() {
         tube={i + 1}
         row={row}
         shows_typos={i < @checked_rows}
-        is_faulty={state.faulty_tubes.has(i + 1)}
+        is_faulty={state.current_review?.faulty_tubes().has(i + 1) == true}
         on.remove={remove_tube(i + 1)}
       />
     }

@@ -37,8 +37,10 @@
 
 .place { position: relative; display: grid; flex: 1 1 0; grid-template-columns: minmax(0, 1fr); place-content: start; justify-items: center; min-width: 0 }
 .place figcaption { display: grid; align-content: start; justify-items: center; min-height: 84px; padding: 10px 2px; font-size: 0.85rem; line-height: 1.4; text-align: center; color: inherit }
-.place b { padding-inline: 8px; border-radius: 10px; white-space: nowrap }
+.place b { display: flex; align-items: center; gap: 3px; padding-inline: 6px; border-radius: 10px; white-space: nowrap }
 .faulty b { background: #ffe2a8; color: #6b3f00 }
+.finished b { background: #c6efd0; color: #0f5128 }
+.place b :global(svg) { width: 1em; height: 1em }
 .faint { color: #566370 }
 
 .transfer {
@@ -87,6 +89,7 @@
 
 @media (width < 700px) {
   .crowded .wanted { display: none }
+  .crowded b :global(svg) { display: none }
   .wanted { padding-inline: 2px }
   .wanted .place { width: 72px }
   .place figcaption, .transfer span { font-size: 0.72rem }

@@ -1,14 +1,16 @@
 // The stock and the tubes on a light box, with the targets beside them to compare.
+import icons { Icon }
 import ../dye
 import ../factor { one_in }
 import ../notation
 import ../plan { Step, stock }
 import ../problem { Problem }
+import ../review { Review }
 import ../scene { Liquid, Scene }
 import ./glassware { Tube, Vial }
 import ./pipette { Pipette }
 
-pub view Rack(problem: Problem, scene: Scene, faulty_tubes: [Size], label: Str) {
+pub view Rack(problem: Problem, scene: Scene, review: Review?, label: Str) {
   live targets = problem.request.targets
   live count = scene.liquids.size
 
@@ -27,7 +29,7 @@ pub view Rack(problem: Problem, scene: Scene, faulty_tubes: [Size], label: Str) 
           name={notation.title(i)}
           liquid={liquid}
           is_stock={i == stock}
-          is_faulty={faulty_tubes.has(i)}
+          mark={mark_for(review, i)}
         />
       }
       if scene.pipette is some(pipette) {
@@ -48,24 +50,36 @@ pub view Rack(problem: Problem, scene: Scene, faulty_tubes: [Size], label: Str) 
   </section>
 }
 
+type Mark = plain | faulty | finished
+
+fn mark_for(review: Review?, vessel: Size) -> Mark {
+  found = review else return :plain
+  if found.faulty_tubes().has(vessel) { return :faulty }
+  if found.finished_tubes().has(vessel) { :finished } else { :plain }
+}
+
 view Place(
   problem: Problem,
   name: Str,
   liquid: Liquid,
   is_stock: Bool = false,
-  is_faulty: Bool = false,
+  mark: Mark = :plain,
 ) {
   live kit = problem.request.kit
   live color = liquid.factor.map(it => problem.color_at(it)) else dye.water
 
-  <figure class="place" class.faulty={is_faulty}>
+  <figure class="place" class.faulty={mark == :faulty} class.finished={mark == :finished}>
     if is_stock {
       <Vial share={F64(liquid.volume) / F64(@kit.stock_volume)} color={@color}/>
     } else {
       <Tube share={F64(liquid.volume) / F64(@kit.capacity)} color={@color}/>
     }
     <figcaption>
-      <b>{name}</b>
+      <b>
+        if mark == :finished { <Icon name={icons.check}/> }
+        if mark == :faulty { <Icon name={icons.triangle_alert}/> }
+        {name}
+      </b>
       if liquid.factor is some(factor) {
         <span class="strength">{problem.strength_at(factor)}</span>
       } else {

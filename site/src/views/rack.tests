@@ -43,3 +43,13 @@ test "tubes stay empty from the step that asks for more than its source has" {
   expect tab.texts(css(".working .strength")) == ["500 µg/mL", "100 µg/mL", "empty", "empty"]
   expect tab.texts(css(".faulty b")).has("Tube B")
 }
+
+test "a tube is ticked once it holds its target, and flagged if it's at fault" {
+  tab = open_with(two_targets)
+  run_plan(tab, [(20, 180), (20, 180)])
+  expect tab.texts(css(".finished b")) == ["Tube B"] and tab.texts(css(".faulty b")) == ["Tube A"]
+  tab.type("Transfer into tube A", "22")
+  expect tab.count(css(".place.finished, .place.faulty")) == 0
+  run_plan(tab, [(22, 198)])
+  expect tab.texts(css(".finished b")) == ["Tube A", "Tube B"]
+}
