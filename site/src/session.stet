@@ -37,6 +37,11 @@ fn Session.record(edit self, review: Review) {
     every skill: Skill { @progress.wins(skill) == old @progress.wins(skill) }
   }
 
+  // Each mistake that's recognized in an unsolved problem is set to come back.
+  claim if old @stage == :open {
+    every slip in review.slips() { @progress.repeats_owed(slip) == progress.repeats }
+  }
+
   // What she tries after solving a problem is never held against her.
   claim if old @stage != :open { @progress == old @progress and @stage == old @stage }
 
@@ -55,6 +60,9 @@ fn Session.record(edit self, review: Review) {
 
 // Sets a new problem on a skill, at the level that she has reached in it.
 pub fn Session.move_on(edit self, skill: Skill, seed: u32) {
+  claim @ticket.skill == skill and @ticket.level == old @progress.level(skill)
+  claim @progress == old @progress and @last_run is none
+
   targets = Problem(@ticket).request.targets
   var ticket = Ticket { skill, level: @progress.level(skill), seed }
   while Problem(ticket).request.targets == targets { ticket.seed = ticket.seed +% 1 }
@@ -63,5 +71,6 @@ pub fn Session.move_on(edit self, skill: Skill, seed: u32) {
 
 // Whether moving on would throw away something that she's in the middle of.
 pub fn Session.has_unfinished_work(self) -> Bool {
-  @stage == :open and @last_run is none and not @draft.rows.all(row => row.is_blank())
+  has_been_run = @last_run is not none and @draft.plan() == @last_run
+  @stage == :open and not has_been_run and not @draft.rows.all(row => row.is_blank())
 }

@@ -45,3 +45,14 @@ test "moving on keeps only the progress, and never sets the same targets twice r
     progress: Progress { factors: 2, owed: [:parts, :parts] },
   }
 }
+
+test "changes that haven't been run are unfinished work, until the problem is solved" {
+  var session = Session {}
+  try_volumes(edit session, "20", "200")
+  expect not session.has_unfinished_work()
+  session.draft.set_row(1, Row { transfer: "20", water: "180" })
+  expect session.has_unfinished_work()
+  session.run()
+  session.draft.set_row(1, Row { transfer: "25", water: "" })
+  expect not session.has_unfinished_work()
+}
