@@ -30,6 +30,10 @@ pub fn Progress.level(self, skill: Skill) -> Level {
 
 pub fn Progress.repeats_owed(self, skill: Skill) -> Size { @owed.count(it => it == skill) }
 
+pub fn Progress.has_mastered(self, skill: Skill) -> Bool {
+  @wins(skill) >= wins_to_master and @repeats_owed(skill) == 0
+}
+
 pub fn Progress.next_skill(self) -> Skill {
   // Nothing else is set while a mistake is still to be made up for.
   claim if not @owed.is_empty() { result == @owed[0] }

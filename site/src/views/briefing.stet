@@ -4,6 +4,7 @@ import ../factor { one_in }
 import ../hints
 import ../state
 import ./bars { Bars }
+import ./prose { Prose }
 
 pub view Briefing() {
   var asked: Size = 0
@@ -13,7 +14,7 @@ pub view Briefing() {
     <h2 id="briefing-title">"Write a plan, then run it"</h2>
     <p>
       "Each tube takes some liquid from the stock or an earlier tube, and some water. There’s no "
-      "single answer. Any plan is accepted if it ends with all three of these."
+      "single answer. Any plan is accepted if it gets these three things right."
     </p>
     <ul class="rules">
       <li>
@@ -22,18 +23,18 @@ pub view Briefing() {
       <li>
         <Icon name={icons.test_tube}/>
         <b>"The amount"</b>
-        <span>"Or more, after every transfer"</span>
+        <span>"Or more, left at the end"</span>
       </li>
       <li>
         <Icon name={icons.pipette}/>
-        <b>"The limits kept"</b>
-        <span>"Of the stock, pipette and tubes"</span>
+        <b>"The equipment"</b>
+        <span>"Within all of its limits"</span>
       </li>
     </ul>
     <div class="hints" aria-live="polite">
       for i, hint in @all_hints[..min(@asked, @all_hints.size)] key i {
         <div class="hint">
-          <p>{hint.text}</p>
+          <p><Prose text={hint.text}/></p>
           if hint.picture is some(picture) {
             <Bars picture={picture} color={state.problem.color_at(one_in(2))}/>
           }

@@ -2,6 +2,7 @@ import extra/data_table
 import ../ledger
 import ../problem { Problem }
 import ../review { Review }
+import ./prose { Prose }
 
 // The rows are in the order of the transfers, so none of the columns sorts.
 pub view LedgerTable(problem: Problem, review: Review) {
@@ -29,6 +30,6 @@ pub view LedgerTable(problem: Problem, review: Review) {
         }
       }
     </data_table.Table>
-    <p class="balance">{ledger.balance(problem, review)}</p>
+    <p class="balance"><Prose text={ledger.balance(problem, review)}/></p>
   </section>
 }

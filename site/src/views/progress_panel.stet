@@ -7,6 +7,11 @@ import ./leaving
 pub view ProgressPanel() {
   <section class="panel progress" aria-labelledby="progress-title">
     <h2 id="progress-title">"Your progress"</h2>
+    if Skill.all.all(skill => state.progress.has_mastered(skill)) {
+      <p class="alert success">
+        "You’ve mastered all three. The problems keep coming, at the top level."
+      </p>
+    }
     <ul>
       for skill in Skill.all { <SkillRow skill={skill}/> }
     </ul>
@@ -28,7 +33,7 @@ view SkillRow(skill: Skill) {
       <span class="standing" class.owed={@owed > 0}>
         if @owed > 0 {
           "Coming back, {@owed.with_noun("win", "wins")} to clear"
-        } else if @wins == wins_to_master {
+        } else if state.progress.has_mastered(skill) {
           "Mastered"
         } else {
           "Level {state.progress.level(skill)} of {max_level}"

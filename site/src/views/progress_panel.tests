@@ -84,3 +84,13 @@ test "starting over asks first" {
   tab.reload()
   expect tab.count(css(".earned")) == 0 and topic(tab) == "Parts and totals · Level 1"
 }
+
+test "mastering all three is marked, but not while a mistake is still to be cleared" {
+  tab = open_with(Session { progress: Progress { parts: 5, factors: 6, leftover: 6 } })
+  expect tab.count(css(".progress .success")) == 0
+  run_plan(tab, [(20, 180)])
+  expect standings(tab) == ["Mastered", "Mastered", "Mastered"]
+    and tab.count(css(".progress .success")) == 1
+  slipped = Progress { parts: 6, factors: 6, leftover: 6, owed: [:factors] }
+  expect open_with(Session { progress: slipped }).count(css(".progress .success")) == 0
+}

@@ -9,6 +9,7 @@ import ../session { Stage }
 import ../state
 import ./bars { Bars }
 import ./leaving
+import ./prose { Prose }
 
 pub view Report(review: Review) {
   <section class="report" aria-label="Result">
@@ -52,10 +53,12 @@ fn consequence(stage: Stage, review: Review) -> Text? {
 view FindingCard(found: Finding) {
   <article class="finding">
     <h3>{found.heading}</h3>
-    <p class="detail">{found.detail}</p>
+    <p class="detail"><Prose text={found.detail}/></p>
     if found.picture is some(picture) {
       <Bars picture={picture} color={state.problem.color_at(one_in(2))}/>
     }
-    <p class="advice"><Icon name={icons.corner_down_right}/><span>{found.advice}</span></p>
+    <p class="advice">
+      <Icon name={icons.corner_down_right}/><span><Prose text={found.advice}/></span>
+    </p>
   </article>
 }

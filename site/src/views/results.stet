@@ -8,6 +8,7 @@ import ../state { Showing }
 import ../walkthrough
 import ./leaving
 import ./ledger_table { LedgerTable }
+import ./prose { Prose }
 import ./report { Report }
 
 pub view Results(review: Review) {
@@ -55,11 +56,11 @@ view WorkingPlan() {
         "Next problem"<Icon name={icons.arrow_right}/>
       </button>
     </header>
-    <p class="strategy">{walkthrough.strategy(state.problem)}</p>
+    <p class="strategy"><Prose text={walkthrough.strategy(state.problem)}/></p>
     <ol>
       for i, step in walkthrough.steps(state.problem) key i {
         <li class.current={playback.frame?.tube == i + 1}>
-          <b>{step.instruction}</b><p>{step.reason}</p>
+          <b>{step.instruction}</b><p><Prose text={step.reason}/></p>
         </li>
       }
     </ol>
