@@ -1,5 +1,7 @@
-import test_tabs { css, open_tab }
-import ./page_helpers { run_plan, write_plan }
+import test_tabs { css, open_blank_tab, open_tab, role }
+import ./page_helpers { open_with, run_plan, write_plan }
+import ./problem { Ticket }
+import ./session { Session }
 
 with test_tabs
 
@@ -53,4 +55,37 @@ test "the plan and its result are still there after a reload, and an edit marks 
   expect tab.count(css(".stale")) == 0 and tab.count(css(".step.faulty")) == 1
   tab.type("Water in tube A", "180")
   expect tab.count(css(".stale")) == 1 and tab.count(css(".step.faulty")) == 0
+}
+
+test "Enter in a field runs the plan, and a spare blank tube is dropped" {
+  tab = open_tab("/")
+  write_plan(tab, [(20, 180)])
+  tab.click("Add a tube")
+  expect tab.is_focused("Transfer into tube B")
+  tab.press("enter")
+  tab.click("Skip to the result")
+  expect tab.texts(role(:status)).has("The plan was accepted.")
+    and not tab.is_visible("Water in tube B")
+}
+
+test "saved data that makes no sense gives the first problem" {
+  tab = open_blank_tab()
+  tab.store(:local, "dilution-ladder", each("\{", `{"draft":{"rows":[{"source":3}]}}`))
+  tab.visit("/")
+  expect tab.texts(css(".targets strong")) == ["200 µL at 10 µg/mL"]
+}
+
+test "the fullest rack and the wildest volumes fit a phone" {
+  set_time_limit(120s)
+  tab = open_with(Session { ticket: Ticket { skill: :leftover, level: 3, seed: 2 } })
+  tab.resize(360, 740)
+  run_plan(tab, List.filled(5, (1, 9999)))
+  expect tab.is_visible("Not there yet") and not tab.overflows_horizontally(css("html"))
+}
+
+test "nothing that a person clicks or types breaks the page" {
+  set_time_limit(120s)
+  tab = open_tab("/")
+  if each(true, false) { run_plan(tab, [(20, 200), (30, 30)]) }
+  tab.run_random_steps(150)
 }
