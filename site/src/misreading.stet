@@ -43,40 +43,46 @@ fn Misreading.is_plausible(self, plan: Plan) -> Bool {
     and (@added.is_empty() or @chain.all(tube => plan.step_for(tube).water > 0))
 }
 
-// Every choice of one or more tubes, with the longest first.
+// A habit that runs through the whole chain is likelier than a lapse in part of it, and one mistake
+// is likelier than two. Small factors often add up to a target by chance, so adding comes second.
+fn Misreading.unlikeliness(self) -> Int {
+  is_habit = @as_parts.size == @chain.size or (@added.size > 0 and @added.size == @chain.size - 1)
+  kind = if @added.is_empty() { 0 } else if @as_parts.is_empty() { 1 } else { 2 }
+  if is_habit { kind } else { kind + 3 }
+}
+
+// Every choice of one or more tubes. Those of later tubes come first, and so win a tie.
 fn choices_of(tubes: [Size]) -> List<List<Size>> {
   var choices: List<List<Size>> = [[]]
   for tube in tubes { choices = choices + choices.map(choice => choice + [tube]) }
-  choices.filter(choice => not choice.is_empty()).sorted_by(choice => -choice.size)
+  choices[1..].reversed()
 }
 
-// A habit that runs through the whole chain is likelier than a lapse in part of it, so the habits
-// come first.
 fn candidates(chain: List<Size>) -> List<Misreading> {
   require chain.size >= 1
 
-  var found: List<Misreading> = [Misreading { chain, as_parts: chain, added: [] }]
-  if chain.size > 1 {
-    found.push(Misreading { chain, as_parts: [], added: chain[1..] })
-    found.push(Misreading { chain, as_parts: chain, added: chain[1..] })
+  var found = choices_of(chain).map(as_parts => Misreading { chain, as_parts, added: [] })
+  for from in 1..chain.size {
+    found.push(Misreading { chain, as_parts: [], added: chain[from..] })
   }
 
-  for as_parts in choices_of(chain)[1..] { found.push(Misreading { chain, as_parts, added: [] }) }
-  for from in 2..chain.size {
-    found.push(Misreading { chain, as_parts: [], added: chain[from..] })
+  if chain.size > 1 {
+    found.push(Misreading { chain, as_parts: chain, added: chain[1..] })
   }
 
   found
 }
 
-// Finds a misreading by which the tube would be 1 in `target`. It never puts a slip in one of the
-// `trusted` tubes, which came out as she meant them to.
-pub fn explain(plan: Plan, tube: Size, target: Int, trusted: [Size] = []) -> Misreading? {
-  claim if result is some(found) { found.expected_at(plan, tube).is_one_in(target) }
+// Finds the likeliest misreading by which one of the tubes would be 1 in `target`. It never puts a
+// slip in one of the `trusted` tubes, which came out as she meant them to.
+pub fn explain(plan: Plan, tubes: [Size], target: Int, trusted: [Size] = []) -> Misreading? {
+  claim if result is some(found) { found.expected_at(plan, found.tube()).is_one_in(target) }
 
-  candidates(plan.chain_to(tube)).first_where(candidate => {
+  fitting = tubes.flat_map(tube => candidates(plan.chain_to(tube))).filter(candidate => {
     candidate.is_plausible(plan)
       and not candidate.slipped_tubes().any(slipped => trusted.has(slipped))
-      and candidate.expected_at(plan, tube).is_one_in(target)
+      and candidate.expected_at(plan, candidate.tube()).is_one_in(target)
   })
+
+  fitting.min_by(candidate => candidate.unlikeliness())
 }

@@ -43,11 +43,11 @@ pub fn outcome_of(request: Request, plan: Plan, bench: Bench, target: Target) ->
 fn wrong_strength(request: Request, plan: Plan, target: Target) -> Outcome {
   claim result is :misread(_) | :inherited(_) | :missed(_, _) | :unattempted
 
-  trusted = request.targets.flat_map(it => tubes_at(plan, it)).flat_map(it => plan.chain_to(it))
-  for tube in spare_tubes(request, plan).reversed() {
-    explanation = misreading.explain(plan, tube, target.factor, trusted: trusted)
-    if explanation is some(found) { return :misread(found) }
-  }
+  // The tubes above a right one aren't trusted too, since two slips can land on a target by luck.
+  trusted = request.targets.flat_map(it => tubes_at(plan, it))
+  latest_first = spare_tubes(request, plan).reversed()
+  explanation = misreading.explain(plan, latest_first, target.factor, trusted: trusted)
+  if explanation is some(found) { return :misread(found) }
 
   tube = intended_tube(request, plan, target) else return :unattempted
   if inherits_error(request, plan, tube, target) { return :inherited(tube) }

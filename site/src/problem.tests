@@ -54,6 +54,13 @@ test "every problem on parts catches a learner who takes parts for totals" {
   }
 }
 
+test "that habit is recognized in any other problem too, and never mistaken for adding" {
+  for problem in all_problems(each(Skill.factors, Skill.leftover), each(1..=3)) {
+    slips = Review(problem.request, taking_parts_for_totals(problem)).slips()
+    expect slips.has(:parts) and not slips.has(:factors)
+  }
+}
+
 test "every problem on factors needs a second tube, and catches a learner who adds" {
   level = each(1..=3)
   for problem in all_problems(:factors, level) {

@@ -20,6 +20,11 @@ test "a tube that hits its own target isn't blamed for the next" {
   expect found.slips() == [:parts] and found.faulty_tubes() == [2]
 }
 
+test "a habit isn't taken for adding because its factors happen to sum to a target" {
+  steps = [(0, 40, 400), (1, 75, 150), (2, 75, 150), (3, 75, 150)]
+  expect review([(20, 150), (40, 150), (80, 150)], steps).slips() == [:parts]
+}
+
 test "a habit is recognized even when it also overflows the tube" {
   found = review([(25, 500)], [(0, 20, 500)])
   expect found.slips() == [:parts]
