@@ -48,6 +48,12 @@ pub fn number(top: i128, bottom: i128) -> Text {
 
 pub fn times(factor: Factor) -> Text { number(factor.whole, factor.part) }
 
+// Gives "= 2.5" or "≈ 1.818", to end a sum.
+pub fn equals(factor: Factor) -> Text {
+  written = figure(factor.whole, factor.part)
+  "{if written.is_exact { "=" } else { "≈" }} {written.text}"
+}
+
 pub fn ratio(factor: Factor) -> Text {
   written = figure(factor.whole, factor.part)
   "{written.mark()}1 in {written.text}"

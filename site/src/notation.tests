@@ -14,6 +14,7 @@ test "an exact number is written in full, and any other is marked" {
   expect number(1, 20) == "0.05"
   expect number(2, 3) == "≈0.6667"
   expect number(299_999, 30_000) == "≈10"
+  expect equals(Factor { whole: 20, part: 11 }) == "≈ 1.818" and equals(one_in(4)) == "= 4"
   expect ratio(Factor { whole: 1000, part: 333 }) == "≈1 in 3.003"
 }
 

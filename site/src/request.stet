@@ -1,4 +1,5 @@
 // What the lab asks for, and what it gives the technician to work with.
+import ./factor { Factor }
 import ./plan { Step, Volume }
 
 pub data Kit { stock_volume: Volume, pipette_min: Volume, capacity: Volume }
@@ -16,4 +17,9 @@ pub fn Kit.can_pipette(self, volume: Volume) -> Bool { volume == 0 or volume >= 
 
 pub fn Kit.allows(self, step: Step) -> Bool {
   @can_pipette(step.transfer) and @can_pipette(step.water) and step.total() <= @capacity
+}
+
+// Whether one tube has room to dilute the smallest transfer by this much.
+pub fn Kit.can_reach(self, factor: Factor) -> Bool {
+  factor.whole * @pipette_min <= factor.part * @capacity
 }

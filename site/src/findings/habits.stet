@@ -34,7 +34,7 @@ pub fn added_factors(review: Review, found: Misreading, tube: Size, target: Targ
     heading: "Factors added together in {vessel(tube)}",
     detail: "It looks as if you added: {factors.map(times).join(" + ")} = "
       + "{target.factor.with_commas()}. But {vessel(tube)} dilutes what is already diluted, so the "
-      + "factors multiply: {factors.map(times).join(" × ")} = {times(product)}.",
+      + "factors multiply: {factors.map(times).join(" × ")} {notation.equals(product)}.",
     advice: step_needed(review, start, target),
     picture: picture.of_factors(factors),
   }

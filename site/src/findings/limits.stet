@@ -1,6 +1,7 @@
 // Words for a step that the equipment can't carry out.
 import ../notation { title, vessel, volume }
-import ../plan { stock }
+import ../plan { Step, stock }
+import ../request { Kit }
 import ../review { Breach, Review }
 import ./finding { Finding }
 import ./habits { gifts_from }
@@ -9,12 +10,11 @@ import ./picture
 pub fn about_breach(review: Review, breach: Breach) -> Finding {
   (kit, step, name) = (review.request.kit, review.plan.step_for(breach.tube), vessel(breach.tube))
   too_small = "is less than the pipette’s {volume(kit.pipette_min)} minimum."
-  scale_up = "Scale up both volumes. If they no longer fit, get there in two steps."
   match breach.limit {
     :transfer_too_small => Finding {
       heading: "The transfer into {name} is too small",
       detail: "{volume(step.transfer)} {too_small}",
-      advice: scale_up,
+      advice: rescale(kit, step, "up"),
     }
     :water_too_small => Finding {
       heading: "The water for {name} is too little to measure",
@@ -25,10 +25,18 @@ pub fn about_breach(review: Review, breach: Breach) -> Finding {
       heading: "{title(breach.tube)} overflows",
       detail: "{volume(step.transfer)} + {volume(step.water)} = {volume(step.total())}, and a tube "
         + "holds {volume(kit.capacity)}.",
-      advice: "Scale down both volumes. If the pipette can’t go that low, get there in two steps.",
+      advice: rescale(kit, step, "down"),
     }
     :source_runs_dry => runs_dry(review, breach)
   }
+}
+
+fn rescale(kit: Kit, step: Step, direction: Str) -> Text {
+  if kit.can_reach(step.factor()) {
+    return "Scale {direction} the transfer and the water together."
+  }
+
+  "A factor of {notation.times(step.factor())} is more than one tube can do, so split it into steps."
 }
 
 fn runs_dry(review: Review, breach: Breach) -> Finding {

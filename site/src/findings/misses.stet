@@ -74,9 +74,9 @@ pub fn step_needed(review: Review, start: Factor, target: Target) -> Text {
     "From full strength, the factor to make is {times(needed)}."
   } else {
     "From {ratio(start)}, the factor still to make is {target.factor.with_commas()} ÷ "
-      + "{times(start)} = {times(needed)}."
+      + "{times(start)} {notation.equals(needed)}."
   }
 
-  if needed.whole * kit.pipette_min <= needed.part * kit.capacity { return sum }
+  if kit.can_reach(needed) { return sum }
   "{sum} That’s more than one tube can do, so split it into steps."
 }

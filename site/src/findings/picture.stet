@@ -1,6 +1,6 @@
 // A picture of a mistake is two bars on one scale: what she had in mind, and what really happened.
 import ../factor { Factor }
-import ../notation { ratio, times, volume }
+import ../notation { equals, ratio, times, volume }
 import ../plan { Step }
 
 // `unnoticed` is the stretch that the mistake overlooks.
@@ -55,7 +55,7 @@ pub fn of_factors(factors: [Factor]) -> Picture {
   var sum = factors[0], product = factors[0]
   for factor in factors[1..] { (sum, product) = (sum.plus(factor), product.times(factor)) }
   terms = factors.map(times)
-  readings = ("{terms.join(" + ")} = {times(sum)}", "{terms.join(" × ")} = {times(product)}")
+  readings = ("{terms.join(" + ")} {equals(sum)}", "{terms.join(" × ")} {equals(product)}")
   two_factors(sum, product, factors[0].approximate(), ("Added", "Multiplied"), readings)
 }
 

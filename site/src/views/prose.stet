@@ -4,7 +4,7 @@ const no_break_space = "\u{a0}"
 pub view Prose(text: Str) { {unbroken(text)} }
 
 fn unbroken(text: Str) -> Text {
-  var joined: Text = text
+  var joined = text.replace("1 in ", "1{no_break_space}in{no_break_space}")
   for unit in ["µL", "µg", "mg", "ng"] { joined = joined.replace(" {unit}", no_break_space + unit) }
   for sign in ["+", "−", "×", "÷"] {
     joined = joined.replace(" {sign} ", no_break_space + sign + no_break_space)

@@ -87,6 +87,11 @@
   white-space: nowrap;
 }
 
+/* When a run scrolls the rack into view, the start of the result comes with it. */
+@media (width < 980px) {
+  .rack { scroll-margin-block: 10px min(260px, 100vh - 380px) }
+}
+
 @media (width < 700px) {
   .crowded .wanted { display: none }
   .crowded b :global(svg) { display: none }

@@ -91,6 +91,10 @@ test "the right strength is still refused if the equipment can't make it" {
   tab = open_with(two_steps)
   run_plan(tab, [(5, 195)])
   expect words(tab)[0] == "5 µL is less than the pipette’s 20 µL minimum."
+  expect words(tab)[1] == "A factor of 40 is more than one tube can do, so split it into steps."
+  run_plan(tab, [(10, 90), (50, 150)])
+  expect words(tab)[1] == "Scale up the transfer and the water together."
+  tab.click("Remove tube B")
   run_plan(tab, [(20, 780)])
   expect words(tab)[0] == "20 µL + 780 µL = 800 µL, and a tube holds 500 µL."
   run_plan(tab, [(40, 360), (50, 150)])
