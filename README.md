@@ -53,6 +53,7 @@ the largest volumes that can be typed.
 - Recognizing which mistake was made, and in which tube. Every ladder in the catalog is tried against
   a simulated learner who has the habit that it's meant to bring up.
 - Reading what's typed, and all that's shown: the words, figures, colors, levels and ledger.
+- That the page's buttons call the proved rules with the right plan and problem.
 - That the working plan is hidden until after a run, and that work survives a reload or a second tab.
 
 A diagnosis of parts or factors is an inference, so the page says "it looks as if". It reads your

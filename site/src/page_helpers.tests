@@ -1,5 +1,5 @@
 import json
-import test_tabs { BrowserTab, open_blank_tab, wait }
+import test_tabs { BrowserTab, css, open_blank_tab, wait }
 import ./notation
 import ./problem { Ticket }
 import ./session { Session }
@@ -32,4 +32,9 @@ pub fn run_plan(tab: BrowserTab, steps: [(Int, Int)]) {
   write_plan(tab, steps)
   tab.click("Run the plan")
   wait(20s)
+}
+
+// Whether the style that the page gave an element has this in it. It makes a test run in Chromium.
+pub fn has_style(tab: BrowserTab, selector: Str, part: Str) -> Bool {
+  (tab.attribute(css(selector), "style") else "").contains(part)
 }

@@ -1,4 +1,4 @@
-import ./helpers { any_plan }
+import ./helpers { any_plan, plan_of }
 
 test "no liquid appears or vanishes while the pipette carries it" (
   stock_volume: Volume,
@@ -15,4 +15,12 @@ test "no liquid appears or vanishes while the pipette carries it" (
       expect scene.liquids.sum(liquid => liquid.volume) + carried == supplied
     }
   }
+}
+
+test "the pipette draws at the source, and then carries that liquid to the tube" {
+  plan = plan_of([(0, 20, 180), (1, 20, 20), (1, 50, 150)])
+  pipettes = Phase.all.filter_map(phase => Frame { plan, tube: 3, phase }.scene(300, 3).pipette)
+  expect pipettes.map(it => (it.vessel, it.is_lowered))
+    == [(1, false), (1, true), (3, false), (3, true)]
+  expect pipettes.all(it => it.load.is_one_in(10))
 }

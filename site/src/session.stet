@@ -37,6 +37,9 @@ fn Session.record(edit self, review: Review) {
     every skill: Skill { @progress.wins(skill) == old @progress.wins(skill) }
   }
 
+  claim if old @last_run is not none and review.is_accepted() { @progress == old @progress }
+  claim @last_run == review.plan
+
   // Each mistake that's recognized in an unsolved problem is set to come back.
   claim if old @stage == :open {
     every slip in review.slips() { @progress.repeats_owed(slip) == progress.repeats }

@@ -1,5 +1,5 @@
 import test_tabs { css, open_tab }
-import ../page_helpers { open_with, run_plan, two_targets }
+import ../page_helpers { has_style, open_with, run_plan, two_targets }
 
 with test_tabs
 
@@ -21,12 +21,12 @@ test "a tube takes the color and the level that her volumes give, right or wrong
   expect tab.attribute(css("{target} rect:first-child"), "fill") == "rgb(130 188 236)"
 
   // Two fifths of the tube is the cone's 48 units and 24 more, up from 164.
-  expect tab.attribute(css(tube), "style")?.contains("92px") == true
+  expect has_style(tab, tube, " 92px")
 
   // At 1 in 5, the light is 236 × e^-1.2, 244 × e^-0.52 and 249 × e^-0.11.
   run_plan(tab, [(20, 80)])
   expect tab.attribute(css("{tube} rect:first-child"), "fill") == "rgb(71 145 223)"
-  expect tab.attribute(css(tube), "style")?.contains("112px") == true
+  expect has_style(tab, tube, " 112px")
 }
 
 test "editing a step empties its tube, and gives the source its liquid back" {
@@ -52,4 +52,21 @@ test "a tube is ticked once it holds its target, and flagged if it's at fault" {
   expect tab.count(css(".place.finished, .place.faulty")) == 0
   run_plan(tab, [(22, 198)])
   expect tab.texts(css(".finished b")) == ["Tube A", "Tube B"]
+}
+
+test "the vial drains, the arches start at their sources, and a swatch has its target's color" {
+  tab = open_with(two_targets)
+  run_plan(tab, [(25, 225), (20, 180), (20, 20)])
+  tab.type("Source of tube C", "Tube A")
+  run_plan(tab, [])
+
+  // Half of the vial's 62 units are left, up from 164.
+  expect has_style(tab, ".inside-vial .liquid", " 133px")
+
+  // Of four places, tube A's middle is three eighths of the way across, and tube C is two further.
+  expect has_style(tab, ":nth-child(3 of .transfer)", "left: 37.5%")
+  expect has_style(tab, ":nth-child(3 of .transfer)", "width: calc(50% - 10px)")
+
+  // The light is 236 × e^-0.045, 244 × e^-0.6 and 249 × e^-0.42.
+  expect has_style(tab, ".targets li:last-child .swatch", "rgb(226, 134, 164)")
 }

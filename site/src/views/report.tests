@@ -1,5 +1,5 @@
 import test_tabs { BrowserTab, css, open_tab }
-import ../page_helpers { open_with, run_plan, two_steps, two_targets }
+import ../page_helpers { has_style, open_with, run_plan, two_steps, two_targets }
 
 with test_tabs
 
@@ -126,4 +126,28 @@ test "where one short tube feeds another, she's told to mend the later one first
       + "it may need a larger transfer.",
     "Make enough to keep and to pass on: at least 200 µL + 20 µL = 220 µL.",
   ]
+}
+
+test "a mistake's bars are drawn to one scale" {
+  tab = open_with(two_steps)
+  run_plan(tab, [(20, 380), (20, 380)])
+  expect has_style(tab, ":nth-child(1 of .bar)", "width: 10%")
+  expect has_style(tab, ":nth-child(2 of .bar)", "width: 100%")
+  expect has_style(tab, ".fill-unnoticed", "width: 90%")
+}
+
+test "advice on too little allows for what the tube passes on" {
+  tab = open_with(two_targets)
+  run_plan(tab, [(15, 135), (30, 270)])
+  expect words(tab)[..2] == [
+    "The strength is right, but you end with 120 µL of it, and 200 µL is needed.",
+    "Scale up the transfer and the water together, to make at least 230 µL.",
+  ]
+}
+
+test "the pipette's minimum applies to the water too" {
+  tab = open_with(two_steps)
+  run_plan(tab, [(30, 10), (20, 280), (100, 100)])
+  expect headings(tab) == ["The water for tube A is too little to measure"]
+  expect words(tab)[0] == "10 µL is less than the pipette’s 20 µL minimum."
 }
