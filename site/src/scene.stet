@@ -56,5 +56,6 @@ pub fn Frame.scene(self, stock_volume: Volume, tubes: Size) -> Scene {
 
 pub fn Frame.caption(self) -> Text {
   step = @plan.step_for(@tube)
-  "{notation.title(@tube)}: {volume(step.water)} of water, and {volume(step.transfer)} from {vessel(step.source)}"
+  "{notation.title(@tube)}: {volume(step.water)} of water, and "
+    + "{volume(step.transfer)} from {vessel(step.source)}"
 }

@@ -12,14 +12,15 @@ pub fn factors(problem: Problem) -> Text {
     "{problem.stock_strength.with_commas()} ÷ {weak.with_commas()} = {target.factor.with_commas()}"
   })
 
-  "Divide the stock’s strength by the target’s, both in µg/mL, to get the factor: {notation.listed(sums)}."
+  "Divide the stock’s strength by the target’s, both in µg/mL, to get the factor: "
+    + "{notation.listed(sums)}."
 }
 
 // Says how far one tube can go, and so why a plan may need several.
 pub fn reach(problem: Problem) -> Text {
   kit = problem.request.kit
-  "One tube can make a factor of at most {bare_volume(kit.capacity)} ÷ {bare_volume(kit.pipette_min)} = "
-    + "{notation.number(kit.capacity, kit.pipette_min)}."
+  "One tube can make a factor of at most {bare_volume(kit.capacity)} ÷ "
+    + "{bare_volume(kit.pipette_min)} = {notation.number(kit.capacity, kit.pipette_min)}."
 }
 
 pub fn strategy(problem: Problem) -> Text {
@@ -27,7 +28,8 @@ pub fn strategy(problem: Problem) -> Text {
   if plan.steps.size == 1 { return "{factors(problem)} One tube is enough." }
   product = plan.steps.map(step => times(step.factor())).join(" × ")
   "{factors(problem)} {reach(problem)} This plan takes steps of {product} = "
-    + "{times(plan.factor_of(plan.steps.size))}. Its volumes are worked out from the last tube back."
+    + "{times(plan.factor_of(plan.steps.size))}. Its volumes are worked out from the last "
+    + "tube back."
 }
 
 pub fn steps(problem: Problem) -> List<Explained> {
@@ -55,8 +57,10 @@ fn reason(problem: Problem, tube: Size) -> Text {
     "so round up and take {volume(step.transfer)}"
   }
 
-  "{duty(kept, passed_on)} {bare_volume(needed)} ÷ {times(step.factor())} is {ideal}, {choice}. The total is "
-    + "{bare_volume(step.transfer)} × {times(step.factor())} = {volume(step.total())}, and the rest of that is water."
+  factor = times(step.factor())
+  "{duty(kept, passed_on)} {bare_volume(needed)} ÷ {factor} is {ideal}, {choice}. The total is "
+    + "{bare_volume(step.transfer)} × {factor} = {volume(step.total())}, and the rest of that is "
+    + "water."
 }
 
 fn duty(kept: Int, passed_on: Int) -> Text {

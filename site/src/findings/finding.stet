@@ -3,7 +3,6 @@ import ../factor { one_in }
 import ../judge
 import ../notation { vessel, volume }
 import ../outcome { Outcome }
-import ../plan
 import ../problem { Problem }
 import ../request { Target }
 import ../review { Review }
@@ -53,6 +52,7 @@ pub fn deliveries(problem: Problem, review: Review) -> List<Text> {
   review.request.targets.map(target => {
     tubes = review.tubes_holding(target)
     amount = volume(judge.amount_at(review.bench, target))
-    "{amount} at {problem.strength_at(one_in(target.factor))} in {notation.listed(tubes.map(vessel))}"
+    strength = problem.strength_at(one_in(target.factor))
+    "{amount} at {strength} in {notation.listed(tubes.map(vessel))}"
   })
 }

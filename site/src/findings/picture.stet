@@ -1,6 +1,6 @@
 // A picture of a mistake is two bars on one scale: what she had in mind, and what really happened.
 import ../factor { Factor }
-import ../notation { equals, ratio, times, volume }
+import ../notation { bare_volume, equals, ratio, times, volume }
 import ../plan { Step }
 
 // `unnoticed` is the stretch that the mistake overlooks.
@@ -60,13 +60,10 @@ pub fn of_factors(factors: [Factor]) -> Picture {
 }
 
 pub fn of_leftover(needed: Int, filled: Int, left: Int) -> Picture {
+  sum = "{bare_volume(filled)} − {bare_volume(filled - left)} = {volume(left)}"
   bars: List<Bar> = [
     Bar { label: "Needed", stretches: stretches(F64(needed), 0.0, 0.0), reading: volume(needed) },
-    Bar {
-      label: "Left",
-      stretches: stretches(F64(left), 0.0, F64(filled - left)),
-      reading: "{notation.bare_volume(filled)} − {notation.bare_volume(filled - left)} = {volume(left)}",
-    },
+    Bar { label: "Left", stretches: stretches(F64(left), 0.0, F64(filled - left)), reading: sum },
   ]
 
   Picture { bars, unit: none }
