@@ -33,6 +33,11 @@ pub fn Review.new(request: Request, plan: Plan) -> Review {
   }
 
   outcomes = request.targets.map(target => outcome.outcome_of(request, plan, finished, target))
+
+  // The review finds nothing just when the judge accepts, and the judge is proved right.
+  prove outcomes.all(it => it is :met)
+    == request.targets.all(target => judge.amount_at(finished, target) >= target.amount)
+  prove (breaches.is_empty() and outcomes.all(it => it is :met)) == judge.accepts(request, plan)
   Review { request, plan, bench: finished, breaches, outcomes }
 }
 
