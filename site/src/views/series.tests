@@ -1,0 +1,102 @@
+// What the whole page says of a run, where a problem asks for several strengths.
+import test_tabs { BrowserTab, css }
+import ../page_helpers { open_with, run_plan, two_steps }
+import ../problem { Ticket }
+import ../session { Session }
+import ../skill { Level, Skill }
+
+with test_tabs
+
+fn after_running(skill: Skill, level: Level, seed: u32, steps: [(Int, Int)]) -> BrowserTab {
+  tab = open_with(Session { ticket: Ticket { skill, level, seed } })
+  run_plan(tab, steps)
+  tab
+}
+
+fn headings(tab: BrowserTab) -> List<Text> { tab.texts(css(".finding h3")) }
+
+fn details(tab: BrowserTab) -> List<Text> { tab.texts(css(".finding .detail")) }
+
+fn advice(tab: BrowserTab) -> List<Text> { tab.texts(css(".finding .advice")) }
+
+fn expectations(tab: BrowserTab) -> List<Text> { tab.texts(css("td:has(.expected)")) }
+
+fn flagged(tab: BrowserTab) -> List<Text> {
+  expect tab.texts(css(".place.faulty b")) == tab.texts(css(".ledger .faulty"))
+  tab.texts(css(".ledger .faulty"))
+}
+
+fn coming_back(tab: BrowserTab) -> List<Skill> {
+  Skill.all.filter(skill => tab.texts(css(".consequence")).any(it => it.contains(skill.title)))
+}
+
+// The page charges her with parts for the total in this one tube, and with nothing else.
+fn expect_one_slip(tab: BrowserTab, letter: Str, water: Int) {
+  expect headings(tab) == ["Parts confused with the total in tube {letter}"]
+  expect not details(tab)[0].contains("The same happened")
+  expect advice(tab)[0].ends_with("= {water} µL.")
+  expect flagged(tab) == ["Tube {letter}"] and coming_back(tab) == [:parts]
+}
+
+test "a slip in the middle of a series isn't taken for adding" {
+  // 1 in 3, 12 and 48, where 3 + 5 + 4 happens to be 12.
+  tab = after_running(:leftover, 2, 18, [(132, 264), (94, 376), (75, 225)])
+  expect_one_slip(tab, "B", 282)
+  expect expectations(tab) == ["1 in 15, not 1 in 12", "1 in 60, not 1 in 48"]
+  run_plan(tab, [(132, 264), (94, 282), (75, 225)])
+  expect tab.is_visible("Plan accepted")
+}
+
+test "a slip at the top of a series isn't blamed on the tubes below" {
+  // 1 in 4, 20 and 100.
+  tab = after_running(:leftover, 2, 21, [(31, 124), (24, 96), (20, 80)])
+  expect_one_slip(tab, "A", 93)
+  run_plan(tab, [(31, 93), (24, 96), (20, 80)])
+  expect tab.is_visible("Plan accepted")
+
+  // 1 in 3 and 12.
+  expect_one_slip(after_running(:factors, 2, 1, [(57, 171), (50, 150)]), "A", 114)
+}
+
+test "a slip is found in a tube that only leads to the strengths" {
+  // 1 in 10, 50 and 250.
+  tab = after_running(:leftover, 3, 3, [(20, 40), (30, 120), (29, 116), (24, 96)])
+  expect_one_slip(tab, "A", 20)
+}
+
+test "a slip is named even in a tube that hit another strength by luck" {
+  // 1 in 3, 6 and 12.
+  tab = after_running(:leftover, 2, 185, [(35, 105), (45, 90), (30, 60)])
+  expect headings(tab) == ["Parts confused with the total in tube A"]
+  expect details(tab)[0].ends_with("The same happened in tube B and tube C.")
+  expect flagged(tab) == ["Tube A", "Tube B", "Tube C"] and coming_back(tab) == [:parts]
+  expect expectations(tab) == ["1 in 4, not 1 in 3", "1 in 12, not 1 in 6", "1 in 36, not 1 in 12"]
+}
+
+test "a tube isn't taken as a try at two strengths" {
+  // 1 in 4, 20 and 100, where 16 + 4 happens to be 20.
+  tab = after_running(:leftover, 2, 21, [(31, 93), (24, 72), (20, 60)])
+  expect tab.is_visible("Not there yet")
+  expect headings(tab).map(it => it.cut_text(" for ").0)
+    == ["Tube B is too strong", "Tube C is too strong"]
+  expect flagged(tab) == ["Tube B", "Tube C"] and coming_back(tab) == []
+  expect expectations(tab) == []
+}
+
+test "factors that were added in a series are still recognized" {
+  // 1 in 3 and 12.
+  tab = after_running(:factors, 2, 1, [(60, 120), (50, 400)])
+  expect headings(tab) == ["Factors added together in tube B"]
+  expect details(tab)[0].contains("3 + 9 = 12")
+  expect flagged(tab) == ["Tube B"] and coming_back(tab) == [:factors]
+}
+
+test "both mistakes are still named together for a single strength" {
+  tab = open_with(two_steps)
+  run_plan(tab, [(20, 400), (20, 400)])
+  expect headings(tab)
+    == ["Parts confused with the total in tube A", "Factors added together in tube B"]
+  expect details(tab)[0].ends_with("The same happened in tube B.")
+  expect details(tab)[1].contains("20 + 20 = 40")
+  expect coming_back(tab) == [:parts, :factors]
+}
