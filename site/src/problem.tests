@@ -1,4 +1,5 @@
 // The catalog is finite, so these try every problem that the page can set.
+import ./outcome
 import ./plan { Step }
 import ./review { Review }
 
@@ -58,6 +59,32 @@ test "that habit is recognized in any other problem too, and never mistaken for 
   for problem in all_problems(each(Skill.factors, Skill.leftover), each(1..=3)) {
     slips = Review(problem.request, taking_parts_for_totals(problem)).slips()
     expect slips.has(:parts) and not slips.has(:factors)
+  }
+}
+
+test "one slip in any series is blamed on one tube, and mending that gives every strength" {
+  (skill, level) =
+    each((Skill.factors, 2), (Skill.leftover, 1), (Skill.leftover, 2), (Skill.leftover, 3))
+  for problem in all_problems(skill, level) {
+    for slipped in problem.working_plan.tubes() {
+      var steps = problem.working_plan.steps
+      steps[slipped - 1].water = steps[slipped - 1].total()
+      review = Review(problem.request, Plan { steps })
+      expect review.slips() == [:parts]
+      blamed = Plan { steps }.tubes().filter(tube => {
+        review.outcomes.any(it => it is :misread(found) and found.as_parts.has(tube))
+      })
+
+      // Two equal steps on the way to the first strength can't be told apart.
+      is_ambiguous = level == 3
+        and slipped == 1
+        and steps[0].total() * steps[1].transfer == steps[1].total() * steps[0].transfer
+      expect blamed == [if is_ambiguous { 2 } else { slipped }]
+      steps[blamed[0] - 1].water -= steps[blamed[0] - 1].transfer
+      for target in problem.request.targets {
+        expect not outcome.tubes_at(Plan { steps }, target).is_empty()
+      }
+    }
   }
 }
 

@@ -45,6 +45,11 @@ fn Session.record(edit self, review: Review) {
     every slip in review.slips() { @progress.repeats_owed(slip) == progress.repeats }
   }
 
+  // No other mistake is.
+  claim every skill: Skill {
+    review.slips().has(skill) or @progress.repeats_owed(skill) <= old @progress.repeats_owed(skill)
+  }
+
   // What she tries after solving a problem is never held against her.
   claim if old @stage != :open { @progress == old @progress and @stage == old @stage }
 

@@ -1,0 +1,189 @@
+// A report has to tell one story, whatever the plan. These tests read back its words, flags and
+// ledger for many plans, and hold them against each other and against a plain model.
+import random
+import ./factor { Factor, one_in, undiluted }
+import ./findings/finding { Finding }
+import ./ledger
+import ./notation { ratio, title, vessel }
+import ./plan { Plan, Step, max_tubes, stock }
+import ./problem { Problem, Ticket }
+import ./review { Review }
+import ./skill { Skill }
+
+data Report { problem: Problem, review: Review, findings: List<Finding> }
+
+fn Report.new(problem: Problem, plan: Plan) -> Report {
+  review = Review(problem.request, plan)
+  Report { problem, review, findings: finding.findings(problem, review) }
+}
+
+fn Report.headed(self, words: Str) -> List<Finding> {
+  @findings.filter(it => it.heading.contains(words))
+}
+
+// The tubes that are charged with parts for the total, once for each time that they're named.
+fn Report.named_as_parts(self) -> List<Size> {
+  @headed("Parts confused")
+    .flat_map(found => {
+      names = found.heading + (found.detail.cut_text("The same happened").1 else "")
+      @review.plan.tubes().filter(tube => names.contains(vessel(tube)))
+    })
+    .sorted()
+}
+
+// A sum names only its first tube, so the others are taken from the review.
+fn Report.named_as_added(self) -> List<Size> {
+  added = @review.plan.tubes().filter(tube => {
+    @review.outcomes.any(it => it is :misread(found) and found.added.has(tube))
+  })
+
+  expect added.size == @headed("Factors added").sum(it => it.detail.count(" + "))
+  added
+}
+
+// The strength that a tube would have had, if the mistakes that are named had been sound.
+fn Report.as_misread(self, tube: Size) -> Factor {
+  if tube == stock { return undiluted }
+  step = @review.plan.step_for(tube)
+  whole = if @named_as_parts().has(tube) { step.water } else { step.total() }
+  (above, seen) = (@as_misread(step.source), Factor { whole, part: step.transfer })
+  if @named_as_added().has(tube) { above.plus(seen) } else { above.times(seen) }
+}
+
+fn Report.misses_in(self, tube: Size) -> List<Finding> {
+  @headed(title(tube)).filter(it => it.heading.contains(" for "))
+}
+
+// Each strength that some part of the page takes a tube to have been meant for.
+fn Report.meanings(self, tube: Size) -> Set<Text> {
+  var meanings = Set<Text>()
+  if ledger.entries(@problem, @review).get(tube)?.expected is some(expected) {
+    expect expected == ratio(@as_misread(tube))
+    meanings.add(expected)
+  }
+
+  is_called_right = @review.finished_tubes().has(tube)
+    or not @headed("Too little in {vessel(tube)}").is_empty()
+    or @findings.any(it => it.detail.starts_with("{title(tube)} has the right strength"))
+  if is_called_right { meanings.add(ratio(@review.plan.factor_of(tube))) }
+  for target in @review.request.targets {
+    wanted = one_in(target.factor)
+    if @misses_in(tube).any(it => it.heading.ends_with(" for {@problem.strength_at(wanted)}")) {
+      meanings.add(ratio(wanted))
+    }
+  }
+
+  is_on_the_way = @review.outcomes.any(it => it is :misread(found) and found.chain.has(tube))
+  if is_called_right or is_on_the_way { meanings.add(ratio(@as_misread(tube))) }
+  meanings
+}
+
+fn Report.expect_one_story(self) {
+  plan = @review.plan
+  for tube in plan.tubes() {
+    expect @named_as_parts().count(it => it == tube) <= 1
+    expect @meanings(tube).size <= 1
+
+    // Advice on a step starts from what its source is said to be meant for.
+    for miss in @misses_in(tube) {
+      for start in @meanings(plan.step_for(tube).source) {
+        expect miss.advice.starts_with("From {if start == "1 in 1" { "full strength" } else { start }},")
+      }
+    }
+
+    is_named = (@named_as_parts() + @named_as_added()).has(tube)
+      or not @misses_in(tube).is_empty()
+      or not @headed("Too little in {vessel(tube)}").is_empty()
+      or @findings.any(it => it.detail.starts_with("{title(tube)} has the right strength"))
+      or @review.breaches.any(it => it.tube == tube)
+    expect @review.faulty_tubes().has(tube) == is_named
+  }
+
+  expect @review.slips() == Skill.all.filter(skill => not @headed(heading_for(skill)).is_empty())
+}
+
+table heading_for(skill: Skill) -> Str {
+  :parts    => "Parts confused"
+  :factors  => "Factors added"
+  :leftover => "Liquid forgotten"
+}
+
+// The model: whether every strength has a tube, with the water as the total in `as_parts`.
+fn gives_every_strength(problem: Problem, plan: Plan, as_parts: [Size]) -> Bool {
+  var fractions: List<(i128, i128)> = [(1, 1)]
+  for i, step in plan.steps {
+    if as_parts.has(i + 1) and step.water <= step.transfer { return false }
+    total = if as_parts.has(i + 1) { step.water } else { step.water + step.transfer }
+    (whole, part) = fractions[step.source]
+    fractions.push((whole * total, part * step.transfer))
+  }
+
+  problem.request.targets.all(target => fractions.any(it => it.0 == it.1 * target.factor))
+}
+
+// If parts for totals accounts for every strength, that's all that's said about strength.
+fn Report.expect_whole_reading(self) {
+  tubes = @review.plan.tubes()
+  choices = List.filled_by(1 << tubes.size, bits => tubes.filter(it => (bits >> (it - 1)) & 1 == 1))
+  fitting = choices.filter(choice => gives_every_strength(@problem, @review.plan, choice))
+
+  // Of the choices with the fewest tubes, this is the one whose tubes come latest.
+  best = fitting.reversed().min_by(choice => choice.size) else return
+  expect @named_as_parts() == best
+  for words in ["Factors added", " too weak ", " too strong ", "inherits", "No tube"] {
+    expect @headed(words).is_empty()
+  }
+}
+
+fn check(problem: Problem, plan: Plan) {
+  report = Report(problem, plan)
+  report.expect_one_story()
+  if problem.request.targets.size > 1 { report.expect_whole_reading() }
+}
+
+// The working plan, with mistakes of every kind, and perhaps a tube too many or too few.
+fn spoiled(working: Plan, edit rng: random.Rng) -> Plan {
+  var steps = List<Step>()
+  for i in 0..min(working.steps.size + rng.between(-1, 2), max_tubes) {
+    var step = working.steps[min(i, working.steps.size - 1)]
+    step.source = if rng.chance(0.2) { rng.below(i + 1) } else { i }
+    before = working.factor_of(min(i, working.steps.size - 1))
+    step.water = match rng.below(8) {
+      0 | 1 => step.total()
+      2 => step.water - step.transfer
+      3 => min(step.water * Int(before.whole / before.part) - step.transfer, 90_000)
+      4 => step.transfer * rng.below(12)
+      else => step.water
+    }
+
+    steps.push(step)
+  }
+
+  Plan { steps }
+}
+
+test "a spoiled plan for any problem gets one story" (ticket: Ticket) {
+  problem = Problem(ticket)
+  var rng = random.new(ticket.seed)
+  for _ in 0..30 { check(problem, spoiled(problem.working_plan, edit rng)) }
+}
+
+test "so does every small plan for strengths that are easily hit by luck" {
+  // 1 in 3, 6 and 12.
+  problem = Problem(Ticket { skill: :leftover, level: 2, seed: 185 })
+  sources = [0, each(0..=1), each(0..=2)]
+  factors = [1, 2, 3, 4, 6, 7, 13]
+  for a in factors {
+    for b in factors {
+      for c in factors {
+        steps = List.filled_by(3, i => Step {
+          source: sources[i],
+          transfer: 200,
+          water: 200 * ([a, b, c][i] - 1),
+        })
+
+        check(problem, Plan { steps })
+      }
+    }
+  }
+}
