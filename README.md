@@ -27,6 +27,28 @@ A problem is a *win* if its first run works. Two wins raise a skill by a level, 
 levels. A recognized mistake brings its kind of problem back until you've won two of them. You can
 also choose a skill yourself.
 
+## How a plan is read
+
+A run is read in one way, for all its strengths together. The findings, flags, ticks, ledger and
+mistakes that come back all follow that reading, and no tube is taken as a try at two strengths.
+
+With several strengths, **the page takes the reading that gives the most of them a tube.** A tie goes
+to parts before adding, then to fewer slipped tubes, then to later ones. So if taking the water for
+the total in some tubes accounts for every strength, just those tubes are named, even one that hit
+another strength by luck. With one strength, a habit in every tube comes before a lapse in some.
+
+The rule's limits:
+
+- A tie can name the wrong tube. If two equal steps lead to the first strength, a slip in either looks
+  the same, and the later one is named. Mending it still gives every strength.
+- A reading isn't used if it loses a strength that you did make, or if its adding uses up a tube that
+  could be your try at another strength. Nor are equal parts ever read as "1 in 1". A real mistake
+  may then be reported as a plain miss, which doesn't come back.
+
+The strengths that are left over are paired with the last spare tubes, from strong to weak, and each
+of those steps is judged from what its source was meant to be. Equipment is always checked. An amount
+is checked once its strength's own tube is right.
+
 ## Its rules
 
 **Proved,** for every plan and request:
@@ -40,9 +62,11 @@ also choose a skill yourself.
 - **Every problem has a working plan.** The request is written to fit the plan, and the two are
   checked together each time that a problem is made. That one is always found is only tested.
   (`problem.stet`)
-- **A mistake that's recognized comes back.** It's put down for two repeats, the skill that the page
-  picks next is always one that's owed if any is, and a mistake never costs a win. Only a problem's
-  first run can earn a win. (`progress.stet`, `session.stet`)
+- **A reading never takes one step in two ways.** That the report keeps to the reading is only tested.
+  (`reading.stet`)
+- **A mistake that's recognized comes back, and a run brings back no other.** It's put down for two
+  repeats, the skill that the page picks next is always one that's owed if any is, and a mistake never
+  costs a win. Only a problem's first run can earn a win. (`progress.stet`, `session.stet`)
 - **Progress is erased only after you confirm it.** (`app.stet`)
 
 These proofs are about calls that return. That the arithmetic never overflows is only tested, with
@@ -51,7 +75,10 @@ the largest volumes that can be typed.
 **Only tested:**
 
 - Recognizing which mistake was made, and in which tube. Every ladder in the catalog is tried against
-  a simulated learner who has the habit that it's meant to bring up.
+  a simulated learner who has the habit that it's meant to bring up, and every series against a slip of parts
+  in each tube.
+- That the reading is chosen as above, that a report never takes a tube for two strengths, and that it
+  names just the tubes that are flagged and the mistakes that come back. (`story.tests`)
 - Reading what's typed, and all that's shown: the words, figures, colors, levels and ledger.
 - That the page's buttons call the proved rules with the right plan and problem.
 - That the working plan is hidden until after a run, and that work survives a reload or a second tab.
@@ -82,7 +109,7 @@ and the rest are plain functions.
 | To see how | Read |
 |-|-|
 | a plan is carried out and judged | `plan`, `factor`, `bench`, `request`, `on_paper`, `judge` |
-| a mistake is found and explained | `misreading`, `outcome`, `review`, `findings/`, `ledger` |
+| a mistake is found and explained | `misreading`, `reading`, `outcome`, `review`, `findings/`, `ledger` |
 | a problem is made and taught | `recipe`, `catalog`, `problem`, `walkthrough`, `hints` |
 | the next problem is chosen | `progress`, `session` |
 

@@ -15,6 +15,15 @@ pub fn Misreading.slipped_tubes(self) -> List<Size> {
   @chain.filter(tube => @as_parts.has(tube) or @added.has(tube))
 }
 
+// Whether the two read each step that they share in the same way.
+pub fn Misreading.agrees_with(self, other: Misreading) -> Bool {
+  @chain.all(tube => {
+    not other.chain.has(tube)
+      or (@as_parts.has(tube) == other.as_parts.has(tube)
+        and @added.has(tube) == other.added.has(tube))
+  })
+}
+
 // The factor that she saw in one step.
 pub fn Misreading.step_factor(self, plan: Plan, tube: Size) -> Factor {
   step = plan.step_for(tube)
@@ -73,16 +82,18 @@ fn candidates(chain: List<Size>) -> List<Misreading> {
   found
 }
 
-// Finds the likeliest misreading by which one of the tubes would be 1 in `target`. It never puts a
-// slip in one of the `trusted` tubes, which came out as she meant them to.
-pub fn explain(plan: Plan, tubes: [Size], target: Int, trusted: [Size] = []) -> Misreading? {
+// Every misreading by which one of the tubes would be 1 in `target`.
+pub fn all_fitting(plan: Plan, tubes: [Size], target: Int) -> List<Misreading> {
+  claim every found in result { found.expected_at(plan, found.tube()).is_one_in(target) }
+
+  tubes.flat_map(tube => candidates(plan.chain_to(tube))).filter(candidate => {
+    candidate.is_plausible(plan) and candidate.expected_at(plan, candidate.tube()).is_one_in(target)
+  })
+}
+
+// Finds the likeliest of them.
+pub fn explain(plan: Plan, tubes: [Size], target: Int) -> Misreading? {
   claim if result is some(found) { found.expected_at(plan, found.tube()).is_one_in(target) }
 
-  fitting = tubes.flat_map(tube => candidates(plan.chain_to(tube))).filter(candidate => {
-    candidate.is_plausible(plan)
-      and not candidate.slipped_tubes().any(slipped => trusted.has(slipped))
-      and candidate.expected_at(plan, candidate.tube()).is_one_in(target)
-  })
-
-  fitting.min_by(candidate => candidate.unlikeliness())
+  all_fitting(plan, tubes, target).min_by(candidate => candidate.unlikeliness())
 }

@@ -1,5 +1,4 @@
 // The catalog is finite, so these try every problem that the page can set.
-import ./outcome
 import ./plan { Step }
 import ./review { Review }
 
@@ -82,7 +81,7 @@ test "one slip in any series is blamed on one tube, and mending that gives every
       expect blamed == [if is_ambiguous { 2 } else { slipped }]
       steps[blamed[0] - 1].water -= steps[blamed[0] - 1].transfer
       for target in problem.request.targets {
-        expect not outcome.tubes_at(Plan { steps }, target).is_empty()
+        expect not Plan { steps }.tubes_at(target.factor).is_empty()
       }
     }
   }

@@ -4,6 +4,7 @@ import ./judge
 import ./on_paper
 import ./outcome { Outcome }
 import ./plan { Plan, Step }
+import ./reading { Reading }
 import ./request { Kit, Request, Target }
 import ./skill { Skill }
 
@@ -16,7 +17,8 @@ pub type Review {
   pub readonly plan: Plan,
   pub readonly bench: Bench,
   pub readonly breaches: List<Breach>,
-  // There's one for each of the request's targets.
+  pub readonly reading: Reading,
+  // There's one for each of the request's targets, and they all follow the reading.
   pub readonly outcomes: List<Outcome>,
 }
   // The page finds fault with a plan if it doesn't work, and only then.
@@ -32,13 +34,14 @@ pub fn Review.new(request: Request, plan: Plan) -> Review {
     breaches.push(Breach { tube: finished.tubes_made() + 1, limit: :source_runs_dry })
   }
 
-  outcomes = request.targets.map(target => outcome.outcome_of(request, plan, finished, target))
+  // No mistake is read into a plan that works.
+  works = judge.accepts(request, plan)
+  chosen = if works { reading.as_written(plan, request) } else { reading.likeliest(plan, request) }
+  outcomes = request.targets.map(target => outcome.outcome_of(chosen, plan, finished, target))
 
   // The review finds nothing just when the judge accepts, and the judge is proved right.
-  prove outcomes.all(it => it is :met)
-    == request.targets.all(target => judge.amount_at(finished, target) >= target.amount)
-  prove (breaches.is_empty() and outcomes.all(it => it is :met)) == judge.accepts(request, plan)
-  Review { request, plan, bench: finished, breaches, outcomes }
+  prove (breaches.is_empty() and outcomes.all(it => it is :met)) == works
+  Review { request, plan, bench: finished, breaches, reading: chosen, outcomes }
 }
 
 fn kit_breaches(kit: Kit, steps: [Step]) -> List<Breach> {
@@ -100,7 +103,7 @@ pub fn Review.finished_tubes(self) -> List<Size> {
 }
 
 pub fn Review.tubes_holding(self, target: Target) -> List<Size> {
-  outcome.tubes_at(@plan, target).filter(tube => (@bench.vessels.get(tube)?.left else 0) > 0)
+  @reading.right_tubes(target.factor).filter(tube => (@bench.vessels.get(tube)?.left else 0) > 0)
 }
 
 fn tubes_to_blame(outcome: Outcome) -> List<Size> {

@@ -61,6 +61,7 @@ test "each limit of the equipment is named" {
 
 test "an unexplained miss is traced to the first tube that's too weak, or else the last" {
   expect review([(12, 100)], [(0, 20, 380), (1, 50, 50)]).outcomes == [:missed(2, 1)]
+  expect review([(12, 100)], [(0, 20, 380), (1, 50, 0)]).outcomes == [:missed(2, 1)]
   expect review([(40, 100)], [(0, 20, 480), (1, 20, 180)]).outcomes == [:missed(2, 2)]
   expect review([(40, 100)], [(0, 20, 60), (1, 20, 80)]).outcomes == [:missed(2, 2)]
 }
@@ -72,6 +73,45 @@ test "a right step isn't blamed for the tube above it" {
 
 test "a tube that meets one target isn't taken as a try at another" {
   expect review([(10, 100), (50, 100)], [(0, 20, 180)]).outcomes == [:met, :unattempted]
+}
+
+test "a tube that meets one target isn't blamed for being too weak for another" {
+  found = review([(10, 100), (20, 100)], [(0, 20, 380), (1, 50, 100)])
+  expect found.outcomes == [:unattempted, :met] and found.faulty_tubes() == []
+}
+
+test "a mistake is still named where it accounts for only some of the strengths" {
+  targets = [(3, 100), (12, 100), (48, 100)]
+  parts = review(targets, [(0, 50, 150), (1, 50, 150), (2, 20, 120)])
+  expect parts.slips() == [:parts] and parts.outcomes[2] == :missed(3, 3)
+  expect parts.faulty_tubes() == [1, 3]
+  added = review(targets, [(0, 50, 100), (1, 20, 160)])
+  expect added.slips() == [:factors] and added.outcomes[2] == :unattempted
+}
+
+test "but not where that would lose a strength that she made" {
+  // Parts in the first two tubes would give 3 and 6, and leave nothing at 12.
+  found = review([(3, 50), (6, 50), (12, 50)], [(0, 35, 105), (1, 45, 90)])
+  expect found.outcomes == [:missed(1, 1), :unattempted, :met] and found.slips() == []
+}
+
+test "parts come before adding where either accounts for every strength" {
+  // 3 + 3 and 3 × 2 are both 6.
+  expect review([(3, 50), (6, 50)], [(0, 50, 100), (1, 50, 100)]).slips() == [:parts]
+}
+
+test "a tube that holds a strength by luck gets no tick, and no advice on its amount" {
+  targets = [(3, 50), (6, 50), (12, 120)]
+  found = review(targets, [(0, 35, 105), (1, 45, 90), (2, 30, 60)])
+  expect found.slips() == [:parts] and found.outcomes.all(it => it is :misread(_))
+  spare = review([(3, 50), (12, 50)], [(0, 50, 150), (1, 50, 150), (1, 50, 100)])
+  expect spare.faulty_tubes() == [1] and spare.finished_tubes() == []
+}
+
+test "amounts and equipment are still judged beside a slip" {
+  found = review([(3, 150), (12, 100)], [(0, 50, 100), (1, 110, 440)])
+  expect found.outcomes[0] == :drawn_down(1) and found.slips() == [:parts, :leftover]
+  expect found.breaches == [Breach { tube: 2, limit: :overflows }]
 }
 
 test "any plan at all can be reviewed" (request: Request, steps: List<Step>) {

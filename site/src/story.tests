@@ -5,7 +5,7 @@ import ./factor { Factor, one_in, undiluted }
 import ./findings/finding { Finding }
 import ./ledger
 import ./notation { ratio, title, vessel }
-import ./plan { Plan, Step, max_tubes, stock }
+import ./plan { Plan, Step, max_tubes, max_volume, stock }
 import ./problem { Problem, Ticket }
 import ./review { Review }
 import ./skill { Skill }
@@ -87,8 +87,14 @@ fn Report.expect_one_story(self) {
     // Advice on a step starts from what its source is said to be meant for.
     for miss in @misses_in(tube) {
       for start in @meanings(plan.step_for(tube).source) {
-        expect miss.advice.starts_with("From {if start == "1 in 1" { "full strength" } else { start }},")
+        expect miss.advice.starts_with(
+          "From {if start == "1 in 1" { "full strength" } else { start }},"
+        )
       }
+    }
+
+    if not @headed("{title(tube)} inherits").is_empty() {
+      expect plan.chain_to(plan.step_for(tube).source).any(it => @review.faulty_tubes().has(it))
     }
 
     is_named = (@named_as_parts() + @named_as_added()).has(tube)
@@ -186,4 +192,12 @@ test "so does every small plan for strengths that are easily hit by luck" {
       }
     }
   }
+}
+
+test "so does a full rack of the largest volumes" {
+  problem = Problem(Ticket { skill: :leftover, level: 3, seed: 3 })
+  (transfer, water) = (each(1, max_volume / 3, max_volume - 1), max_volume)
+  check(problem, Plan {
+    steps: List.filled_by(max_tubes, i => Step { source: i, transfer, water }),
+  })
 }

@@ -17,10 +17,9 @@ pub fn findings(problem: Problem, review: Review) -> List<Finding> {
   var found = List<Finding>()
   for i, target in review.request.targets {
     // One slip can spoil several targets. It's told once, for the weakest, which has gone furthest.
-    for finding in about_outcome(problem, review, target, review.outcomes[i]) {
-      found.retain(earlier => earlier.heading != finding.heading)
-      found.push(finding)
-    }
+    told_later =
+      review.outcomes[i + 1..].flat_map(it => if it is :misread(later) { later.chain } else { [] })
+    found += about_outcome(problem, review, target, review.outcomes[i], told_later)
   }
 
   found + review.breaches.map(breach => limits.about_breach(review, breach))
@@ -31,13 +30,20 @@ fn about_outcome(
   review: Review,
   target: Target,
   outcome: Outcome,
+  told_later: [Size],
 ) -> List<Finding> {
   match outcome {
     :met | :interrupted => []
     :misread(found) => {
-      parts = found.as_parts.first().map(tube => habits.parts_for_total(review, found, tube))
-      added = found.added.first().map(tube => habits.added_factors(review, found, tube, target))
-      [parts, added].filter_map(it => it)
+      as_parts = found.as_parts.filter(tube => not told_later.has(tube))
+      added = found.added.filter(tube => not told_later.has(tube))
+      var told = List<Finding>()
+      if not as_parts.is_empty() { told.push(habits.parts_for_total(review, found, as_parts)) }
+      if not added.is_empty() {
+        told.push(habits.added_factors(review, found, added, target))
+      }
+
+      told
     }
     :drawn_down(tube) => [habits.drawn_down(review, tube, target)]
     :too_little(tube) => [misses.too_little(review, tube, target)]

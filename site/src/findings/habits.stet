@@ -8,11 +8,12 @@ import ./finding { Finding }
 import ./misses { step_needed }
 import ./picture
 
-pub fn parts_for_total(review: Review, found: Misreading, tube: Size) -> Finding {
+pub fn parts_for_total(review: Review, found: Misreading, tubes: [Size]) -> Finding {
+  tube = tubes[0]
   step = review.plan.step_for(tube)
   (transfer, water) = (volume(step.transfer), volume(step.water))
   meant = ratio(found.step_factor(review.plan, tube))
-  others = notation.listed(found.as_parts[1..].map(vessel))
+  others = notation.listed(tubes[1..].map(vessel))
   Finding {
     heading: "Parts confused with the total in {vessel(tube)}",
     detail: "It looks as if you meant {transfer} with {water} of water to be {meant}. But the "
@@ -25,9 +26,10 @@ pub fn parts_for_total(review: Review, found: Misreading, tube: Size) -> Finding
   }
 }
 
-pub fn added_factors(review: Review, found: Misreading, tube: Size, target: Target) -> Finding {
+pub fn added_factors(review: Review, found: Misreading, tubes: [Size], target: Target) -> Finding {
+  tube = tubes[0]
   start = found.expected_at(review.plan, review.plan.step_for(tube).source)
-  factors = [start] + found.added.map(it => found.step_factor(review.plan, it))
+  factors = [start] + tubes.map(it => found.step_factor(review.plan, it))
   var product = factor.undiluted
   for it in factors { product = product.times(it) }
   Finding {

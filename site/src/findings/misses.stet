@@ -29,8 +29,20 @@ pub fn missed(
   target: Target,
 ) -> Finding {
   step = review.plan.step_for(culprit)
-  (reached, wanted) = (review.plan.factor_of(culprit), one_in(target.factor))
-  fault = if reached.is_weaker_than(target.factor) { "too weak" } else { "too strong" }
+  (reached, wanted) = (review.reading.reached(culprit), one_in(target.factor))
+  is_too_weak = reached.is_weaker_than(target.factor)
+  fault = if is_too_weak { "too weak" } else { "too strong" }
+
+  // The step is judged from what its source was meant to be, since that's to be mended too.
+  start = review.reading.meant(step.source)
+  brings = if start == review.plan.factor_of(step.source) {
+    "That brings it"
+  } else {
+    "With {vessel(step.source)} at {ratio(start)}, that would bring it"
+  }
+
+  is_so_now = review.plan.factor_of(culprit).is_weaker_than(target.factor) == is_too_weak
+  verb = if is_so_now { "is" } else { "would be" }
   remark = if (reached.approximate() / wanted.approximate() - 1.0).abs() < near_miss {
     " It’s very close, but it has to be exact, so choose volumes that need no rounding."
   } else if culprit != tube {
@@ -40,11 +52,11 @@ pub fn missed(
   }
 
   Finding {
-    heading: "{title(culprit)} is {fault} for {problem.strength_at(wanted)}",
+    heading: "{title(culprit)} {verb} {fault} for {problem.strength_at(wanted)}",
     detail: "{volume(step.transfer)} from {vessel(step.source)} in a total of "
-      + "{volume(step.total())} is a factor of {times(step.factor())}. That brings it to "
+      + "{volume(step.total())} is a factor of {times(step.factor())}. {brings} to "
       + "{ratio(reached)}, and the target is {ratio(wanted)}.{remark}",
-    advice: step_needed(review, review.plan.factor_of(step.source), target),
+    advice: step_needed(review, start, target),
   }
 }
 

@@ -83,6 +83,19 @@ test "a tube isn't taken as a try at two strengths" {
   expect expectations(tab) == []
 }
 
+test "a miss below a slip is judged as it will be once the slip is mended" {
+  // 1 in 4, 20 and 100. Tube C is 1 in 112.5 as it stands.
+  tab = after_running(:leftover, 2, 21, [(31, 124), (26, 104), (24, 84)])
+  expect headings(tab)
+    == ["Parts confused with the total in tube A", "Tube C would be too strong for 50 µg/mL"]
+  expect details(tab)[1]
+    == "24 µL from tube B in a total of 108 µL is a factor of 4.5. With tube B at 1 in 20, that "
+      + "would bring it to 1 in 90, and the target is 1 in 100."
+  expect advice(tab)[1] == "From 1 in 20, the factor still to make is 100 ÷ 20 = 5."
+  run_plan(tab, [(32, 96), (26, 104), (24, 96)])
+  expect tab.is_visible("Plan accepted")
+}
+
 test "factors that were added in a series are still recognized" {
   // 1 in 3 and 12.
   tab = after_running(:factors, 2, 1, [(60, 120), (50, 400)])

@@ -1,0 +1,148 @@
+// A plan doesn't say what each tube is for. A reading settles that once, for all the strengths
+// together, so that nothing that's said of one strength can contradict what's said of another.
+import ./factor { Factor, one_in, undiluted }
+import ./misreading { Misreading }
+import ./plan { Plan, stock }
+import ./request { Request }
+
+// `tube` was her try at 1 in `strength`, and no known habit explains why it missed. `culprit` is
+// where its chain went astray.
+pub data Miss { strength: Int, tube: Size, culprit: Size }
+
+pub type Reading {
+  plan: Plan,
+  // These are the targets' factors, from strong to weak.
+  strengths: List<Int>,
+  // Each of these lands on a strength of its own.
+  misreadings: List<Misreading> = [],
+  misses: List<Miss> = [],
+}
+  // No step is read in two ways.
+  claim every a in @misreadings {
+    every b in @misreadings { a.agrees_with(b) }
+  }
+
+// Takes every step at its word.
+pub fn as_written(plan: Plan, request: Request) -> Reading {
+  claim every strength: Int { result.misreading_of(strength) is none }
+
+  Reading { plan, strengths: Set.of(request.targets.map(it => Int(it.factor))).keys().sorted() }
+}
+
+// The reading that gives the most strengths a tube.
+pub fn likeliest(plan: Plan, request: Request) -> Reading {
+  plain = as_written(plan, request)
+  var readings: List<Reading> = [plain]
+  for strength in plain.strengths {
+    explanations = explanations_of(plan, strength, plain.strengths.size)
+    readings += readings.flat_map(reading => explanations.filter_map(it => reading.along_with(it)))
+  }
+
+  readings.retain(it => it.costs_nothing(plain))
+  best = readings.find_min_by(it => it.rank()) else panic("the plain reading costs nothing")
+  readings[best].with_misses()
+}
+
+// A lone strength has no others to tell its explanations apart, so it takes the likeliest habit.
+fn explanations_of(plan: Plan, strength: Int, strength_count: Size) -> List<Misreading> {
+  latest_first = plan.tubes().reversed()
+  if strength_count > 1 { return misreading.all_fitting(plan, latest_first, strength) }
+  found = misreading.explain(plan, latest_first, strength) else return []
+  [found]
+}
+
+// Returns none if that would read a step in two ways, or take a tube twice.
+fn Reading.along_with(self, found: Misreading) -> Reading? {
+  if @misreadings.any(it => it.tube() == found.tube() or not it.agrees_with(found)) { return none }
+  Reading { ..self, misreadings: @misreadings + [found] }
+}
+
+// A reading mustn't lose a strength that she made. And small factors often add up by chance, so
+// adding mustn't use up a tube that could be her try at another strength.
+fn Reading.costs_nothing(self, plain: Reading) -> Bool {
+  @unmade().all(strength => not plain.is_accounted_for(strength))
+    and (not @has_adding() or @tubes_lacking() <= plain.tubes_lacking())
+}
+
+// The lowest is best. A tie goes to parts before adding, then to fewer tubes, then to later ones.
+fn Reading.rank(self) -> (Size, Bool, Size, List<Int>) {
+  slipped = @plan.tubes().filter(tube => @has_slip_in(tube))
+  (@unmade().size, @has_adding(), slipped.size, slipped.reversed().map(tube => -tube))
+}
+
+fn Reading.has_adding(self) -> Bool { @misreadings.any(it => not it.added.is_empty()) }
+
+fn Reading.has_slip_in(self, tube: Size) -> Bool {
+  @misreadings.any(it => it.slipped_tubes().has(tube))
+}
+
+// The tubes that have a strength, and not by the luck of a slip.
+pub fn Reading.right_tubes(self, strength: Int) -> List<Size> {
+  @plan.tubes_at(strength).filter(tube => not @plan.chain_to(tube).any(it => @has_slip_in(it)))
+}
+
+pub fn Reading.misreading_of(self, strength: Int) -> Misreading? {
+  @misreadings.first_where(it => it.expected_at(@plan, it.tube()).is_one_in(strength))
+}
+
+pub fn Reading.miss_of(self, strength: Int) -> Miss? {
+  @misses.first_where(it => it.strength == strength)
+}
+
+// The strength that she meant a vessel to have.
+pub fn Reading.meant(self, vessel: Size) -> Factor {
+  if vessel == stock { return undiluted }
+  if @misreadings.first_where(it => it.chain.has(vessel)) is some(found) {
+    return found.expected_at(@plan, vessel)
+  }
+
+  if @misses.first_where(it => vessel == it.tube or vessel == it.culprit) is some(miss) {
+    return one_in(miss.strength)
+  }
+
+  is_right = @strengths.any(strength => @right_tubes(strength).has(vessel))
+  if is_right { @plan.factor_of(vessel) } else { @reached(vessel) }
+}
+
+// The strength that a tube's step gives, if its source is as she meant it.
+pub fn Reading.reached(self, tube: Size) -> Factor {
+  step = @plan.step_for(tube)
+  @meant(step.source).times(step.factor())
+}
+
+fn Reading.is_accounted_for(self, strength: Int) -> Bool {
+  not @right_tubes(strength).is_empty()
+    or @misreading_of(strength) is not none
+    or @miss_of(strength) is not none
+}
+
+fn Reading.unmade(self) -> List<Int> { @strengths.filter(it => not @is_accounted_for(it)) }
+
+// Whether a tube is still free to be taken as a try at a strength.
+fn Reading.is_spare(self, tube: Size) -> Bool {
+  meant = @meant(tube)
+  not @misreadings.any(it => it.chain.has(tube))
+    and not @strengths.any(strength => meant.is_one_in(strength) and @is_accounted_for(strength))
+}
+
+fn Reading.spare_tubes(self) -> List<Size> { @plan.tubes().filter(tube => @is_spare(tube)) }
+
+fn Reading.tubes_lacking(self) -> Int { max(@unmade().size - @spare_tubes().size, 0) }
+
+// A ladder ends with what it was built for, so this pairs the last spare tubes with the strengths
+// that have no tube, both from strong to weak.
+fn Reading.with_misses(self) -> Reading {
+  unmade = @unmade()
+  tries = @spare_tubes().last_items(unmade.size).sorted_by(tube => @meant(tube).approximate())
+  var reading = self
+  for i, tube in tries {
+    // Water can't be taken out again, so a chain is lost at the first tube that's too weak.
+    too_weak = @plan.chain_to(tube).first_where(it => reading.meant(it).is_weaker_than(unmade[i]))
+    culprit = too_weak else tube
+    if reading.is_spare(tube) and reading.is_spare(culprit) {
+      reading.misses.push(Miss { strength: unmade[i], tube, culprit })
+    }
+  }
+
+  reading
+}
