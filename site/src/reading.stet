@@ -19,7 +19,13 @@ pub type Reading {
 }
   // No step is read in two ways.
   claim every a in @misreadings {
-    every b in @misreadings { a.agrees_with(b) }
+    every b in @misreadings {
+      every tube in a.chain {
+        if b.chain.has(tube) {
+          a.as_parts.has(tube) == b.as_parts.has(tube) and a.added.has(tube) == b.added.has(tube)
+        }
+      }
+    }
   }
 
 // Takes every step at its word.
