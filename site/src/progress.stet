@@ -59,14 +59,19 @@ pub fn Progress.record_slip(edit self, skill: Skill) {
 }
 
 // A win makes up for a mistake if one is owed. Only otherwise does it lead to harder problems.
+pub spec fn Progress.is_one_win_after(self, before: Progress, skill: Skill) -> Bool {
+  was_owed = before.repeats_owed(skill)
+  @repeats_owed(skill) == max(was_owed - 1, 0)
+    and @wins(skill) == min(before.wins(skill) + (if was_owed > 0 { 0 } else { 1 }), max_wins)
+    and (every other: Skill {
+      other == skill
+        or (@wins(other) == before.wins(other)
+          and @repeats_owed(other) == before.repeats_owed(other))
+    })
+}
+
 pub fn Progress.record_win(edit self, skill: Skill) {
-  spec was_owed = old @repeats_owed(skill)
-  claim @repeats_owed(skill) == max(was_owed - 1, 0)
-  claim @wins(skill) == min(old @wins(skill) + (if was_owed > 0 { 0 } else { 1 }), max_wins)
-  claim every other: Skill {
-    other == skill
-      or (@wins(other) == old @wins(other) and @repeats_owed(other) == old @repeats_owed(other))
-  }
+  claim @is_one_win_after(old self, skill)
 
   if @owed.find(skill) is some(at) {
     _ = @owed.remove(at)

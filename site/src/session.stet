@@ -32,6 +32,25 @@ pub fn Session.run(edit self) {
 }
 
 fn Session.record(edit self, review: Review) {
+  // A first run that works earns one win, in the problem's own skill.
+  claim if old @stage == :open and old @last_run is none and review.is_accepted() {
+    @stage == :won and @progress.is_one_win_after(old @progress, old @ticket.skill)
+  }
+
+  // A later run that works solves the problem, and a run that's refused never does.
+  claim if old @stage == :open and old @last_run is not none and review.is_accepted() {
+    @stage == :solved
+  }
+
+  claim if not review.is_accepted() { @stage == old @stage }
+
+  // Only a win lets her off a mistake.
+  claim if not review.is_accepted() {
+    every skill: Skill {
+      @progress.repeats_owed(skill) >= min(old @progress.repeats_owed(skill), progress.repeats)
+    }
+  }
+
   // Only a problem's first run can earn a win, and the working plan is hidden until after that.
   claim if old @last_run is not none or not review.is_accepted() {
     every skill: Skill { @progress.wins(skill) == old @progress.wins(skill) }
