@@ -70,6 +70,16 @@ pub fn Draft.rows_in_use(self) -> Size {
 
 // Returns none if any field can't be read.
 pub fn Draft.plan(self) -> Plan? {
+  claim (result is none) == @rows[..@rows_in_use()].any(row => row.step() is none)
+
+  // Each step is its own row's, and nothing that's written is left out.
+  claim if result is some(plan) {
+    1 <= plan.steps.size <= @rows.size
+      and (every i, row in @rows {
+        if i < plan.steps.size { row.step() == plan.steps[i] } else { row.is_blank() }
+      })
+  }
+
   var steps = List<Step>()
   for row in @rows[..@rows_in_use()] { steps.push(try row.step()) }
   some(Plan { steps })

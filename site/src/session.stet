@@ -1,9 +1,10 @@
 // All that the page remembers, and the moves that change it.
 import json { Json }
 import ./draft { Draft }
+import ./on_paper
 import ./plan { Plan }
 import ./problem { Problem, Ticket }
-import ./progress { Progress }
+import ./progress { Progress, repeats }
 import ./review { Review }
 import ./skill { Skill }
 
@@ -26,51 +27,58 @@ Session is Json
 
 // Runs the draft, unless it has a typo.
 pub fn Session.run(edit self) {
+  // All that follows is about the plan that's written and the problem that's open.
+  spec written = old @draft.plan()
+  spec request = Problem(old @ticket).request
+  spec works = written is some(plan) and on_paper.works(request, plan.steps)
+  spec slips = if written is some(plan) { Review(request, plan).slips() } else { [] }
+  spec was_open = old @stage == :open
+  spec was_untried = old @last_run is none
+
+  claim if written is none { identical(self, old self) } else { @last_run == written }
+  claim @ticket == old @ticket and @draft.plan() == written
+
+  // A first run that works earns one win, in the problem's own skill.
+  claim if was_open and was_untried and works {
+    @stage == :won and @progress.is_one_win_after(old @progress, @ticket.skill)
+  }
+
+  // A later one solves the problem and earns nothing, since she may have seen the working plan.
+  claim if was_open and not was_untried and works {
+    @stage == :solved and @progress == old @progress
+  }
+
+  // A run that doesn't work solves nothing, earns or costs no win, and lets her off no mistake.
+  claim if not works {
+    @stage == old @stage
+      and (every skill: Skill {
+        @progress.wins(skill) == old @progress.wins(skill)
+          and @progress.repeats_owed(skill) >= min(old @progress.repeats_owed(skill), repeats)
+      })
+  }
+
+  // Each mistake that's recognized in an unsolved problem is set to come back.
+  claim if was_open {
+    every slip in slips { @progress.repeats_owed(slip) == repeats }
+  }
+
+  // No other mistake is.
+  claim every skill: Skill {
+    slips.has(skill) or @progress.repeats_owed(skill) <= old @progress.repeats_owed(skill)
+  }
+
+  // What she tries after solving a problem is never held against her.
+  claim if not was_open { @progress == old @progress and @stage == old @stage }
+
   plan = @draft.plan() else return
   @draft.rows.truncate(plan.steps.size)
   @record(Review(Problem(@ticket).request, plan))
 }
 
 fn Session.record(edit self, review: Review) {
-  // A first run that works earns one win, in the problem's own skill.
-  claim if old @stage == :open and old @last_run is none and review.is_accepted() {
-    @stage == :won and @progress.is_one_win_after(old @progress, old @ticket.skill)
-  }
-
-  // A later run that works solves the problem, and a run that's refused never does.
-  claim if old @stage == :open and old @last_run is not none and review.is_accepted() {
-    @stage == :solved
-  }
-
-  claim if not review.is_accepted() { @stage == old @stage }
-
-  // Only a win lets her off a mistake.
-  claim if not review.is_accepted() {
-    every skill: Skill {
-      @progress.repeats_owed(skill) >= min(old @progress.repeats_owed(skill), progress.repeats)
-    }
-  }
-
-  // Only a problem's first run can earn a win, and the working plan is hidden until after that.
-  claim if old @last_run is not none or not review.is_accepted() {
-    every skill: Skill { @progress.wins(skill) == old @progress.wins(skill) }
-  }
-
-  claim if old @last_run is not none and review.is_accepted() { @progress == old @progress }
-  claim @last_run == review.plan
-
-  // Each mistake that's recognized in an unsolved problem is set to come back.
   claim if old @stage == :open {
-    every slip in review.slips() { @progress.repeats_owed(slip) == progress.repeats }
+    every slip in review.slips() { @progress.repeats_owed(slip) == repeats }
   }
-
-  // No other mistake is.
-  claim every skill: Skill {
-    review.slips().has(skill) or @progress.repeats_owed(skill) <= old @progress.repeats_owed(skill)
-  }
-
-  // What she tries after solving a problem is never held against her.
-  claim if old @stage != :open { @progress == old @progress and @stage == old @stage }
 
   is_first_run = @last_run is none
   @last_run = review.plan
