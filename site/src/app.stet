@@ -7,8 +7,10 @@ import ./views/rack { Rack }
 import ./views/request_card { RequestCard }
 import ./views/results { Results }
 
-// Progress is only ever erased after she has said yes.
-claim before state.erase_progress() { dialog.confirm returned true }
+// Progress is only ever erased after she has said yes to that very question. Nothing else writes
+// to the browser's storage but `state.save`, which keeps her progress.
+claim before state.erase_progress() { dialog.confirm(title: "Start over?") returned true }
+claim never uses Storage except [Storage.get, state.save, state.erase_progress]
 
 view Page() {
   live announcement = match state.review {

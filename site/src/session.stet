@@ -1,6 +1,6 @@
 // All that the page remembers, and the moves that change it.
 import json { Json }
-import ./draft { Draft }
+import ./draft { Draft, Row }
 import ./on_paper
 import ./plan { Plan }
 import ./problem { Problem, Ticket }
@@ -25,8 +25,52 @@ pub data Session {
 
 Session is Json
 
+// All that she can do to a session, short of starting over.
+pub type Move =
+  | set_row(tube: Size, row: Row)
+  | add_tube
+  | remove_tube(tube: Size)
+  | run
+  // With no skill, the page chooses one.
+  | move_on(skill: Skill?, seed: u32)
+
+// No win is taken away, and a mistake is only made up for by winning a problem of its kind.
+pub spec fn Session.keeps_progress_of(self, before: Session) -> Bool {
+  is_win = before.stage == :open and @stage == :won
+  every skill: Skill {
+    made_up_for = if is_win and skill == before.ticket.skill { 1 } else { 0 }
+    @progress.wins(skill) >= before.progress.wins(skill)
+      and @progress.repeats_owed(skill)
+        >= min(before.progress.repeats_owed(skill), repeats) - made_up_for
+  }
+}
+
+pub fn Session.make(edit self, move: Move) {
+  claim @keeps_progress_of(old self)
+
+  // Only a run changes the score, or solves a problem.
+  claim move is :run or (@progress == old @progress and (@stage == old @stage or @stage == :open))
+
+  // A problem has one first run. Editing the plan doesn't give her another.
+  claim move is :move_on(_, _)
+    or (@ticket == old @ticket and (old @last_run is none or @last_run is not none))
+
+  // While a mistake is owed, the problem that the page chooses is of its kind.
+  claim if move is :move_on(none, _) and not old @progress.owed.is_empty() {
+    @progress.repeats_owed(@ticket.skill) > 0
+  }
+
+  match move {
+    :set_row(tube, row) => @draft.set_row(tube, row)
+    :add_tube => @draft.add_tube()
+    :remove_tube(tube) => @draft.remove_tube(tube)
+    :run => @run()
+    :move_on(skill, seed) => @move_on(skill else @progress.next_skill(), seed)
+  }
+}
+
 // Runs the draft, unless it has a typo.
-pub fn Session.run(edit self) {
+fn Session.run(edit self) {
   // All that follows is about the plan that's written and the problem that's open.
   spec written = old @draft.plan()
   spec request = Problem(old @ticket).request
@@ -94,9 +138,10 @@ fn Session.record(edit self, review: Review) {
 }
 
 // Sets a new problem on a skill, at the level that she has reached in it.
-pub fn Session.move_on(edit self, skill: Skill, seed: u32) {
+fn Session.move_on(edit self, skill: Skill, seed: u32) {
   claim @ticket.skill == skill and @ticket.level == old @progress.level(skill)
-  claim @progress == old @progress and @last_run is none
+  claim @progress == old @progress and @last_run is none and @stage == :open
+  claim Problem(@ticket).request.targets != Problem(old @ticket).request.targets
 
   targets = Problem(@ticket).request.targets
   var ticket = Ticket { skill, level: @progress.level(skill), seed }

@@ -6,7 +6,7 @@ import ./playback
 import ./problem { Problem }
 import ./review { Review }
 import ./scene
-import ./session { Session }
+import ./session { Move, Session }
 import ./skill { Skill }
 
 pub table Showing | title: Str {
@@ -66,19 +66,33 @@ pub live rack_review = match @showing {
   :working_plan => if playback.frame is none { some(@working_review) } else { none }
 }
 
+// Every write to the saved session goes through here, apart from erasing it.
+fn save(move: Move) {
+  @saved.change(it => {
+    before = copy it
+    it.make(move)
+    keep_progress(before, it)
+  })
+}
+
+// A slot's closure can't have a claim, so it calls this.
+fn keep_progress(before: Session, after: Session) {
+  proved require after.keeps_progress_of(before)
+}
+
 pub fn set_row(tube: Size, row: Row) {
   playback.stop()
-  @saved.change(it => it.draft.set_row(tube, row))
+  save(:set_row(tube, row))
 }
 
 pub fn add_tube() {
   playback.stop()
-  @saved.change(it => it.draft.add_tube())
+  save(:add_tube)
 }
 
 pub fn remove_tube(tube: Size) {
   playback.stop()
-  @saved.change(it => it.draft.remove_tube(tube))
+  save(:remove_tube(tube))
 }
 
 // The run is saved before it's played, so nothing depends on the playing being finished.
@@ -86,7 +100,7 @@ pub fn run_plan() {
   return_to_her_plan()
   standing = @standing_plan.steps.size
   @before_run = @saved.value
-  @saved.change(it => it.run())
+  save(:run)
   ran = @review else return
   made = ran.bench.tubes_made()
 
@@ -110,8 +124,7 @@ pub fn show(choice: Showing) {
 // With no skill, the page chooses one.
 pub fn move_on(skill: Skill?) {
   return_to_her_plan()
-  seed = u32(Random.below(1 << 32))
-  @saved.change(it => it.move_on(skill else it.progress.next_skill(), seed))
+  save(:move_on(skill, u32(Random.below(1 << 32))))
 }
 
 pub fn erase_progress() {
