@@ -1,7 +1,7 @@
 // The bench carries out a plan, one transfer at a time.
 import ./factor { Factor, undiluted }
 import ./on_paper
-import ./plan { Plan, Step, Volume }
+import ./plan { Plan, Step, Volume, max_tubes, max_volume }
 
 // `filled` is what the vessel held before anything was drawn from it, and `left` what it holds now.
 pub data Vessel { filled: Int, left: Int, factor: Factor }
@@ -73,19 +73,44 @@ pub spec fn Bench.follows(self, stock_volume: Int, steps: [Step], count: Int) ->
     })
 }
 
+pub spec fn most_parts(vessel: Int) -> Int {
+  decreases vessel
+
+  if vessel <= 0 { 1 } else { most_parts(vessel - 1) * 2 * max_volume }
+}
+
+// Each tube multiplies a factor's terms by at most its total volume, so a full rack's fit an i128.
+proof fn parts_are_bounded(steps: [Step], vessel: Int) {
+  require 0 <= vessel <= max_tubes
+  decreases vessel
+  claim 1 <= on_paper.stock_parts(steps, vessel) <= on_paper.all_parts(steps, vessel)
+  claim on_paper.all_parts(steps, vessel) <= most_parts(vessel) <= most_parts(max_tubes)
+
+  if steps.get(vessel - 1) is some(step) and step.source < vessel {
+    parts_are_bounded(steps, step.source)
+  }
+}
+
 // Carries out the plan, and stops short at a transfer whose source doesn't hold enough.
 pub fn run(stock_volume: Volume, plan: Plan) -> Bench {
   claim result.follows(stock_volume, plan.steps, result.tubes_made())
   claim (result.tubes_made() == plan.steps.size)
     == on_paper.never_runs_dry(stock_volume, plan.steps)
   claim result.supplied == stock_volume + plan.steps[..result.tubes_made()].sum(step => step.water)
+  claim every vessel in result.vessels { vessel.factor.part <= most_parts(max_tubes) }
+  claim never panics
 
   var bench = Bench(stock_volume)
   for done, step in plan.steps {
     invariant bench.follows(stock_volume, plan.steps, done)
     invariant bench.supplied == stock_volume + plan.steps[..done].sum(step => step.water)
 
+    proof parts_are_bounded(plan.steps, step.source)
     if not bench.mix(step) { break }
+  }
+
+  prove every i, vessel in bench.vessels { vessel.factor.part <= most_parts(max_tubes) } by {
+    parts_are_bounded(plan.steps, i)
   }
 
   bench

@@ -1,7 +1,7 @@
 // Decides whether a plan is accepted. It never sees the plan that a problem was built from.
 import ./bench { Bench }
 import ./on_paper
-import ./plan { Plan }
+import ./plan { Plan, max_tubes, max_volume }
 import ./request { Request, Target }
 
 // How much liquid of exactly the target's strength is on the bench.
@@ -11,8 +11,12 @@ pub fn amount_at(bench: Bench, target: Target) -> Int {
 
 pub fn accepts(request: Request, plan: Plan) -> Bool {
   claim result == on_paper.works(request, plan.steps)
+  claim never panics
+  claim terminates
 
   finished = bench.run(request.kit.stock_volume, plan)
+  prove finished.vessels.size <= max_tubes + 1
+  prove every vessel in finished.vessels { vessel.left <= 2 * max_volume }
   plan.steps.all(step => request.kit.allows(step))
     and finished.tubes_made() == plan.steps.size
     and request.targets.all(target => amount_at(finished, target) >= target.amount)
