@@ -1,5 +1,5 @@
 // Chooses the recipes in which each difficulty comes up. Volumes are in whole microliters.
-import ./recipe { Recipe, Rung }
+import ./recipe { Recipe, Rung, largest_tube }
 import ./skill { Level, Skill }
 
 // Each is a pipette's minimum and a tube's capacity.
@@ -23,6 +23,10 @@ table shape(skill: Skill, level: Level) -> (Int, Int) {
 
 // As in a real dilution series, every step after the first has the same factor.
 fn ladders(tubes: Int, targets: Int) -> List<List<Rung>> {
+  require 0 <= targets <= tubes <= 4
+  claim every rungs in result { rungs.size == tubes }
+  claim never panics
+
   var found = List<List<Rung>>()
   for first in step_factors {
     for later in step_factors {
@@ -41,6 +45,8 @@ fn ladders(tubes: Int, targets: Int) -> List<List<Rung>> {
 
 // The arithmetic should be about dilution, and not about long division.
 fn is_tidy(recipe: Recipe) -> Bool {
+  claim never panics
+
   factor = recipe.factor_after(recipe.rungs.size)
   factor <= deepest_factor
     and "{factor}".replace("0", "").size <= 2
@@ -53,8 +59,12 @@ fn invites_exact_amounts(recipe: Recipe) -> Bool {
 }
 
 fn brings_up(recipe: Recipe, skill: Skill, level: Level) -> Bool {
+  claim never panics
+
   (reach, tubes) = (recipe.reach(), recipe.rungs.size)
   (first, last) = (recipe.factor_after(1), recipe.factor_after(tubes))
+  proof power_grows_with_base(reach, largest_tube, tubes - 1)
+  prove reach.power(tubes - 1) <= largest_tube.power(4) by { cases tubes }
   needs_every_tube = last > reach.pow(tubes - 1)
   match (skill, level) {
     (:parts, 1) => last >= 4 and invites_exact_amounts(recipe)
@@ -70,6 +80,9 @@ fn brings_up(recipe: Recipe, skill: Skill, level: Level) -> Bool {
 }
 
 pub fn recipes(skill: Skill, level: Level) -> List<Recipe> {
+  claim every recipe in result { recipe.factor_after(recipe.rungs.size) <= deepest_factor }
+  claim never panics
+
   (tubes, targets) = shape(skill, level)
   var found = List<Recipe>()
   for rungs in ladders(tubes, targets) {

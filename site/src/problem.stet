@@ -9,7 +9,7 @@ import ./notation
 import ./on_paper
 import ./plan { Plan }
 import ./recipe { Recipe }
-import ./request { Request }
+import ./request { Request, max_factor }
 import ./skill { Level, Skill }
 
 // A ticket is all that has to be saved to get the same problem again.
@@ -32,6 +32,9 @@ const strongest_stock = 20_000
 
 // Returns none if the recipe doesn't fit its own equipment.
 fn build(recipe: Recipe, edit rng: random.Rng) -> Problem? {
+  proved require recipe.factor_after(recipe.rungs.size) <= max_factor
+  claim never panics
+
   working_plan = try recipe.working_plan()
   request = recipe.request_for(working_plan)
   if not judge.accepts(request, working_plan) { return none }
@@ -41,6 +44,9 @@ fn build(recipe: Recipe, edit rng: random.Rng) -> Problem? {
 }
 
 pub fn Problem.new(ticket: Ticket) -> Problem {
+  claim never panics except [Problem.new]
+  claim terminates
+
   var rng = random.new(ticket.seed)
   var recipes = catalog.recipes(ticket.skill, ticket.level)
   rng.shuffle(edit recipes)

@@ -1,27 +1,53 @@
 // A recipe is the outline of a ladder. Its volumes are worked out first, and the request is then
 // written to fit them. Volumes here are in whole microliters.
-import ./plan { Plan, Step, microliters }
-import ./request { Kit, Request, Target }
+import ./plan { Plan, Step, max_tubes, max_volume, microliters, tenths_per_microliter }
+import ./request { Kit, Request, Target, max_factor }
+
+pub const largest_tube: Int = max_volume / tenths_per_microliter
 
 // One tube dilutes the one before by `factor`, and has to end with `keep` in it.
-pub data Rung { factor: Int, keep: Int }
+pub data Rung { factor: Int, keep: Int } where 2 <= factor <= 100 and 0 <= keep <= largest_tube
+
 pub data Recipe { pipette_min: Int, capacity: Int, rungs: List<Rung> }
+  where 1 <= pipette_min <= capacity <= largest_tube and 1 <= rungs.size <= max_tubes
 
 const vial_sizes = [10, 20, 30, 50, 80, 100, 150, 200, 300, 500, 1000]
 
 // The most that a single tube can dilute by.
 pub fn Recipe.reach(self) -> Int { @capacity / @pipette_min }
 
+spec fn product(rungs: [Rung], count: Int) -> Int {
+  decreases count
+
+  if count <= 0 or count > rungs.size {
+    1
+  } else {
+    product(rungs, count - 1) * rungs[count - 1].factor
+  }
+}
+
 // The overall factor after the first `count` rungs.
 pub fn Recipe.factor_after(self, count: Size) -> Int {
+  require count <= @rungs.size
+  claim result == product(@rungs, count)
+  claim never panics
+
   var factor = 1
-  for rung in @rungs[..count] { factor *= rung.factor }
+  for done, rung in @rungs[..count] {
+    invariant factor == product(@rungs, done)
+
+    factor *= rung.factor
+  }
+
   factor
 }
 
 // Works from the last tube back to the first, since each has to supply the next. Returns none if a
 // tube would overflow.
 pub fn Recipe.working_plan(self) -> Plan? {
+  claim if result is some(plan) { plan.steps.size == @rungs.size }
+  claim never panics
+
   var steps = List<Step>(), passed_on = 0
   for source, rung in reverse @rungs {
     transfer = max((rung.keep + passed_on).ceil_div(rung.factor), @pipette_min)
@@ -36,6 +62,9 @@ pub fn Recipe.working_plan(self) -> Plan? {
 
 // The vial holds at least half as much again as the plan takes, to leave room for other plans.
 pub fn Recipe.request_for(self, plan: Plan) -> Request {
+  proved require @factor_after(@rungs.size) <= max_factor and plan.steps.size >= 1
+  claim never panics
+
   taken = plan.step_for(1).transfer
   vial = vial_sizes.first_where(size => 2 * microliters(size) >= 3 * taken) else @capacity
   kit = Kit {
