@@ -1,7 +1,10 @@
 // A recipe is the outline of a ladder. Its volumes are worked out first, and the request is then
 // written to fit them. Volumes here are in whole microliters.
+import ./on_paper
 import ./plan { Plan, Step, max_tubes, max_volume, microliters, tenths_per_microliter }
 import ./request { Kit, Request, Target, max_factor }
+
+part proofs/recipe
 
 pub const largest_tube: Int = max_volume / tenths_per_microliter
 
@@ -42,14 +45,36 @@ pub fn Recipe.factor_after(self, count: Size) -> Int {
   factor
 }
 
+// Whether a step makes its rung from the tube before, with enough to keep and to pass on.
+spec fn Recipe.is_made_by(self, at: Int, step: Step, passed_on: Int) -> Bool {
+  rung = @rungs.get(at) else return false
+  step.source == at
+    and step.transfer >= @pipette_min * tenths_per_microliter
+    and step.transfer + step.water == step.transfer * rung.factor
+    and rung.keep * tenths_per_microliter + passed_on
+      <= step.transfer + step.water
+      <= @capacity * tenths_per_microliter
+}
+
+// Whether the steps make the rungs from `from` on.
+pub spec fn Recipe.is_followed_by(self, steps: [Step], from: Int) -> Bool {
+  from + steps.size == @rungs.size
+    and (every i, step in steps {
+      @is_made_by(from + i, step, steps.get(i + 1)?.transfer else 0)
+    })
+}
+
 // Works from the last tube back to the first, since each has to supply the next. Returns none if a
 // tube would overflow.
 pub fn Recipe.working_plan(self) -> Plan? {
-  claim if result is some(plan) { plan.steps.size == @rungs.size }
+  claim if result is some(plan) { @is_followed_by(plan.steps, 0) }
   claim never panics
 
   var steps = List<Step>(), passed_on = 0
   for source, rung in reverse @rungs {
+    invariant @is_followed_by(steps, source)
+    invariant passed_on * tenths_per_microliter == (steps.first()?.transfer else 0)
+
     transfer = max((rung.keep + passed_on).ceil_div(rung.factor), @pipette_min)
     if transfer * rung.factor > @capacity { return none }
     water = transfer * (rung.factor - 1)
@@ -62,7 +87,8 @@ pub fn Recipe.working_plan(self) -> Plan? {
 
 // The vial holds at least half as much again as the plan takes, to leave room for other plans.
 pub fn Recipe.request_for(self, plan: Plan) -> Request {
-  proved require @factor_after(@rungs.size) <= max_factor and plan.steps.size >= 1
+  proved require @factor_after(@rungs.size) <= max_factor and @is_followed_by(plan.steps, 0)
+  claim on_paper.works(result, plan.steps)
   claim never panics
 
   taken = plan.step_for(1).transfer
@@ -73,8 +99,14 @@ pub fn Recipe.request_for(self, plan: Plan) -> Request {
     capacity: microliters(@capacity),
   }
 
+  proof never_runs_dry(self, plan.steps, kit.stock_volume)
   var targets = List<Target>()
   for i, rung in @rungs {
+    invariant every target in targets {
+      on_paper.yield_of(kit.stock_volume, plan.steps, target) >= target.amount
+    }
+
+    proof keeps_its_amount(self, plan.steps, kit.stock_volume, i)
     if rung.keep == 0 { continue }
     targets.push(Target { factor: @factor_after(i + 1), amount: microliters(rung.keep) })
   }
