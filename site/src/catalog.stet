@@ -2,6 +2,8 @@
 import ./recipe { Recipe, Rung, largest_tube }
 import ./skill { Level, Skill }
 
+part proofs/catalog
+
 // Each is a pipette's minimum and a tube's capacity.
 const equipment = [(5, 200), (10, 200), (10, 500), (20, 200), (20, 500), (50, 500), (50, 1000)]
 const step_factors = [2, 3, 4, 5, 6, 8, 10, 20, 25]
@@ -23,15 +25,22 @@ table shape(skill: Skill, level: Level) -> (Int, Int) {
 
 // As in a real dilution series, every step after the first has the same factor.
 fn ladders(tubes: Int, targets: Int) -> List<List<Rung>> {
-  require 0 <= targets <= tubes <= 4
-  claim every rungs in result { rungs.size == tubes }
+  require 1 <= targets <= tubes <= 4
+  claim every rungs in result { rungs.size == tubes and rungs[tubes - 1].keep > 0 }
+  claim has_ladders_before(result, tubes, targets, step_factors.size, 0, 0)
   claim never panics
 
   var found = List<List<Rung>>()
-  for first in step_factors {
-    for later in step_factors {
+  for a, first in step_factors {
+    invariant has_ladders_before(found, tubes, targets, a, 0, 0)
+
+    for b, later in step_factors {
+      invariant has_ladders_before(found, tubes, targets, a, b, 0)
+
       if tubes == 1 and later != first { continue }
-      for amount in amounts {
+      for c, amount in amounts {
+        invariant has_ladders_before(found, tubes, targets, a, b, c)
+
         found.push(List.filled_by(tubes, i => Rung {
           factor: if i == 0 { first } else { later },
           keep: if i >= tubes - targets { amount } else { 0 },
@@ -43,13 +52,14 @@ fn ladders(tubes: Int, targets: Int) -> List<List<Rung>> {
   found
 }
 
-// The arithmetic should be about dilution, and not about long division.
+// The arithmetic should be about dilution, and not about long division, so the factor has at most
+// two digits that aren't 0.
 fn is_tidy(recipe: Recipe) -> Bool {
   claim never panics
 
   factor = recipe.factor_after(recipe.rungs.size)
   factor <= deepest_factor
-    and "{factor}".replace("0", "").size <= 2
+    and [1, 10, 100, 1000, 10_000].count(place => factor / place % 10 != 0) <= 2
     and recipe.rungs.all(rung => rung.keep % rung.factor == 0)
 }
 
@@ -79,14 +89,24 @@ fn brings_up(recipe: Recipe, skill: Skill, level: Level) -> Bool {
   }
 }
 
+// The order matters, since a saved seed picks from it.
 pub fn recipes(skill: Skill, level: Level) -> List<Recipe> {
   claim every recipe in result { recipe.factor_after(recipe.rungs.size) <= deepest_factor }
+  claim every recipe: Recipe {
+    if lists(recipe, skill, level) { result.has(recipe) }
+  }
+
   claim never panics
 
   (tubes, targets) = shape(skill, level)
   var found = List<Recipe>()
-  for rungs in ladders(tubes, targets) {
-    for (pipette_min, capacity) in equipment {
+  outlines = ladders(tubes, targets)
+  for i, rungs in outlines {
+    invariant has_recipes_before(found, skill, level, outlines, i, 0)
+
+    for j, (pipette_min, capacity) in equipment {
+      invariant has_recipes_before(found, skill, level, outlines, i, j)
+
       recipe = Recipe { pipette_min, capacity, rungs }
       if brings_up(recipe, skill, level) and is_tidy(recipe) { found.push(recipe) }
     }

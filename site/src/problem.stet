@@ -10,7 +10,9 @@ import ./on_paper
 import ./plan { Plan }
 import ./recipe { Recipe }
 import ./request { Request, max_factor }
-import ./skill { Level, Skill }
+import ./skill { Level, Skill, max_level }
+
+part proofs/problem
 
 // A ticket is all that has to be saved to get the same problem again.
 pub data Ticket { skill: Skill, level: Level, seed: u32 }
@@ -23,34 +25,53 @@ pub type Problem {
   // This is in micrograms to the milliliter.
   pub readonly stock_strength: Int,
 }
-  claim on_paper.works(@request, @working_plan.steps)
+  claim on_paper.works(@request, @working_plan.steps) and not @request.targets.is_empty()
 
 // In µg/mL. The stock's strength follows from the weakest target's, so every target's is whole.
 const weakest_strengths = [1, 2, 5, 10, 20, 50]
 const weakest_stock = 100
 const strongest_stock = 20_000
 
+fn stock_strengths(recipe: Recipe) -> List<Int> {
+  claim never panics
+
+  stocks = weakest_strengths.map(strength => strength * recipe.factor_after(recipe.rungs.size))
+  stocks.filter(it => weakest_stock <= it <= strongest_stock)
+}
+
+// The seed has no say in this.
+fn is_usable(recipe: Recipe) -> Bool {
+  claim never panics
+
+  recipe.working_plan() is not none and not stock_strengths(recipe).is_empty()
+}
+
 // Returns none if the recipe doesn't fit its own equipment.
 fn build(recipe: Recipe, edit rng: random.Rng) -> Problem? {
   proved require recipe.factor_after(recipe.rungs.size) <= max_factor
+  claim (result is not none) == is_usable(recipe)
   claim never panics
 
   working_plan = try recipe.working_plan()
   request = recipe.request_for(working_plan)
   if not judge.accepts(request, working_plan) { return none }
-  stocks = weakest_strengths.map(strength => strength * recipe.factor_after(recipe.rungs.size))
-  stock_strength = try rng.choice(stocks.filter(it => weakest_stock <= it <= strongest_stock))
+  stock_strength = try rng.choice(stock_strengths(recipe))
   Problem { request, working_plan, dye: try rng.choice(Dye.all), stock_strength }
 }
 
 pub fn Problem.new(ticket: Ticket) -> Problem {
-  claim never panics except [Problem.new]
+  // There's a problem for every skill, level and seed.
+  claim never panics
   claim terminates
 
   var rng = random.new(ticket.seed)
   var recipes = catalog.recipes(ticket.skill, ticket.level)
   rng.shuffle(edit recipes)
-  for recipe in recipes {
+  proof example_is_on_hand(ticket.skill, ticket.level)
+  prove recipes.has(example(ticket.skill, ticket.level))
+  for tried, recipe in recipes {
+    invariant every earlier in recipes[..tried] { not is_usable(earlier) }
+
     if build(recipe, edit rng) is some(problem) { return problem }
   }
 

@@ -41,6 +41,9 @@ fn forgetting_transfers(problem: Problem) -> Plan {
 test "every skill and level has plenty of problems, and each one's own plan is accepted" {
   problems = all_problems(each(Skill.all), each(1..=3))
   expect problems.size >= 30
+
+  // Moving on tries seeds until the targets differ, so there have to be others to find.
+  expect Set.of(problems.map(problem => problem.request.targets)).size >= 10
   for problem in problems {
     expect Review(problem.request, problem.working_plan).is_accepted()
     expect not problem.request.targets.is_empty()

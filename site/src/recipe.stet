@@ -12,7 +12,9 @@ pub const largest_tube: Int = max_volume / tenths_per_microliter
 pub data Rung { factor: Int, keep: Int } where 2 <= factor <= 100 and 0 <= keep <= largest_tube
 
 pub data Recipe { pipette_min: Int, capacity: Int, rungs: List<Rung> }
-  where 1 <= pipette_min <= capacity <= largest_tube and 1 <= rungs.size <= max_tubes
+  where 1 <= pipette_min <= capacity <= largest_tube
+    and 1 <= rungs.size <= max_tubes
+    and rungs[rungs.size - 1].keep > 0
 
 const vial_sizes = [10, 20, 30, 50, 80, 100, 150, 200, 300, 500, 1000]
 
@@ -64,15 +66,33 @@ pub spec fn Recipe.is_followed_by(self, steps: [Step], from: Int) -> Bool {
     })
 }
 
+// The smallest transfer that gives a rung enough to keep and to pass on.
+spec fn Recipe.least_transfer(self, at: Int) -> Int {
+  decreases @rungs.size - at
+
+  rung = @rungs.get(at) else return 0
+  max((rung.keep + @least_transfer(at + 1) + rung.factor - 1) / rung.factor, @pipette_min)
+}
+
+// Whether no rung from `from` on overflows its tube.
+pub spec fn Recipe.fits(self, from: Int) -> Bool {
+  decreases @rungs.size - from
+
+  rung = @rungs.get(from) else return true
+  @least_transfer(from) * rung.factor <= @capacity and @fits(from + 1)
+}
+
 // Works from the last tube back to the first, since each has to supply the next. Returns none if a
 // tube would overflow.
 pub fn Recipe.working_plan(self) -> Plan? {
+  claim (result is not none) == @fits(0)
   claim if result is some(plan) { @is_followed_by(plan.steps, 0) }
   claim never panics
 
   var steps = List<Step>(), passed_on = 0
   for source, rung in reverse @rungs {
     invariant @is_followed_by(steps, source)
+    invariant @fits(source) and passed_on == @least_transfer(source)
     invariant passed_on * tenths_per_microliter == (steps.first()?.transfer else 0)
 
     transfer = max((rung.keep + passed_on).ceil_div(rung.factor), @pipette_min)
@@ -88,7 +108,7 @@ pub fn Recipe.working_plan(self) -> Plan? {
 // The vial holds at least half as much again as the plan takes, to leave room for other plans.
 pub fn Recipe.request_for(self, plan: Plan) -> Request {
   proved require @factor_after(@rungs.size) <= max_factor and @is_followed_by(plan.steps, 0)
-  claim on_paper.works(result, plan.steps)
+  claim on_paper.works(result, plan.steps) and not result.targets.is_empty()
   claim never panics
 
   taken = plan.step_for(1).transfer
@@ -105,6 +125,8 @@ pub fn Recipe.request_for(self, plan: Plan) -> Request {
     invariant every target in targets {
       on_paper.yield_of(kit.stock_volume, plan.steps, target) >= target.amount
     }
+
+    invariant i < @rungs.size or not targets.is_empty()
 
     proof keeps_its_amount(self, plan.steps, kit.stock_volume, i)
     if rung.keep == 0 { continue }
