@@ -96,6 +96,10 @@ pub fn run(stock_volume: Volume, plan: Plan) -> Bench {
   claim result.follows(stock_volume, plan.steps, result.tubes_made())
   claim (result.tubes_made() == plan.steps.size)
     == on_paper.never_runs_dry(stock_volume, plan.steps)
+  claim if plan.steps.get(result.tubes_made()) is some(next) {
+    next.transfer > result.vessels[next.source].left
+  }
+
   claim result.supplied == stock_volume + plan.steps[..result.tubes_made()].sum(step => step.water)
   claim every vessel in result.vessels { vessel.factor.part <= most_parts(max_tubes) }
   claim never panics

@@ -24,6 +24,22 @@ pub type Review {
   // The page finds fault with a plan if it doesn't work, and only then.
   claim (@breaches.is_empty() and @outcomes.all(it => it is :met))
     == on_paper.works(@request, @plan.steps)
+  // The bench that the ledger accounts for is this plan's.
+  claim @bench.follows(@request.kit.stock_volume, @plan.steps, @bench.tubes_made())
+  // No tube is charged with a limit that it keeps.
+  claim every breach in @breaches { is_real(breach, @request.kit, @plan.steps) }
+
+spec fn is_real(breach: Breach, kit: Kit, steps: [Step]) -> Bool {
+  step = steps.get(breach.tube - 1) else return false
+  match breach.limit {
+    :transfer_too_small => step.transfer < kit.pipette_min
+    :water_too_small => 0 < step.water < kit.pipette_min
+    :overflows => step.transfer + step.water > kit.capacity
+    :source_runs_dry => step.source < breach.tube
+      and on_paper.taken_out(steps[..breach.tube], step.source)
+        > on_paper.put_in(kit.stock_volume, steps, step.source)
+  }
+}
 
 pub fn Review.new(request: Request, plan: Plan) -> Review {
   claim result.request == request and result.plan == plan
@@ -46,6 +62,7 @@ pub fn Review.new(request: Request, plan: Plan) -> Review {
 
 fn kit_breaches(kit: Kit, steps: [Step]) -> List<Breach> {
   claim result.is_empty() == steps.all(step => kit.allows(step))
+  claim every breach in result { is_real(breach, kit, steps) }
 
   var found = List<Breach>()
   for i, step in steps {

@@ -2,6 +2,7 @@
 import ./bench
 import ./factor { Factor }
 import ./notation { vessel, volume }
+import ./on_paper
 import ./plan { Plan, Step, Volume }
 
 // The factor is none if there's no dye in it.
@@ -17,6 +18,21 @@ pub data Scene { liquids: List<Liquid>, steps: List<Step>, pipette: Pipette? = n
 
 // The rack once the plan has gone as far as it can. Any further tubes stand empty.
 pub fn after(stock_volume: Volume, plan: Plan, tubes: Size) -> Scene {
+  // Each vessel that the run reaches has the volume and the strength that her own volumes give.
+  claim result.steps.size < result.liquids.size and result.steps == plan.steps[..result.steps.size]
+  claim (result.steps.size == plan.steps.size) == on_paper.never_runs_dry(stock_volume, plan.steps)
+  claim every i, liquid in result.liquids {
+    if i > result.steps.size {
+      liquid == nothing
+    } else {
+      liquid.volume
+          == on_paper.put_in(stock_volume, plan.steps, i) - on_paper.taken_out(result.steps, i)
+        and liquid.factor is some(factor)
+        and factor.part == on_paper.stock_parts(plan.steps, i)
+        and factor.whole == on_paper.all_parts(plan.steps, i)
+    }
+  }
+
   finished = bench.run(stock_volume, plan)
   var liquids = finished.vessels.map(it => Liquid { volume: it.left, factor: it.factor })
   while liquids.size <= tubes { liquids.push(nothing) }
