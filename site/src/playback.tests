@@ -1,5 +1,7 @@
-import test_tabs { css, open_tab, wait }
+import sim { always }
+import test_tabs { BrowserTab, css, open_tab, role, wait }
 import ./page_helpers { open_with, run_plan, two_steps, write_plan }
+import ./session { Session }
 
 with test_tabs
 
@@ -50,4 +52,51 @@ test "another tab that moves on stops this one's playing, and both show the new 
   second.click("Next problem")
   expect first.count(css(".pipette")) == 0 and first.value("Water in tube A") == ""
   expect first.texts(css(".targets strong")) == second.texts(css(".targets strong"))
+}
+
+fn open_with_less_motion(session: Session) -> BrowserTab {
+  tab = open_with(session)
+  tab.set_reduced_motion(true)
+  tab
+}
+
+test "with less motion, a run goes straight to its result, and counts as any other" {
+  tab = open_with_less_motion(two_steps)
+  write_plan(tab, [(20, 180), (50, 150)])
+  always(() => tab.count(css(".pipette, .playing")) == 0, () => tab.click("Run the plan"))
+  expect tab.is_visible("Plan accepted") and tab.texts(role(:status)).has("The plan was accepted.")
+  expect tab.texts(css(".working .strength")) == ["2 mg/mL", "200 µg/mL", "50 µg/mL"]
+  expect tab.texts(css(".working .held")) == ["10 µL", "150 µL", "200 µL"]
+  expect tab.texts(css(".finished b")) == ["Tube B"] and tab.count(css(".earned")) == 1
+}
+
+test "with less motion, a mistake and the working plan are shown at once too" {
+  tab = open_with_less_motion(two_steps)
+  write_plan(tab, [(20, 380), (20, 380)])
+  always(
+    () => tab.count(css(".pipette, .playing")) == 0,
+    () => {
+      tab.click("Run the plan")
+      expect tab.texts(css(".finding h3")) == ["Factors added together in tube B"]
+      expect tab.texts(css(".working .strength")) == ["2 mg/mL", "100 µg/mL", "5 µg/mL"]
+      expect tab.texts(css(".standing.owed")) == ["Coming back, 2 wins to clear"]
+      tab.click(role(:tab, "A working plan"))
+      expect tab.texts(css(".working .strength")) == ["2 mg/mL", "200 µg/mL", "50 µg/mL"]
+      expect tab.texts(css(".finished b")) == ["Tube B"]
+      wait(10s)
+    },
+  )
+}
+
+test "the device is asked at each run, so a change of setting needs no reload" {
+  tab = open_with_less_motion(two_steps)
+  run_plan(tab, [(20, 180), (50, 150)])
+  tab.set_reduced_motion(false)
+  tab.click("Run the plan")
+  expect tab.count(css(".pipette")) == 1
+
+  // A run that's started while the last one plays leaves no pipette behind.
+  tab.set_reduced_motion(true)
+  tab.click("Run the plan")
+  expect tab.count(css(".pipette")) == 0 and tab.is_visible("Plan accepted")
 }
