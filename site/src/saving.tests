@@ -1,0 +1,196 @@
+// The proofs stop at the session. These check that the page's buttons reach it with the right plan
+// and problem, and that what's saved comes back, in any number of tabs.
+import json
+import test_tabs { BrowserTab, css, open_blank_tab, open_tab, role, wait }
+import ./notation
+import ./page_helpers { open_with, run_plan, two_steps, write_plan }
+import ./problem { Problem }
+import ./progress { Progress }
+import ./session { Session }
+import ./skill { Skill }
+
+with test_tabs
+
+const key = "dilution-ladder"
+
+type Try = right | parts_slip | typo
+
+type Action =
+  | run(Try)
+  | run_and_wait(Try)
+  | see_working_plan
+  | practice(Skill)
+  | skip
+  | start_over(Bool)
+  | reload
+  | switch_tabs
+
+type Actions = List<Action> where it.size <= 10
+
+// The README's rules, for a learner whose only mistake is parts for the total.
+data Model {
+  wins: List<Int> = [0, 0, 0],
+  owed: Int = 0,
+  skill: Skill = :parts,
+  level: Int = 1,
+  was_accepted: Bool? = none,
+  is_solved: Bool = false,
+}
+
+fn Model.run(edit self, is_right: Bool) {
+  if is_right and @was_accepted is none {
+    if @skill == :parts and @owed > 0 { @owed -= 1 } else { @wins[Int(@skill)] += 1 }
+  }
+
+  if not is_right and not @is_solved { @owed = 2 }
+  @is_solved = @is_solved or is_right
+  @was_accepted = is_right
+}
+
+fn Model.move_on(edit self, choice: Skill?) {
+  least_won = Skill.all.min_by(it => @wins[Int(it)]) else panic("there are three skills")
+  skill = choice else (if @owed > 0 { Skill.parts } else { least_won })
+  self = Model { wins: @wins, owed: @owed, skill, level: min(@wins[Int(skill)] / 2 + 1, 3) }
+}
+
+fn open_problem(tab: BrowserTab) -> Problem {
+  saved = tab.stored(:local, key) else panic("nothing is saved")
+  Problem(json.decode<Session>(saved).ticket)
+}
+
+fn write_try(tab: BrowserTab, kind: Try) {
+  write_plan(tab, open_problem(tab).working_plan.steps.map(step => {
+    (step.transfer / 10, (if kind == :parts_slip { step.total() } else { step.water }) / 10)
+  }))
+
+  if kind == :typo { tab.type("Water in tube A", "18o") }
+}
+
+fn act(tab: BrowserTab, edit model: Model, step: Action) {
+  match step {
+    :run(kind) | :run_and_wait(kind) => {
+      write_try(tab, kind)
+      tab.click("Run the plan")
+      if step is :run_and_wait(_) { wait(10s) }
+      if kind != :typo { model.run(kind == :right) }
+    }
+    :see_working_plan => if model.was_accepted is not none {
+      if tab.is_visible("Skip to the result") { tab.click("Skip to the result") }
+      tab.click(role(:tab, "A working plan"))
+    }
+    :practice(skill) => {
+      tab.click("Practice {skill.title}")
+      if tab.is_visible("Leave it") { tab.click("Leave it") }
+      model.move_on(skill)
+    }
+    :skip => {
+      tab.click("Skip this problem")
+      if tab.is_visible("Leave it") { tab.click("Leave it") }
+      model.move_on(none)
+    }
+    :start_over(is_sure) => {
+      tab.click("Start over")
+      tab.click(if is_sure { "Erase my progress" } else { "Cancel" })
+      if is_sure { model = Model {} }
+    }
+    :reload => tab.reload()
+    :switch_tabs => {}
+  }
+}
+
+fn expect_to_show(tab: BrowserTab, model: Model) {
+  expect tab.texts(css(".request .eyebrow")) == ["{model.skill.title} · Level {model.level}"]
+  expect tab.texts(css(".targets strong")).map(it => copy it.cut_text(" at ").0)
+    == open_problem(tab).request.targets.map(target => notation.volume(target.amount))
+
+  // A tab that's still playing a run holds back its result.
+  if tab.is_visible("Skip to the result") { return }
+  for i, wins in model.wins {
+    expect tab.count(css(".progress li:nth-child({i + 1}) .earned")) == min(wins, 6)
+  }
+
+  expect tab.texts(css(".standing.owed"))
+    == if model.owed == 0 {
+      []
+    } else {
+      ["Coming back, {model.owed.with_noun("win", "wins")} to clear"]
+    }
+
+  expect tab.is_visible(role(:tab, "A working plan")) == (model.was_accepted is not none)
+  if tab.count(css(".working-plan")) > 0 { return }
+  expect tab.is_visible("Plan accepted") == (model.was_accepted == true)
+  expect tab.is_visible("Not there yet") == (model.was_accepted == false)
+  expect tab.is_visible("Next problem") == model.is_solved
+}
+
+fn follow(actions: [Action]) {
+  var model = Model { wins: [1, 1, 1] }
+  var tabs = [
+    open_with(Session { progress: Progress { parts: 1, factors: 1, leftover: 1 } }),
+    open_tab("/"),
+  ]
+  for step in actions {
+    if step is :switch_tabs { tabs.swap(0, 1) }
+    act(tabs[0], edit model, step)
+    for tab in tabs { expect_to_show(tab, model) }
+  }
+}
+
+test "two tabs keep the same score as a plain model, whatever she does" (actions: Actions) {
+  follow(actions)
+}
+
+test "neither a reload nor a second tab gives her another first run" {
+  follow([
+    :run(:parts_slip),
+    :see_working_plan,
+    each(Action.reload, Action.switch_tabs),
+    :run_and_wait(:right),
+  ])
+}
+
+test "a working plan that's out in one tab is put away when another moves on or starts over" {
+  follow([
+    :run(:right),
+    :see_working_plan,
+    :switch_tabs,
+    each(Action.skip, Action.start_over(true)),
+    :switch_tabs,
+    :run_and_wait(:right),
+  ])
+}
+
+test "a first run that's made in two tabs at once is one win" {
+  follow([:run(:right), :switch_tabs, :run_and_wait(:right)])
+}
+
+test "a win in another tab is kept when she answers a question that was already up" {
+  (first, second) = (open_with(two_steps), open_tab("/"))
+  write_plan(first, [(20, 180), (50, 150)])
+  first.click("Skip this problem")
+  run_plan(second, [])
+  first.click("Leave it")
+  expect first.count(css(".earned")) == 1 and second.count(css(".earned")) == 1
+}
+
+test "while storage is full she can work on, and what was saved isn't harmed" {
+  tab = open_with(Session { ..two_steps, progress: Progress { parts: 3 } })
+  saved = tab.stored(:local, key)
+  tab.set_storage_full(true)
+  run_plan(tab, [(20, 180), (50, 150)])
+  expect tab.is_visible("Plan accepted") and tab.count(css(".earned")) == 4
+  expect tab.stored(:local, key) == saved
+  tab.set_storage_full(false)
+  tab.click("Next problem")
+  tab.reload()
+  expect tab.count(css(".earned")) == 4
+}
+
+test "saved data that can't be read is set aside, and not written over" {
+  damaged = `{"progress":{"parts":4},"stage":"lost"}`
+  tab = open_blank_tab()
+  tab.store(:local, key, damaged)
+  tab.visit("/")
+  run_plan(tab, [(20, 180)])
+  expect tab.count(css(".earned")) == 1 and tab.stored(:local, "{key}.unread") == damaged
+}
