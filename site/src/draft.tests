@@ -41,3 +41,12 @@ test "removing a tube joins up the ladder around it" {
   draft.remove_tube(2)
   expect draft.rows.map(row => row.source) == [0, 1, 2, 1]
 }
+
+test "an edit to a tube that another tab has removed changes nothing" {
+  before = Draft { rows: [Row { transfer: "20" }, Row { source: 1 }] }
+  var draft = copy before
+  draft.remove_tube(each(0, 3))
+  draft.set_row(3, Row { water: "5" })
+  draft.set_row(2, Row { source: 2 })
+  expect draft == before
+}

@@ -1,6 +1,9 @@
 // The catalog is finite, so these try every problem that the page can set.
+import ./draft { Draft, Row }
+import ./factor { one_in }
 import ./plan { Step }
 import ./review { Review }
+import ./walkthrough
 
 fn all_problems(skill: Skill, level: Level) -> List<Problem> {
   var rng = random.new(1)
@@ -117,4 +120,29 @@ test "a ticket always gives the same problem, and seeds give different ones" {
 
   expect requests[..6] == requests[6..]
   expect Set.of(requests).size >= 5
+}
+
+test "no strength that a problem gives has to be rounded, whichever stock the seed picks" {
+  for recipe in catalog.recipes(each(Skill.all), each(1..=3)) {
+    for stock_strength in stock_strengths(recipe) {
+      for count in 0..=recipe.rungs.size {
+        shown = notation.strength(stock_strength, one_in(recipe.factor_after(count)))
+        expect not shown.contains("≈")
+      }
+    }
+  }
+}
+
+test "every working plan is accepted when it's typed in from the words that show it" {
+  for problem in all_problems(each(Skill.all), each(1..=3)) {
+    rows = walkthrough.steps(problem).map(step => {
+      // As in "Tube B: 50 µL from tube A and 150 µL of water, to make 1 in 40".
+      words = step.instruction.words().list()
+      source = if words[5] == "the" { 0 } else { Int(words[6][0] - 'A') + 1 }
+      Row { source, transfer: words[2], water: words[8] }
+    })
+
+    typed = Draft { rows }.plan() else panic("a volume can't be read")
+    expect judge.accepts(problem.request, typed)
+  }
 }
