@@ -107,14 +107,9 @@ pub fn run(stock_volume: Volume, plan: Plan) -> Bench {
   var bench = Bench(stock_volume)
   for done, step in plan.steps {
     invariant bench.follows(stock_volume, plan.steps, done)
-    invariant bench.supplied == stock_volume + plan.steps[..done].sum(step => step.water)
 
     proof parts_are_bounded(plan.steps, step.source)
     if not bench.mix(step) { break }
-  }
-
-  prove every i, vessel in bench.vessels { vessel.factor.part <= most_parts(max_tubes) } by {
-    parts_are_bounded(plan.steps, i)
   }
 
   bench

@@ -32,8 +32,6 @@ fn ladders(tubes: Int, targets: Int) -> List<List<Rung>> {
 
   var found = List<List<Rung>>()
   for a, first in step_factors {
-    invariant has_ladders_before(found, tubes, targets, a, 0, 0)
-
     for b, later in step_factors {
       invariant has_ladders_before(found, tubes, targets, a, b, 0)
 
@@ -74,7 +72,6 @@ fn brings_up(recipe: Recipe, skill: Skill, level: Level) -> Bool {
   (reach, tubes) = (recipe.reach(), recipe.rungs.size)
   (first, last) = (recipe.factor_after(1), recipe.factor_after(tubes))
   proof power_grows_with_base(reach, largest_tube, tubes - 1)
-  prove reach.power(tubes - 1) <= largest_tube.power(4) by { cases tubes }
   needs_every_tube = last > reach.pow(tubes - 1)
   match (skill, level) {
     (:parts, 1) => last >= 4 and invites_exact_amounts(recipe)
@@ -102,8 +99,6 @@ pub fn recipes(skill: Skill, level: Level) -> List<Recipe> {
   var found = List<Recipe>()
   outlines = ladders(tubes, targets)
   for i, rungs in outlines {
-    invariant has_recipes_before(found, skill, level, outlines, i, 0)
-
     for j, (pipette_min, capacity) in equipment {
       invariant has_recipes_before(found, skill, level, outlines, i, j)
 

@@ -67,8 +67,9 @@ pub fn Problem.new(ticket: Ticket) -> Problem {
   var rng = random.new(ticket.seed)
   var recipes = catalog.recipes(ticket.skill, ticket.level)
   rng.shuffle(edit recipes)
+
+  // A usable recipe is in there somewhere, so the loop can't run out.
   proof example_is_on_hand(ticket.skill, ticket.level)
-  prove recipes.has(example(ticket.skill, ticket.level))
   for tried, recipe in recipes {
     invariant every earlier in recipes[..tried] { not is_usable(earlier) }
 

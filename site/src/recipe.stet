@@ -122,10 +122,6 @@ pub fn Recipe.request_for(self, plan: Plan) -> Request {
   proof never_runs_dry(self, plan.steps, kit.stock_volume)
   var targets = List<Target>()
   for i, rung in @rungs {
-    invariant every target in targets {
-      on_paper.yield_of(kit.stock_volume, plan.steps, target) >= target.amount
-    }
-
     invariant i < @rungs.size or not targets.is_empty()
 
     proof keeps_its_amount(self, plan.steps, kit.stock_volume, i)

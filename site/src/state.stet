@@ -70,7 +70,8 @@ pub live rack_review = match @showing {
 tested claim @showing == :her_plan or @last_run is not none
 
 // The result that's shown is for her last run, on the problem that's open.
-tested claim @review?.plan == @last_run and (@review is none or @review?.request == @problem.request)
+tested claim @review?.plan == @last_run
+  and (@review is none or @review?.request == @problem.request)
 
 // Every write to the saved session goes through here, apart from erasing it.
 fn save(move: Move) {

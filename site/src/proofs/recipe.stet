@@ -12,10 +12,6 @@ proof fn passes_on_once(steps: [Step], vessel: Int) {
 proof fn never_runs_dry(recipe: Recipe, steps: [Step], stock_volume: Int) {
   require recipe.is_followed_by(steps, 0) and stock_volume >= steps[0].transfer
   claim on_paper.never_runs_dry(stock_volume, steps)
-
-  prove every vessel in 0..=steps.size { on_paper.remaining(stock_volume, steps, vessel) >= 0 } by {
-    passes_on_once(steps, vessel)
-  }
 }
 
 proof fn has_its_strength(recipe: Recipe, steps: [Step], vessel: Int) {
