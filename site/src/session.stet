@@ -48,6 +48,9 @@ pub spec fn Session.keeps_progress_of(self, before: Session) -> Bool {
 pub fn Session.make(edit self, move: Move) {
   claim @keeps_progress_of(old self)
 
+  // A run is of the plan as it was written.
+  claim if move is :run and old @draft.plan() is some(plan) { @last_run == plan }
+
   // Only a run changes the score, or solves a problem.
   claim move is :run or (@progress == old @progress and (@stage == old @stage or @stage == :open))
 
