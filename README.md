@@ -51,26 +51,45 @@ is checked once its strength's own tube is right.
 
 ## Its rules
 
-**Proved,** for every plan and request:
+**Proved,** for every plan, request and saved session:
 
 - **Volumes and dye are conserved exactly at every transfer.** The source loses just what the new
   tube gains, no other vessel changes, and no vessel gives more than it holds. Volumes are whole
-  tenths of a microliter and strengths are exact fractions. (`bench.stet`)
+  tenths of a microliter and strengths are exact fractions. What's worked out for the rack at rest is
+  just what its plan leaves. Drawing that is only tested. (`bench.stet`, `scene.stet`)
 - **A plan is accepted if it meets the targets, amounts and equipment limits, and only then.** The
-  standard is `on_paper.stet`, which looks at nothing but the written volumes. A plan that works is
-  never charged with a mistake. (`judge.stet`, `review.stet`)
-- **Every problem has a working plan.** The request is written to fit the plan, and the two are
-  checked together each time that a problem is made. That one is always found is only tested.
-  (`problem.stet`)
+  standard is `on_paper.stet`, which looks at nothing but the written volumes. The judge always
+  answers, and its arithmetic never overflows. A plan that works is never charged with a mistake, nor
+  a tube with a limit that it keeps. (`judge.stet`, `review.stet`)
+- **Every skill, level and seed gives a problem, with a target and a working plan.** The request is
+  written to fit the plan. The build stops if a skill and level has no usable recipe. That a problem
+  brings up its skill's difficulty is only tested. (`problem.stet`, `recipe.stet`)
+- **A run judges the plan that's written against the problem that's open.** No row that has anything
+  in it is left out, and a draft with a typo changes nothing. Reading the numbers in a row is only
+  tested. (`session.stet`, `draft.stet`)
+- **A first run that works earns one win, in the problem's skill, and nothing else does.** The win
+  makes up for a mistake if one is owed in that skill, and otherwise counts toward the next level. A
+  later run that works solves the problem, and a run that doesn't work never does. No edit to the plan
+  gives you a second first run. (`session.stet`, `progress.stet`)
+- **A mistake that's recognized in an unsolved problem comes back, and a run brings back no other.**
+  It's put down for two repeats, only a win of its kind takes one off, and the skill that the page
+  picks next is always one that's owed if any is. Recognizing it is only tested. (`session.stet`,
+  `progress.stet`)
 - **A reading never takes one step in two ways.** That the report keeps to the reading is only tested.
   (`reading.stet`)
-- **A mistake that's recognized comes back, and a run brings back no other.** It's put down for two
-  repeats, the skill that the page picks next is always one that's owed if any is, and a mistake never
-  costs a win. Only a problem's first run can earn a win. (`progress.stet`, `session.stet`)
-- **Progress is erased only after you confirm it.** (`app.stet`)
+- **The page erases progress only after a yes to "Start over?".** Just one other function can write to
+  the browser's storage, and the change that it makes never takes a win away or lets you off a mistake
+  without a win. (`app.stet`, and `save` in `state.stet`)
 
-These proofs are about calls that return. That the arithmetic never overflows is only tested, with
-the largest volumes that can be typed.
+Where the proofs stop:
+
+- Apart from the judge and the making of a problem, they're about calls that return. That explaining
+  and drawing a run never overflow is only tested, with the largest volumes that can be typed.
+- `save` is trusted to write only once, through the change that's proved.
+- Moving on tries seeds until the targets differ. That it finds one is only tested.
+- They don't cover Stet's storage slot or the browser. Saved data that can't be read gives a fresh
+  start without asking, and is set aside under `dilution-ladder.unread`. A browser that's killed can
+  lose its last minute of saves, and of two tabs that save within milliseconds, one change can be lost.
 
 **Only tested:**
 
@@ -79,9 +98,13 @@ the largest volumes that can be typed.
   in each tube.
 - That the reading is chosen as above, that a report never takes a tube for two strengths, and that it
   names just the tubes that are flagged and the mistakes that come back. (`story.tests`)
-- Reading what's typed, and all that's shown: the words, figures, colors, levels and ledger.
-- That the page's buttons call the proved rules with the right plan and problem.
-- That the working plan is hidden until after a run, and that work survives a reload or a second tab.
+- Reading what's typed, and all that's shown: the words, figures, colors, levels and ledger. For every
+  ladder, no strength that's given is rounded, and the working plan is accepted as it's worded.
+- That each button makes the right move, and that work survives a reload or a second tab. Two tabs are
+  compared with a plain model of the score, on generated visits. (`saving.tests`)
+- That the working plan is hidden until after a run, and that the result shown is the last run's. Both
+  are checked each time that the page settles, in every page test. (`state.stet`)
+- That a device that asks for less motion gets each result at once, with no pipette. (`playback.tests`)
 
 A diagnosis of parts or factors is an inference, so the page says "it looks as if". It reads your
 volumes again in each mistaken way, and names one only if that lands exactly on the target. A slip of
@@ -104,7 +127,8 @@ some other kind can do that by chance.
 ## The code
 
 It's all in `site/src`. The files in `views/` draw, `state.stet` and `playback.stet` hold the vars,
-and the rest are plain functions.
+`proofs/` has the longer lemmas, and the rest are plain functions. A new way to change the saved
+session is a new `Move` in `session.stet`.
 
 | To see how | Read |
 |-|-|
