@@ -113,3 +113,13 @@ test "both mistakes are still named together for a single strength" {
   expect details(tab)[1].contains("20 + 20 = 40")
   expect coming_back(tab) == [:parts, :factors]
 }
+
+test "a tube that runs dry is to be made with enough to keep, as well as to pass on" {
+  // 60 µL each at 1 in 3, 6 and 12.
+  tab = after_running(:leftover, 2, 185, [(20, 40), (70, 70), (30, 30)])
+  expect headings(tab) == ["There isn’t enough in tube A"] and coming_back(tab) == []
+  expect advice(tab) == ["Make at least 130 µL in tube A, so that it keeps 60 µL, or take less."]
+  expect tab.texts(css(".finished b")) == []
+  run_plan(tab, [(44, 88)])
+  expect tab.is_visible("Plan accepted")
+}
