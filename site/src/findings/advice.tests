@@ -1,0 +1,78 @@
+// She does what the page says, so its advice has to be right. These tests read the advice back for
+// plans of the right strengths and any volumes, and hold it against a plain count of the liquid.
+import random
+import ../draft
+import ../notation { vessel }
+import ../plan { Plan, Step, max_tubes }
+import ../problem { Problem, Ticket }
+import ../review { Review }
+import ./finding { Finding }
+
+// The working plan's ladder with other volumes, and perhaps some side tubes that draw on it.
+fn resized(problem: Problem, edit rng: random.Rng) -> Plan {
+  ladder = problem.working_plan.steps
+  var steps = List<Step>(), source = 0, to_spare = max_tubes - ladder.size
+  for i, step in ladder {
+    factor = step.total() / step.transfer
+    transfer = min(step.transfer * [1, 2, 2, 2, 3, 8][rng.below(6)] / 2, 90_000 / factor)
+    steps.push(Step { source, transfer, water: transfer * (factor - 1) })
+    source = steps.size
+    if to_spare > 0 and rng.chance(0.4) {
+      to_spare -= 1
+      taken = 10 * (1 + rng.below(120))
+      steps.push(Step { source: 1 + rng.below(steps.size), transfer: taken, water: 6 * taken })
+    }
+  }
+
+  Plan { steps }
+}
+
+fn for_resized_plans(ticket: Ticket, check: fn(Review, List<Finding>)) {
+  problem = Problem(ticket)
+  var rng = random.new(ticket.seed)
+  for _ in 0..40 {
+    review = Review(problem.request, resized(problem, edit rng))
+    check(review, finding.findings(problem, review))
+  }
+}
+
+// The model: whether a tube that's made with `filled` can give all that the plan asks of it, and
+// leave enough of its strength.
+fn is_enough(review: Review, tube: Size, filled: Int) -> Bool {
+  plan = review.plan
+  var left = plan.steps.map(step => step.transfer + step.water)
+  left[tube - 1] = filled
+  for step in plan.steps {
+    if step.source > 0 { left[step.source - 1] -= step.transfer }
+  }
+
+  left[tube - 1] >= 0 and review.request.targets.all(target => {
+    holders = plan.tubes_at(target.factor)
+    not holders.has(tube) or holders.sum(it => max(left[it - 1], 0)) >= target.amount
+  })
+}
+
+// The tube that a finding tells her to make more of, and how much.
+fn volume_advised(plan: Plan, found: Finding) -> (Size, Int)? {
+  advice = try found.advice.cut_text("at least ").1
+  figure = (advice.cut_text(" = ").1 else advice).cut(' ').0
+  tube = plan.tubes().first_where(it => found.heading.ends_with(vessel(it))) else panic("no tube")
+  (tube, draft.read_volume(figure))
+}
+
+test "the volume that she's told to make is enough, and no less would be" (ticket: Ticket) {
+  for_resized_plans(ticket, (review, findings) => {
+    for found in findings {
+      (tube, advised) = volume_advised(review.plan, found) else continue
+      expect is_enough(review, tube, advised) and not is_enough(review, tube, advised - 1)
+    }
+  })
+}
+
+test "a tube only gets a tick if it's made with enough" (ticket: Ticket) {
+  for_resized_plans(ticket, (review, _) => {
+    for tube in review.finished_tubes() {
+      expect is_enough(review, tube, review.plan.step_for(tube).total())
+    }
+  })
+}
