@@ -33,6 +33,11 @@ pub fn Plan.tubes(self) -> List<Size> { List.filled_by(@steps.size, i => i + 1) 
 
 pub fn Plan.step_for(self, tube: Size) -> Step { @steps[tube - 1] }
 
+// All that the plan's transfers ask of a vessel.
+pub fn Plan.taken_from(self, vessel: Size) -> Int {
+  @steps.filter(step => step.source == vessel).sum(step => Int(step.transfer))
+}
+
 // The tubes that the dye passes through to reach a vessel, in order and including that one.
 pub fn Plan.chain_to(self, vessel: Size) -> List<Size> {
   if vessel == stock { return [] }

@@ -1,5 +1,6 @@
 // Everything that the page has to say about one run of a plan.
 import ./bench { Bench }
+import ./duty { Duty }
 import ./judge
 import ./on_paper
 import ./outcome { Outcome }
@@ -113,10 +114,15 @@ pub fn Review.faulty_tubes(self) -> List<Size> {
   @plan.tubes().filter(tube => blamed.has(tube))
 }
 
-// The tubes that hold a target that has been met, and have nothing against them.
+pub fn Review.duty_of(self, tube: Size) -> Duty { duty.of(@reading, @plan, @request, tube) }
+
+// The tubes that hold a target that has been met, and have nothing against them. One that only has
+// enough because the run stopped short isn't finished.
 pub fn Review.finished_tubes(self) -> List<Size> {
   met = @request.targets.filter(target => judge.amount_at(@bench, target) >= target.amount)
-  met.flat_map(target => @tubes_holding(target)).filter(tube => not @faulty_tubes().has(tube))
+  met.flat_map(target => @tubes_holding(target)).filter(tube => {
+    not @faulty_tubes().has(tube) and @duty_of(tube).total() <= @plan.step_for(tube).total()
+  })
 }
 
 pub fn Review.tubes_holding(self, target: Target) -> List<Size> {

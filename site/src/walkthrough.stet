@@ -46,7 +46,7 @@ fn reason(problem: Problem, tube: Size) -> Text {
   (plan, step) = (problem.working_plan, problem.working_plan.step_for(tube))
   target = problem.request.targets.first_where(it => plan.factor_of(tube).is_one_in(it.factor))
   kept: Int = target?.amount else 0
-  passed_on = plan.steps.filter(it => it.source == tube).sum(it => it.transfer)
+  passed_on = plan.taken_from(tube)
   needed = kept + passed_on
   ideal = notation.number(needed * step.transfer, step.total() * tenths_per_microliter)
   choice = if needed == step.total() {

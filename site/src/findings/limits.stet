@@ -46,7 +46,9 @@ fn runs_dry(review: Review, breach: Breach) -> Finding {
   advice = if step.source == stock {
     "That’s all the stock there is. Take less, or draw on a tube that you’ve already made."
   } else {
-    "Make at least {volume(held.filled - held.left + step.transfer)} in {source}, or take less."
+    duty = review.duty_of(step.source)
+    keeping = if duty.keep > 0 { ", so that it keeps {volume(duty.keep)}" } else { "" }
+    "Make at least {volume(duty.total())} in {source}{keeping}, or take less."
   }
 
   if not review.forgot_earlier_draw(breach) {
