@@ -1,6 +1,6 @@
 // What the whole page says of a run, where a problem asks for several strengths.
 import test_tabs { BrowserTab, css }
-import ../page_helpers { open_with, run_plan, two_steps }
+import ../page_helpers { open_with, run_plan, two_steps, write_plan }
 import ../problem { Ticket }
 import ../session { Session }
 import ../skill { Level, Skill }
@@ -122,4 +122,17 @@ test "a tube that runs dry is to be made with enough to keep, as well as to pass
   expect tab.texts(css(".finished b")) == []
   run_plan(tab, [(44, 88)])
   expect tab.is_visible("Plan accepted")
+}
+
+test "forgotten liquid is recognized where an amount is made in two tubes" {
+  // 300 µL each at 1 in 3, 12 and 48.
+  tab = open_with(Session { ticket: Ticket { skill: :leftover, level: 2, seed: 18 } })
+  write_plan(tab, [(50, 100), (50, 100), (94, 282), (75, 225)])
+  tab.type("Source of tube B", "Stock")
+  run_plan(tab, [])
+  expect headings(tab) == ["Liquid forgotten after a transfer from tube B"]
+  expect details(tab)[0].ends_with("leaves 56 µL, and 150 µL is needed besides the other 150 µL.")
+  expect advice(tab) == ["Make enough to keep and to pass on: at least 150 µL + 94 µL = 244 µL."]
+  expect tab.texts(css(".bars .reading")) == ["150 µL", "150 − 94 = 56 µL"]
+  expect coming_back(tab) == [:leftover]
 }
