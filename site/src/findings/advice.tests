@@ -8,20 +8,27 @@ import ../problem { Problem, Ticket }
 import ../review { Review }
 import ./finding { Finding }
 
-// The working plan's ladder with other volumes, and perhaps some side tubes that draw on it.
+// The working plan's ladder with other volumes. The rest of the rack may have a second tube of a
+// strength, a share of a tube with no more water, or a side tube of some other strength.
 fn resized(problem: Problem, edit rng: random.Rng) -> Plan {
   ladder = problem.working_plan.steps
   var steps = List<Step>(), source = 0, to_spare = max_tubes - ladder.size
-  for i, step in ladder {
+  for step in ladder {
     factor = step.total() / step.transfer
-    transfer = min(step.transfer * [1, 2, 2, 2, 3, 8][rng.below(6)] / 2, 90_000 / factor)
+    transfer = min(step.transfer * [1, 1, 2, 2, 3, 8][rng.below(6)] / 2, 90_000 / factor)
     steps.push(Step { source, transfer, water: transfer * (factor - 1) })
     source = steps.size
-    if to_spare > 0 and rng.chance(0.4) {
-      to_spare -= 1
-      taken = 10 * (1 + rng.below(120))
-      steps.push(Step { source: 1 + rng.below(steps.size), transfer: taken, water: 6 * taken })
-    }
+    if to_spare == 0 or rng.chance(0.4) { continue }
+    to_spare -= 1
+    taken = 10 * (1 + rng.below(120))
+    kind = rng.below(3)
+    steps.push(match kind {
+      0 => steps[source - 1]
+      1 => Step { source, transfer: taken, water: 0 }
+      else => Step { source: 1 + rng.below(source), transfer: taken, water: 6 * taken }
+    })
+
+    if kind < 2 { source += rng.below(2) }
   }
 
   Plan { steps }
@@ -37,7 +44,7 @@ fn for_resized_plans(ticket: Ticket, check: fn(Review, List<Finding>)) {
 }
 
 // The model: whether a tube that's made with `filled` can give all that the plan asks of it, and
-// leave enough of its strength.
+// leave enough of its strength. A share of another tube only moves liquid, so it can't add any.
 fn is_enough(review: Review, tube: Size, filled: Int) -> Bool {
   plan = review.plan
   var left = plan.steps.map(step => step.transfer + step.water)
@@ -46,6 +53,7 @@ fn is_enough(review: Review, tube: Size, filled: Int) -> Bool {
     if step.source > 0 { left[step.source - 1] -= step.transfer }
   }
 
+  if plan.step_for(tube).water == 0 { return left[tube - 1] >= 0 }
   left[tube - 1] >= 0 and review.request.targets.all(target => {
     holders = plan.tubes_at(target.factor)
     not holders.has(tube) or holders.sum(it => max(left[it - 1], 0)) >= target.amount
@@ -65,6 +73,7 @@ test "the volume that she's told to make is enough, and no less would be" (ticke
     for found in findings {
       (tube, advised) = volume_advised(review.plan, found) else continue
       expect is_enough(review, tube, advised) and not is_enough(review, tube, advised - 1)
+      expect advised > review.plan.step_for(tube).total()
     }
   })
 }
@@ -74,5 +83,20 @@ test "a tube only gets a tick if it's made with enough" (ticket: Ticket) {
     for tube in review.finished_tubes() {
       expect is_enough(review, tube, review.plan.step_for(tube).total())
     }
+  })
+}
+
+test "liquid is called forgotten just when she made enough and passed some on" (ticket: Ticket) {
+  for_resized_plans(ticket, (review, _) => {
+    plan = review.plan
+    if review.bench.tubes_made() < plan.steps.size { return }
+    has_forgotten = review.request.targets.any(target => {
+      holders = plan.tubes_at(target.factor)
+      diluted = plan.steps.filter(it => holders.has(it.source) and it.water > 0)
+      kept = holders.sum(it => review.bench.vessels[it].left)
+      kept < target.amount <= kept + diluted.sum(it => Int(it.transfer))
+    })
+
+    expect review.slips().has(:leftover) == has_forgotten
   })
 }
