@@ -11,6 +11,9 @@ pub fn Duty.total(self) -> Int { @keep + @pass_on }
 // plan takes from it, even where the run stopped before that.
 pub fn of(reading: Reading, plan: Plan, request: Request, tube: Size) -> Duty {
   pass_on = plan.taken_from(tube)
+
+  // A share of another tube only moves liquid, so making more of it would keep no more.
+  if plan.step_for(tube).water == 0 { return Duty { keep: 0, pass_on } }
   target = request.targets.first_where(it => reading.meant(tube).is_one_in(it.factor))
     else return Duty { keep: 0, pass_on }
   others = plan.tubes().filter(it => it != tube and reading.meant(it).is_one_in(target.factor))

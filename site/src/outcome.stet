@@ -10,7 +10,7 @@ pub type Outcome =
   | met
   // A tube would have had the right strength, but the run stopped short.
   | interrupted
-  // The tube was right and held enough, until some of it was drawn off.
+  // She made enough of the strength, in one tube or several, but some was drawn off from this one.
   | drawn_down(tube: Size)
   | too_little(tube: Size)
   | misread(Misreading)
@@ -25,21 +25,29 @@ pub fn outcome_of(reading: Reading, plan: Plan, bench: Bench, target: Target) ->
     == (judge.amount_at(bench, target) >= target.amount
       and reading.misreading_of(target.factor) is none)
   claim if result is :drawn_down(tube) {
-    bench.vessels[tube].left < target.amount <= bench.vessels[tube].filled
+    bench.vessels[tube].left < bench.vessels[tube].filled
+      and judge.amount_at(bench, target) < target.amount
+      and target.amount <= volume_of(plan, makers_of(reading, plan, target))
   }
 
   // Her tube for this strength went wrong, even if another one has it by luck.
   if reading.misreading_of(target.factor) is some(found) { return :misread(found) }
   if judge.amount_at(bench, target) >= target.amount { return :met }
-  right_tubes = reading.right_tubes(target.factor)
-  last = right_tubes.last() else return wrong_strength(reading, target)
+  makers = makers_of(reading, plan, target)
+  last = makers.last() else return wrong_strength(reading, target)
   if bench.tubes_made() < plan.steps.size { return :interrupted }
-  drawn_down = right_tubes.first_where(tube => {
-    bench.vessels[tube].left < target.amount <= bench.vessels[tube].filled
-  })
-
-  if drawn_down is some(tube) { :drawn_down(tube) } else { :too_little(last) }
+  if volume_of(plan, makers) < target.amount { return :too_little(last) }
+  givers = makers.filter(tube => bench.vessels[tube].left < bench.vessels[tube].filled)
+  largest = givers.max_by(tube => bench.vessels[tube].filled) else panic("no liquid goes missing")
+  :drawn_down(largest)
 }
+
+// The tubes in which a strength is made. One with no water only has a share of its source.
+fn makers_of(reading: Reading, plan: Plan, target: Target) -> List<Size> {
+  reading.right_tubes(target.factor).filter(tube => plan.step_for(tube).water > 0)
+}
+
+fn volume_of(plan: Plan, tubes: [Size]) -> Int { tubes.sum(tube => plan.step_for(tube).total()) }
 
 fn wrong_strength(reading: Reading, target: Target) -> Outcome {
   claim result is :inherited(_) | :missed(_, _) | :unattempted

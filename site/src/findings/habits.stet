@@ -1,5 +1,6 @@
 // Words for the three mistakes that the page recognizes.
 import ../factor
+import ../judge
 import ../misreading { Misreading }
 import ../notation { ratio, times, title, vessel, volume }
 import ../request { Target }
@@ -52,6 +53,9 @@ pub fn gifts_from(review: Review, source: Size) -> Text {
 pub fn drawn_down(review: Review, tube: Size, target: Target) -> Finding {
   held = review.bench.vessels[tube]
   given = held.filled - held.left
+  elsewhere = judge.amount_at(review.bench, target) - held.left
+  keep = target.amount - elsewhere
+  besides = if elsewhere > 0 { " besides the other {volume(elsewhere)}" } else { "" }
   short = review.faulty_tubes().first_where(it => review.plan.step_for(it).source == tube)
   caution =
     short.map(it => " Mend {vessel(it)} first, since it may need a larger transfer.") else ""
@@ -59,9 +63,9 @@ pub fn drawn_down(review: Review, tube: Size, target: Target) -> Finding {
     heading: "Liquid forgotten after a transfer from {vessel(tube)}",
     detail: "{title(tube)} has the right strength. You made {volume(held.filled)}, but it then gave "
       + "{gifts_from(review, tube)}. That leaves {volume(held.left)}, and "
-      + "{volume(target.amount)} is needed.",
-    advice: "Make enough to keep and to pass on: at least {volume(target.amount)} + "
-      + "{volume(given)} = {volume(target.amount + given)}.{caution}",
-    picture: picture.of_leftover(target.amount, held.filled, held.left),
+      + "{volume(keep)} is needed{besides}.",
+    advice: "Make enough to keep and to pass on: at least {volume(keep)} + "
+      + "{volume(given)} = {volume(keep + given)}.{caution}",
+    picture: picture.of_leftover(keep, held.filled, held.left),
   }
 }
