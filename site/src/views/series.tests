@@ -136,3 +136,23 @@ test "forgotten liquid is recognized where an amount is made in two tubes" {
   expect tab.texts(css(".bars .reading")) == ["150 µL", "150 − 94 = 56 µL"]
   expect coming_back(tab) == [:leftover]
 }
+
+test "she isn't told to make more than a tube holds" {
+  // 300 µL each at 1 in 25 and 50, in tubes of 500 µL.
+  tab = after_running(:factors, 2, 4, [(20, 480), (250, 250)])
+  expect headings(tab) == ["Liquid forgotten after a transfer from tube A"]
+  expect advice(tab) == ["Tube A would need 550 µL, and it holds 500 µL. So take less from it."]
+}
+
+test "she isn't told to add a tube to a full rack" {
+  // 1 in 3, 6 and 12.
+  tab = after_running(:leftover, 2, 185, [(30, 60), (20, 0), (20, 0), (20, 0), (20, 0)])
+  expect tab.is_disabled("Add a tube")
+  expect advice(tab) == List.filled(2, "The rack is full, so change one of your tubes to make it.")
+}
+
+test "she isn't told to draw on a tube before she has made one" {
+  tab = open_with(two_steps)
+  run_plan(tab, [(40, 360), (50, 150)])
+  expect advice(tab) == ["That’s all the stock there is, so take less."]
+}
