@@ -2,7 +2,8 @@
 // plans of the right strengths and any volumes, and hold it against a plain count of the liquid.
 import random
 import ../draft
-import ../notation { vessel }
+import ../helpers { any_plan }
+import ../notation { title, vessel }
 import ../plan { Plan, Step, max_tubes }
 import ../problem { Problem, Ticket }
 import ../review { Review }
@@ -98,5 +99,31 @@ test "liquid is called forgotten just when she made enough and passed some on" (
     })
 
     expect review.slips().has(:leftover) == has_forgotten
+  })
+}
+
+fn expect_advice_to_fit(review: Review, findings: [Finding]) {
+  (plan, capacity) = (review.plan, review.request.kit.capacity)
+  for found in findings {
+    if volume_advised(plan, found) is some((_, advised)) { expect advised <= capacity }
+    if found.advice.contains("Add a tube") { expect plan.steps.size < max_tubes }
+    if found.advice.contains("already made") { expect review.bench.tubes_made() > 0 }
+  }
+}
+
+test "she's never told to do what the equipment can't" (ticket: Ticket, steps: List<Step>) {
+  for_resized_plans(ticket, (review, findings) => expect_advice_to_fit(review, findings))
+  problem = Problem(ticket)
+  review = Review(problem.request, any_plan(steps))
+  expect_advice_to_fit(review, finding.findings(problem, review))
+}
+
+test "she's only told that a tube is too small for its job if it is" (ticket: Ticket) {
+  for_resized_plans(ticket, (review, findings) => {
+    for tube in review.plan.tubes() {
+      if findings.any(it => it.advice.starts_with("{title(tube)} would need")) {
+        expect not is_enough(review, tube, review.request.kit.capacity)
+      }
+    }
   })
 }
