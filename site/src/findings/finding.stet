@@ -49,7 +49,7 @@ fn about_outcome(
     :too_little(tube) => [misses.too_little(review, tube, target)]
     :missed(tube, culprit) => [misses.missed(problem, review, tube, culprit, target)]
     :inherited(tube) => [misses.inherited(review, tube)]
-    :unattempted => [misses.unattempted(problem, target)]
+    :unattempted => [misses.unattempted(problem, review, target)]
   }
 }
 

@@ -6,7 +6,7 @@ import ../notation { ratio, times, title, vessel, volume }
 import ../request { Target }
 import ../review { Review }
 import ./finding { Finding }
-import ./misses { step_needed }
+import ./misses { if_it_fits, step_needed }
 import ./picture
 
 pub fn parts_for_total(review: Review, found: Misreading, tubes: [Size]) -> Finding {
@@ -59,13 +59,14 @@ pub fn drawn_down(review: Review, tube: Size, target: Target) -> Finding {
   short = review.faulty_tubes().first_where(it => review.plan.step_for(it).source == tube)
   caution =
     short.map(it => " Mend {vessel(it)} first, since it may need a larger transfer.") else ""
+  advice = "Make enough to keep and to pass on: at least {volume(keep)} + {volume(given)} = "
+    + "{volume(keep + given)}.{caution}"
   Finding {
     heading: "Liquid forgotten after a transfer from {vessel(tube)}",
     detail: "{title(tube)} has the right strength. You made {volume(held.filled)}, but it then gave "
       + "{gifts_from(review, tube)}. That leaves {volume(held.left)}, and "
       + "{volume(keep)} is needed{besides}.",
-    advice: "Make enough to keep and to pass on: at least {volume(keep)} + "
-      + "{volume(given)} = {volume(keep + given)}.{caution}",
+    advice: if_it_fits(review, tube, keep + given, advice),
     picture: picture.of_leftover(keep, held.filled, held.left),
   }
 }

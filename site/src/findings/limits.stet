@@ -5,6 +5,7 @@ import ../request { Kit }
 import ../review { Breach, Review }
 import ./finding { Finding }
 import ./habits { gifts_from }
+import ./misses { if_it_fits }
 import ./picture
 
 pub fn about_breach(review: Review, breach: Breach) -> Finding {
@@ -43,14 +44,7 @@ fn runs_dry(review: Review, breach: Breach) -> Finding {
   step = review.plan.step_for(breach.tube)
   (source, held) = (vessel(step.source), review.bench.vessels[step.source])
   asks = "{title(breach.tube)} asks for {volume(step.transfer)}, but {source}"
-  advice = if step.source == stock {
-    "That’s all the stock there is. Take less, or draw on a tube that you’ve already made."
-  } else {
-    duty = review.duty_of(step.source)
-    keeping = if duty.keep > 0 { ", so that it keeps {volume(duty.keep)}" } else { "" }
-    "Make at least {volume(duty.total())} in {source}{keeping}, or take less."
-  }
-
+  advice = more_from(review, step.source)
   if not review.forgot_earlier_draw(breach) {
     detail = "{asks} has only {volume(held.left)}, so the run stopped there."
     return Finding { heading: "There isn’t enough in {source}", detail, advice }
@@ -64,4 +58,17 @@ fn runs_dry(review: Review, breach: Breach) -> Finding {
     advice,
     picture: picture.of_leftover(step.transfer, held.filled, held.left),
   }
+}
+
+// What to do about a source that ran dry.
+fn more_from(review: Review, source: Size) -> Text {
+  if source == stock {
+    if review.bench.tubes_made() == 0 { return "That’s all the stock there is, so take less." }
+    return "That’s all the stock there is. Take less, or draw on a tube that you’ve already made."
+  }
+
+  duty = review.duty_of(source)
+  keeping = if duty.keep > 0 { ", so that it keeps {volume(duty.keep)}" } else { "" }
+  advice = "Make at least {volume(duty.total())} in {vessel(source)}{keeping}, or take less."
+  if_it_fits(review, source, duty.total(), advice)
 }

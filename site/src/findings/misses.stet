@@ -2,6 +2,7 @@
 import ../factor { Factor, one_in }
 import ../judge
 import ../notation { ratio, times, title, vessel, volume }
+import ../plan { max_tubes }
 import ../problem { Problem }
 import ../request { Target }
 import ../review { Review }
@@ -10,14 +11,23 @@ import ./finding { Finding }
 // A miss this small is probably a rounded volume.
 const near_miss = 0.01
 
+// Gives `advice` on making `needed` in a tube, unless the tube can't hold that. Every amount fits a
+// tube, so it's then the transfers from it that have to change.
+pub fn if_it_fits(review: Review, tube: Size, needed: Int, advice: Str) -> Text {
+  capacity = review.request.kit.capacity
+  if needed <= capacity { return advice }
+  "{title(tube)} would need {volume(needed)}, and it holds {volume(capacity)}. So take less from it."
+}
+
 pub fn too_little(review: Review, tube: Size, target: Target) -> Finding {
   have = judge.amount_at(review.bench, target)
   enough = review.bench.vessels[tube].filled + target.amount - have
+  advice = "Scale up the transfer and the water together, to make at least {volume(enough)}."
   Finding {
     heading: "Too little in {vessel(tube)}",
     detail: "The strength is right, but you end with {volume(have)} of it, and "
       + "{volume(target.amount)} is needed.",
-    advice: "Scale up the transfer and the water together, to make at least {volume(enough)}.",
+    advice: if_it_fits(review, tube, enough, advice),
   }
 }
 
@@ -69,12 +79,18 @@ pub fn inherited(review: Review, tube: Size) -> Finding {
   }
 }
 
-pub fn unattempted(problem: Problem, target: Target) -> Finding {
+pub fn unattempted(problem: Problem, review: Review, target: Target) -> Finding {
   wanted = one_in(target.factor)
+  advice = if review.plan.steps.size < max_tubes {
+    "Add a tube for it."
+  } else {
+    "The rack is full, so change one of your tubes to make it."
+  }
+
   Finding {
     heading: "No tube makes {problem.strength_at(wanted)}",
     detail: "Each strength needs a tube of its own, and this one is {ratio(wanted)}.",
-    advice: "Add a tube for it.",
+    advice,
   }
 }
 
