@@ -156,3 +156,11 @@ test "she isn't told to draw on a tube before she has made one" {
   run_plan(tab, [(40, 360), (50, 150)])
   expect advice(tab) == ["That’s all the stock there is, so take less."]
 }
+
+test "a tube that inherits an error points to where it began, and not to a right step" {
+  // 1 in 4, 20 and 100.
+  tab = after_running(:leftover, 2, 21, [(40, 80), (24, 96), (20, 80)])
+  expect headings(tab)[1..] == ["Tube B inherits the error", "Tube C inherits the error"]
+  expect flagged(tab) == ["Tube A"]
+  expect advice(tab)[1..] == List.filled(2, "Mend tube A, and this strength will follow.")
+}
