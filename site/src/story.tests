@@ -78,6 +78,22 @@ fn Report.meanings(self, tube: Size) -> Set<Text> {
   meanings
 }
 
+// Mending the tubes that the advice names has to give `tube` a strength that's asked for, and none
+// of them may be a tube whose step is called right.
+fn Report.expect_strength_to_follow(self, tube: Size, advice: Str) {
+  var factor = undiluted
+  for link in @review.plan.chain_to(tube) {
+    if advice.contains(vessel(link)) {
+      expect @headed("{title(link)} inherits").is_empty()
+      factor = @review.reading.meant(link)
+    } else {
+      factor = factor.times(@review.plan.step_for(link).factor())
+    }
+  }
+
+  expect @review.request.targets.any(target => factor.is_one_in(target.factor))
+}
+
 fn Report.expect_one_story(self) {
   plan = @review.plan
   for tube in plan.tubes() {
@@ -93,8 +109,9 @@ fn Report.expect_one_story(self) {
       }
     }
 
-    if not @headed("{title(tube)} inherits").is_empty() {
+    for heir in @headed("{title(tube)} inherits") {
       expect plan.chain_to(plan.step_for(tube).source).any(it => @review.faulty_tubes().has(it))
+      @expect_strength_to_follow(tube, heir.advice)
     }
 
     is_named = (@named_as_parts() + @named_as_added()).has(tube)
