@@ -116,6 +116,14 @@ pub fn Reading.reached(self, tube: Size) -> Factor {
   @meant(step.source).times(step.factor())
 }
 
+// Whether a tube's own step fails to give what she meant it to.
+pub fn Reading.needs_mending(self, tube: Size) -> Bool {
+  @has_slip_in(tube)
+    or @misses.any(it => {
+      (tube == it.tube or tube == it.culprit) and not @reached(tube).is_one_in(it.strength)
+    })
+}
+
 fn Reading.is_accounted_for(self, strength: Int) -> Bool {
   not @right_tubes(strength).is_empty()
     or @misreading_of(strength) is not none

@@ -72,10 +72,11 @@ pub fn missed(
 
 pub fn inherited(review: Review, tube: Size) -> Finding {
   step = review.plan.step_for(tube)
+  at_fault = review.plan.chain_to(step.source).filter(it => review.reading.needs_mending(it))
   Finding {
     heading: "{title(tube)} inherits the error",
     detail: "Its own factor of {times(step.factor())} is right, but it draws on {vessel(step.source)}.",
-    advice: "Mend {vessel(step.source)}, and this strength will follow.",
+    advice: "Mend {notation.listed(at_fault.map(vessel))}, and this strength will follow.",
   }
 }
 
