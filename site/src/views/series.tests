@@ -164,3 +164,11 @@ test "a tube that inherits an error points to where it began, and not to a right
   expect flagged(tab) == ["Tube A"]
   expect advice(tab)[1..] == List.filled(2, "Mend tube A, and this strength will follow.")
 }
+
+test "a plain miss at the top of a series isn't taken for slips in the right steps below it" {
+  // 1 in 4, 20 and 100. Tube A is 1 in 6, and parts in tubes A and B would give 20 and 100.
+  tab = after_running(:leftover, 2, 21, [(31, 155), (24, 96), (20, 80)])
+  expect headings(tab)[0] == "Tube A is too weak for 1.25 mg/mL"
+  expect headings(tab)[1..] == ["Tube B inherits the error", "Tube C inherits the error"]
+  expect flagged(tab) == ["Tube A"] and coming_back(tab) == []
+}
