@@ -93,6 +93,37 @@ test "one slip in any series is blamed on one tube, and mending that gives every
   }
 }
 
+test "one plain miss in any series isn't told as a habit and more faults besides" {
+  (skill, level) =
+    each((Skill.factors, 2), (Skill.leftover, 1), (Skill.leftover, 2), (Skill.leftover, 3))
+  for problem in all_problems(skill, level) {
+    for wrong in problem.working_plan.tubes() {
+      for extra_parts in [-1, 2, 3] {
+        var steps = problem.working_plan.steps
+        steps[wrong - 1].water += extra_parts * steps[wrong - 1].transfer
+        plan = Plan { steps }
+
+        // Nobody could tell these from a try at another strength, or from a habit that explains
+        // all.
+        if problem.request.targets.any(
+          it => not plan.tubes_at(it.factor).is_empty()
+            and plan.tubes_at(it.factor) != problem.working_plan.tubes_at(it.factor)
+        ) {
+          continue
+        }
+
+        review = Review(problem.request, plan)
+        if not review.outcomes.any(it => it is :inherited(_) | :missed(_, _) | :unattempted) {
+          continue
+        }
+
+        expect not review.outcomes.has(:unattempted)
+        expect plan.tubes().count(tube => review.reading.needs_mending(tube)) == 1
+      }
+    }
+  }
+}
+
 test "every problem on factors needs a second tube, and catches a learner who adds" {
   level = each(1..=3)
   for problem in all_problems(:factors, level) {
