@@ -46,7 +46,12 @@ pub fn likeliest(plan: Plan, request: Request) -> Reading {
 
   readings.retain(it => it.costs_nothing(plain))
   best = readings.find_min_by(it => it.rank()) else panic("the plain reading costs nothing")
-  readings[best].with_misses()
+  (chosen, missed) = (readings[best].with_misses(), plain.with_misses())
+
+  // A wrong step can line up with slips in right ones by chance. So slips that leave some strength
+  // unexplained give way to a single miss that explains it all.
+  is_partial = not readings[best].unmade().is_empty()
+  if is_partial and missed.fault_count() == 1 and chosen.fault_count() > 1 { missed } else { chosen }
 }
 
 // A lone strength has no others to tell its explanations apart, so it takes the likeliest habit.
@@ -122,6 +127,11 @@ pub fn Reading.needs_mending(self, tube: Size) -> Bool {
     or @misses.any(it => {
       (tube == it.tube or tube == it.culprit) and not @reached(tube).is_one_in(it.strength)
     })
+}
+
+// Counts the steps to mend, and the strengths that no tube was a try at.
+fn Reading.fault_count(self) -> Int {
+  @plan.tubes().count(tube => @needs_mending(tube)) + @unmade().size
 }
 
 fn Reading.is_accounted_for(self, strength: Int) -> Bool {
