@@ -172,3 +172,14 @@ test "a plain miss at the top of a series isn't taken for slips in the right ste
   expect headings(tab)[1..] == ["Tube B inherits the error", "Tube C inherits the error"]
   expect flagged(tab) == ["Tube A"] and coming_back(tab) == []
 }
+
+test "of two equal steps, the slip is put in the one whose mending makes the plan work" {
+  // 60 µL each at 1 in 20, 100 and 500. With less water, tube B would be left short.
+  tab = after_running(:leftover, 3, 650, [(5, 20), (15, 60), (15, 60), (12, 48)])
+  expect_one_slip(tab, "A", 15)
+  run_plan(tab, [(5, 15)])
+  expect tab.is_visible("Plan accepted")
+
+  // 80 µL at 1 in 12.
+  expect_one_slip(after_running(:parts, 2, 8, [(20, 60), (20, 60)]), "A", 40)
+}
