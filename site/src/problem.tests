@@ -93,6 +93,27 @@ test "one slip in any series is blamed on one tube, and mending that gives every
   }
 }
 
+test "whichever tubes of a working plan slip, mending those that are named makes it work" {
+  for problem in all_problems(each(Skill.all), each(1..=3)) {
+    tubes = problem.working_plan.tubes()
+    for bits in 1..1 << tubes.size {
+      var steps = problem.working_plan.steps
+      for tube in tubes.filter(it => (bits >> (it - 1)) & 1 == 1) {
+        steps[tube - 1].water = steps[tube - 1].total()
+      }
+
+      review = Review(problem.request, Plan { steps })
+      for tube in tubes {
+        if review.outcomes.any(it => it is :misread(found) and found.as_parts.has(tube)) {
+          steps[tube - 1].water -= steps[tube - 1].transfer
+        }
+      }
+
+      expect judge.accepts(problem.request, Plan { steps })
+    }
+  }
+}
+
 test "one plain miss in any series isn't told as a habit and more faults besides" {
   (skill, level) =
     each((Skill.factors, 2), (Skill.leftover, 1), (Skill.leftover, 2), (Skill.leftover, 3))
