@@ -91,9 +91,14 @@ pub fn all_fitting(plan: Plan, tubes: [Size], target: Int) -> List<Misreading> {
   })
 }
 
-// Finds the likeliest of them.
-pub fn explain(plan: Plan, tubes: [Size], target: Int) -> Misreading? {
+// Finds the likeliest of them. A tie goes to one that `is_borne_out` by the rest of the plan.
+pub fn explain(
+  plan: Plan,
+  tubes: [Size],
+  target: Int,
+  is_borne_out: fn(Misreading) -> Bool,
+) -> Misreading? {
   claim if result is some(found) { found.expected_at(plan, found.tube()).is_one_in(target) }
 
-  all_fitting(plan, tubes, target).min_by(candidate => candidate.unlikeliness())
+  all_fitting(plan, tubes, target).min_by(it => (it.unlikeliness(), not is_borne_out(it)))
 }

@@ -3,7 +3,7 @@ import ./plan { max_volume }
 
 // Gives the tubes that were read as parts and those that were added, for the plan's last tube.
 fn slips(steps: [(Int, Int, Int)], target: Int) -> (List<Size>, List<Size>)? {
-  found = try explain(plan_of(steps), [steps.size], target)
+  found = try explain(plan_of(steps), [steps.size], target, _ => true)
   (found.as_parts, found.added)
 }
 
@@ -36,5 +36,5 @@ test "a miss that no habit explains is left unexplained" {
 
 test "the largest volumes don't overflow" {
   steps = List.filled_by(5, i => Step { source: i, transfer: max_volume - 1, water: max_volume })
-  expect explain(Plan { steps }, [5], 100_000) is none
+  expect explain(Plan { steps }, [5], 100_000, _ => true) is none
 }

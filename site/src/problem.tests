@@ -80,11 +80,7 @@ test "one slip in any series is blamed on one tube, and mending that gives every
         review.outcomes.any(it => it is :misread(found) and found.as_parts.has(tube))
       })
 
-      // Two equal steps on the way to the first strength can't be told apart.
-      is_ambiguous = level == 3
-        and slipped == 1
-        and steps[0].total() * steps[1].transfer == steps[1].total() * steps[0].transfer
-      expect blamed == [if is_ambiguous { 2 } else { slipped }]
+      expect blamed == [slipped]
       steps[blamed[0] - 1].water -= steps[blamed[0] - 1].transfer
       for target in problem.request.targets {
         expect not Plan { steps }.tubes_at(target.factor).is_empty()

@@ -1,6 +1,7 @@
 // A plan doesn't say what each tube is for. A reading settles that once, for all the strengths
 // together, so that nothing that's said of one strength can contradict what's said of another.
 import ./factor { Factor, one_in, undiluted }
+import ./judge
 import ./misreading { Misreading }
 import ./plan { Plan, stock }
 import ./request { Request }
@@ -40,12 +41,12 @@ pub fn likeliest(plan: Plan, request: Request) -> Reading {
   plain = as_written(plan, request)
   var readings: List<Reading> = [plain]
   for strength in plain.strengths {
-    explanations = explanations_of(plan, strength, plain.strengths.size)
+    explanations = explanations_of(plan, request, strength)
     readings += readings.flat_map(reading => explanations.filter_map(it => reading.along_with(it)))
   }
 
   readings.retain(it => it.costs_nothing(plain))
-  best = readings.find_min_by(it => it.rank()) else panic("the plain reading costs nothing")
+  best = readings.find_min_by(it => it.rank(request)) else panic("the plain reading costs nothing")
   (chosen, missed) = (readings[best].with_misses(), plain.with_misses())
 
   // A wrong step can line up with slips in right ones by chance. So slips that leave some strength
@@ -55,11 +56,23 @@ pub fn likeliest(plan: Plan, request: Request) -> Reading {
 }
 
 // A lone strength has no others to tell its explanations apart, so it takes the likeliest habit.
-fn explanations_of(plan: Plan, strength: Int, strength_count: Size) -> List<Misreading> {
+fn explanations_of(plan: Plan, request: Request, strength: Int) -> List<Misreading> {
   latest_first = plan.tubes().reversed()
-  if strength_count > 1 { return misreading.all_fitting(plan, latest_first, strength) }
-  found = misreading.explain(plan, latest_first, strength) else return []
+  if request.targets.size > 1 { return misreading.all_fitting(plan, latest_first, strength) }
+  found = misreading.explain(plan, latest_first, strength, it => works_once_mended(plan, request, [it]))
+    else return []
   [found]
+}
+
+// Whether the plan would be accepted, with the water as the total wherever she's said to have meant
+// that. Her amounts were worked out for the totals that she meant, so they can show where she slipped.
+fn works_once_mended(plan: Plan, request: Request, misreadings: [Misreading]) -> Bool {
+  var steps = plan.steps
+  for i, edit step in steps {
+    if misreadings.any(it => it.as_parts.has(i + 1)) { step.water -= step.transfer }
+  }
+
+  judge.accepts(request, Plan { steps })
 }
 
 // Returns none if that would read a step in two ways, or take a tube twice.
@@ -75,10 +88,12 @@ fn Reading.costs_nothing(self, plain: Reading) -> Bool {
     and (not @has_adding() or @tubes_lacking() <= plain.tubes_lacking())
 }
 
-// The lowest is best. A tie goes to parts before adding, then to fewer tubes, then to later ones.
-fn Reading.rank(self) -> (Size, Bool, Size, List<Int>) {
+// The lowest is best. A tie goes to parts before adding, then to fewer tubes, then to those whose
+// mending makes the plan work, then to later ones.
+fn Reading.rank(self, request: Request) -> (Size, Bool, Size, Bool, List<Int>) {
   slipped = @plan.tubes().filter(tube => @has_slip_in(tube))
-  (@unmade().size, @has_adding(), slipped.size, slipped.reversed().map(tube => -tube))
+  still_fails = not works_once_mended(@plan, request, @misreadings)
+  (@unmade().size, @has_adding(), slipped.size, still_fails, slipped.reversed().map(tube => -tube))
 }
 
 fn Reading.has_adding(self) -> Bool { @misreadings.any(it => not it.added.is_empty()) }

@@ -144,14 +144,21 @@ fn gives_every_strength(problem: Problem, plan: Plan, as_parts: [Size]) -> Bool 
   problem.request.targets.all(target => fractions.any(it => it.0 == it.1 * target.factor))
 }
 
+fn Report.is_mended_by(self, as_parts: [Size]) -> Bool {
+  var steps = @review.plan.steps
+  for tube in as_parts { steps[tube - 1].water -= steps[tube - 1].transfer }
+  Review(@problem.request, Plan { steps }).is_accepted()
+}
+
 // If parts for totals accounts for every strength, that's all that's said about strength.
 fn Report.expect_whole_reading(self) {
   tubes = @review.plan.tubes()
   choices = List.filled_by(1 << tubes.size, bits => tubes.filter(it => (bits >> (it - 1)) & 1 == 1))
   fitting = choices.filter(choice => gives_every_strength(@problem, @review.plan, choice))
 
-  // Of the choices with the fewest tubes, this is the one whose tubes come latest.
-  best = fitting.reversed().min_by(choice => choice.size) else return
+  // Of the choices with the fewest tubes, this is the latest that would mend the plan, if any
+  // would.
+  best = fitting.reversed().min_by(choice => (choice.size, not @is_mended_by(choice))) else return
   expect @named_as_parts() == best
   for words in ["Factors added", " too weak ", " too strong ", "inherits", "No tube"] {
     expect @headed(words).is_empty()
