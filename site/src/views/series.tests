@@ -183,3 +183,14 @@ test "of two equal steps, the slip is put in the one whose mending makes the pla
   // 80 µL at 1 in 12.
   expect_one_slip(after_running(:parts, 2, 8, [(20, 60), (20, 60)]), "A", 40)
 }
+
+test "advice on factors that were added all the way down doesn't skip a strength" {
+  // 1 in 3, 6 and 12.
+  tab = after_running(:leftover, 2, 185, [(35, 70), (40, 80), (20, 100)])
+  expect headings(tab) == ["Factors added together in tube B"]
+  expect details(tab)[0].contains("3 + 3 + 6 = 12")
+  expect advice(tab) == [
+    "From 1 in 3, the factor still to make is 6 ÷ 3 = 2. From 1 in 6, the factor still to make is "
+      + "12 ÷ 6 = 2.",
+  ]
+}
