@@ -122,6 +122,14 @@ fn Report.expect_one_story(self) {
     expect @review.faulty_tubes().has(tube) == is_named
   }
 
+  // Each strength that she added her way to is given a step of its own.
+  for i, target in @review.request.targets {
+    if @review.outcomes[i] is :misread(found) and found.added.has(found.tube()) {
+      step = "to make is {target.factor.with_commas()} ÷"
+      expect @headed("Factors added").any(it => it.advice.contains(step))
+    }
+  }
+
   expect @review.slips() == Skill.all.filter(skill => not @headed(heading_for(skill)).is_empty())
 }
 
