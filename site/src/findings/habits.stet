@@ -1,5 +1,5 @@
 // Words for the three mistakes that the page recognizes.
-import ../factor
+import ../factor { Factor, one_in }
 import ../judge
 import ../misreading { Misreading }
 import ../notation { ratio, times, title, vessel, volume }
@@ -38,9 +38,22 @@ pub fn added_factors(review: Review, found: Misreading, tubes: [Size], target: T
     detail: "It looks as if you added: {factors.map(times).join(" + ")} = "
       + "{target.factor.with_commas()}. But {vessel(tube)} dilutes what is already diluted, so the "
       + "factors multiply: {factors.map(times).join(" × ")} {notation.equals(product)}.",
-    advice: step_needed(review, start, target),
+    advice: steps_needed(review, found, tubes, start),
     picture: picture.of_factors(factors),
   }
+}
+
+// Gives a step for each strength that the tubes were meant to reach, so that none is skipped.
+fn steps_needed(review: Review, found: Misreading, tubes: [Size], start: Factor) -> Text {
+  var steps = List<Text>(), from = start
+  for tube in tubes {
+    meant = found.expected_at(review.plan, tube)
+    target = review.request.targets.first_where(it => meant.is_one_in(it.factor)) else continue
+    steps.push(step_needed(review, from, target))
+    from = one_in(target.factor)
+  }
+
+  steps.join(" ")
 }
 
 // Gives "20 µL to tube B and 30 µL to tube C", for the transfers that were made from a vessel.
