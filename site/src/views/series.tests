@@ -194,3 +194,10 @@ test "advice on factors that were added all the way down doesn't skip a strength
       + "12 ÷ 6 = 2.",
   ]
 }
+
+test "the ledger doesn't correct a tube that came out as she expected" {
+  // 1 in 12, as 2 + 2 + 8. The first two factors make 4 either way.
+  tab = after_running(:parts, 2, 8, [(20, 20), (20, 20), (20, 140)])
+  expect details(tab)[0].contains("2 + 2 + 8 = 12")
+  expect expectations(tab) == ["1 in 32, not 1 in 12"]
+}
