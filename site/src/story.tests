@@ -3,6 +3,7 @@
 import random
 import ./factor { Factor, one_in, undiluted }
 import ./findings/finding { Finding }
+import ./helpers { plan_of }
 import ./ledger
 import ./notation { ratio, title, vessel }
 import ./plan { Plan, Step, max_tubes, max_volume, stock }
@@ -58,7 +59,7 @@ fn Report.misses_in(self, tube: Size) -> List<Finding> {
 fn Report.meanings(self, tube: Size) -> Set<Text> {
   var meanings = Set<Text>()
   if ledger.entries(@problem, @review).get(tube)?.expected is some(expected) {
-    expect expected == ratio(@as_misread(tube))
+    expect expected == ratio(@as_misread(tube)) and expected != ratio(@review.plan.factor_of(tube))
     meanings.add(expected)
   }
 
@@ -221,6 +222,22 @@ test "so does every small plan for strengths that are easily hit by luck" {
         })
 
         check(problem, Plan { steps })
+      }
+    }
+  }
+}
+
+test "so does every small plan for one strength" {
+  // 1 in 12.
+  problem = Problem(Ticket { skill: :parts, level: 2, seed: 8 })
+  for a in 1..=9 {
+    for b in 1..=9 {
+      for c in 1..=9 {
+        check(problem, plan_of([
+          (0, 20, 20 * (a - 1)),
+          (1, 20, 20 * (b - 1)),
+          (2, 20, 20 * (c - 1)),
+        ]))
       }
     }
   }
