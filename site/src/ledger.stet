@@ -23,11 +23,14 @@ pub Entry is fields.Fields
 pub fn entries(problem: Problem, review: Review) -> List<Entry> {
   List.filled_by(review.bench.vessels.size, i => {
     held = review.bench.vessels[i]
+
+    // A slip can change nothing, since 2 + 2 is 2 × 2.
+    expected = expected_at(review, i).map(ratio)
     Entry {
       vessel: notation.title(i),
       mixed: mixed(review, i),
       dilution: if i == stock { "full strength" } else { ratio(held.factor) },
-      expected: expected_at(review, i).map(ratio),
+      expected: if expected == ratio(held.factor) { none } else { expected },
       passed_on: if held.left == held.filled { "–" } else { volume(held.filled - held.left) },
       left: volume(held.left),
       dye: notation.dye_mass(problem.stock_strength, held.factor, held.left),
