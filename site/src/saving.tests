@@ -194,3 +194,14 @@ test "saved data that can't be read is set aside, and not written over" {
   run_plan(tab, [(20, 180)])
   expect tab.count(css(".earned")) == 1 and tab.stored(:local, "{key}.unread") == damaged
 }
+
+const unreadable_notice =
+  "What this browser had saved couldn’t be read, so your plan and progress are starting afresh."
+
+test "she's told when what was saved can't be read" {
+  tab = open_blank_tab()
+  tab.store(:local, key, `{"progress":{"parts":4},"stage":"lost"}`)
+  tab.visit("/")
+  expect tab.count(css(".earned")) == 0 and tab.is_visible(unreadable_notice)
+  expect not open_tab("/", browser: "new").is_visible(unreadable_notice)
+}
