@@ -205,3 +205,13 @@ test "she's told when what was saved can't be read" {
   expect tab.count(css(".earned")) == 0 and tab.is_visible(unreadable_notice)
   expect not open_tab("/", browser: "new").is_visible(unreadable_notice)
 }
+
+test "however the saved text is damaged, her wins are shown or she's told" (at: u8, is_cut: Bool) {
+  saved = json.encode(Session { ..two_steps, progress: Progress { parts: 4 } })
+  (before, after) =
+    (saved.first_bytes(at % saved.size), saved.bytes[at % saved.size..].utf8_lossy())
+  tab = open_blank_tab()
+  tab.store(:local, key, if is_cut { before } else { "{before}\"{after}" })
+  tab.visit("/")
+  expect (tab.count(css(".earned")) == 4) != tab.is_visible(unreadable_notice)
+}
