@@ -20,6 +20,7 @@ h1, h2, h3, p, ul, ol, dl, dd, figure { margin: 0 }
 .masthead h1 { display: flex; align-items: center; gap: 10px; margin-inline-end: auto; font-size: 1.6rem }
 .masthead p { color: var(--muted-foreground) }
 .masthead img { width: 30px; height: 30px }
+.unreadable { max-width: none; margin-bottom: 16px }
 
 main { display: grid; grid-template-columns: 450px minmax(0, 1fr); gap: 16px; align-items: start }
 .column { display: grid; grid-template-columns: minmax(0, 1fr); gap: 16px }

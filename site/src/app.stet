@@ -25,6 +25,11 @@ view Page() {
       <h1><img src="/icon.svg" alt=""/>"Dilution Ladder"</h1>
       <p>"Plan the transfers, watch them run, and see where the dye goes."</p>
     </header>
+    if state.is_unreadable {
+      <p class="alert warning unreadable" role="alert">
+        "What this browser had saved couldn’t be read, so your plan and progress are starting afresh."
+      </p>
+    }
     <main>
       <div class="column">
         <RequestCard/>

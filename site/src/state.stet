@@ -16,6 +16,9 @@ pub table Showing | title: Str {
 
 live saved = storage.slot("dilution-ladder", Session {}, on.outside_change: return_to_her_plan())
 
+// This lasts until her next move, which sets the old text aside.
+pub live is_unreadable = @saved.is_unreadable
+
 // Which plan is on the rack.
 pub var showing = Showing.her_plan
 
