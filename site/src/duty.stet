@@ -7,8 +7,8 @@ pub data Duty { keep: Int, pass_on: Int }
 
 pub fn Duty.total(self) -> Int { @keep + @pass_on }
 
-// A tube keeps what the others don't, of the strength that it's meant for. It passes on all that the
-// plan takes from it, even where the run stopped before that.
+// A tube keeps what the others don't, of the strength that it's meant for. It passes on all that
+// the plan takes from it, even where the run stopped before that.
 pub fn of(reading: Reading, plan: Plan, request: Request, tube: Size) -> Duty {
   pass_on = plan.taken_from(tube)
 

@@ -52,20 +52,26 @@ pub fn likeliest(plan: Plan, request: Request) -> Reading {
   // A wrong step can line up with slips in right ones by chance. So slips that leave some strength
   // unexplained give way to a single miss that explains it all.
   is_partial = not readings[best].unmade().is_empty()
-  if is_partial and missed.fault_count() == 1 and chosen.fault_count() > 1 { missed } else { chosen }
+  if is_partial and missed.fault_count() == 1 and chosen.fault_count() > 1 {
+    missed
+  } else {
+    chosen
+  }
 }
 
 // A lone strength has no others to tell its explanations apart, so it takes the likeliest habit.
 fn explanations_of(plan: Plan, request: Request, strength: Int) -> List<Misreading> {
   latest_first = plan.tubes().reversed()
   if request.targets.size > 1 { return misreading.all_fitting(plan, latest_first, strength) }
-  found = misreading.explain(plan, latest_first, strength, it => works_once_mended(plan, request, [it]))
-    else return []
+  found = misreading.explain(plan, latest_first, strength, it => works_once_mended(plan, request, [
+    it,
+  ])) else return []
   [found]
 }
 
 // Whether the plan would be accepted, with the water as the total wherever she's said to have meant
-// that. Her amounts were worked out for the totals that she meant, so they can show where she slipped.
+// that. Her amounts were worked out for the totals that she meant, so they can show where she
+// slipped.
 fn works_once_mended(plan: Plan, request: Request, misreadings: [Misreading]) -> Bool {
   var steps = plan.steps
   for i, edit step in steps {
@@ -138,10 +144,9 @@ pub fn Reading.reached(self, tube: Size) -> Factor {
 
 // Whether a tube's own step fails to give what she meant it to.
 pub fn Reading.needs_mending(self, tube: Size) -> Bool {
-  @has_slip_in(tube)
-    or @misses.any(it => {
-      (tube == it.tube or tube == it.culprit) and not @reached(tube).is_one_in(it.strength)
-    })
+  @has_slip_in(tube) or @misses.any(it => {
+    (tube == it.tube or tube == it.culprit) and not @reached(tube).is_one_in(it.strength)
+  })
 }
 
 // Counts the steps to mend, and the strengths that no tube was a try at.
