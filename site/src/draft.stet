@@ -76,7 +76,11 @@ pub fn Draft.plan(self) -> Plan? {
   claim if result is some(plan) {
     1 <= plan.steps.size <= @rows.size
       and (every i, row in @rows {
-        if i < plan.steps.size { row.step() == plan.steps[i] } else { row.is_blank() }
+        if i < plan.steps.size {
+          row.step() == plan.steps[i]
+        } else {
+          row.transfer.is_blank() and row.water.is_blank()
+        }
       })
   }
 
@@ -97,11 +101,22 @@ pub fn Draft.steps_matching(self, plan: Plan) -> Size {
 
 // A new tube draws on the last one, as in most ladders.
 pub fn Draft.add_tube(edit self) {
+  claim @rows.size == min(old @rows.size + 1, max_tubes)
+  claim every i, row in old @rows { @rows[i] == row }
+
   if @rows.size < max_tubes { @rows.push(Row { source: @rows.size }) }
 }
 
 // Whatever drew on the removed tube then draws on that tube's own source.
 pub fn Draft.remove_tube(edit self, tube: Size) {
+  // What's typed for every other tube is kept.
+  spec is_removed = old @rows.size > 1 and 1 <= tube <= old @rows.size
+  claim @rows.size == old @rows.size - (if is_removed { 1 } else { 0 })
+  claim every i, row in @rows {
+    was = old @rows[if is_removed and i + 1 >= tube { i + 1 } else { i }]
+    row.transfer == was.transfer and row.water == was.water
+  }
+
   if @rows.size == 1 or not (1 <= tube <= @rows.size) { return }
   var rows = @rows
   removed = rows.remove(tube - 1)
@@ -118,5 +133,10 @@ pub fn Draft.remove_tube(edit self, tube: Size) {
 
 // Does nothing if there's no such tube, since another tab may have just removed it.
 pub fn Draft.set_row(edit self, tube: Size, row: Row) {
+  claim @rows.size == old @rows.size
+  claim every i, was in old @rows {
+    @rows[i] == if i + 1 == tube and row.source < tube { row } else { was }
+  }
+
   if 1 <= tube <= @rows.size and row.source < tube { @rows[tube - 1] = row }
 }
