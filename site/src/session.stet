@@ -45,11 +45,29 @@ pub spec fn Session.keeps_progress_of(self, before: Session) -> Bool {
   }
 }
 
+// Nothing is gained but by a problem's first run, of a written plan that works.
+pub spec fn Session.earns_its_gains_over(self, before: Session) -> Bool {
+  has_gained = any skill: Skill {
+    @progress.wins(skill) > before.progress.wins(skill)
+      or @progress.repeats_owed(skill) < min(before.progress.repeats_owed(skill), repeats)
+  }
+
+  not has_gained
+    or (before.last_run is none
+      and before.draft.plan() is some(plan)
+      and on_paper.works(Problem(before.ticket).request, plan.steps)
+      and @last_run == plan
+      and @progress.is_one_win_after(before.progress, before.ticket.skill))
+}
+
 pub fn Session.make(edit self, move: Move) {
-  claim @keeps_progress_of(old self)
+  claim @keeps_progress_of(old self) and @earns_its_gains_over(old self)
 
   // A run is of the plan as it was written.
   claim if move is :run and old @draft.plan() is some(plan) { @last_run == plan }
+
+  // It's scored as `run` claims.
+  claim if move is :run { self == after_run(old self) }
 
   // Only a run changes the score, or solves a problem.
   claim move is :run or (@progress == old @progress and (@stage == old @stage or @stage == :open))
@@ -57,6 +75,11 @@ pub fn Session.make(edit self, move: Move) {
   // A problem has one first run. Editing the plan doesn't give her another.
   claim move is :move_on(_, _)
     or (@ticket == old @ticket and (old @last_run is none or @last_run is not none))
+
+  // Nor does moving on, which always leads to other targets.
+  claim if move is :move_on(_, _) {
+    Problem(@ticket).request.targets != Problem(old @ticket).request.targets
+  }
 
   // While a mistake is owed, the problem that the page chooses is of its kind.
   claim if move is :move_on(none, _) and not old @progress.owed.is_empty() {
@@ -70,6 +93,12 @@ pub fn Session.make(edit self, move: Move) {
     :run => @run()
     :move_on(skill, seed) => @move_on(skill else @progress.next_skill(), seed)
   }
+}
+
+spec fn after_run(session: Session) -> Session {
+  var after = session
+  after.run()
+  after
 }
 
 // Runs the draft, unless it has a typo.

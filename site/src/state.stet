@@ -87,7 +87,7 @@ fn save(move: Move) {
 
 // A slot's closure can't have a claim, so it calls this.
 fn keep_progress(before: Session, after: Session) {
-  proved require after.keeps_progress_of(before)
+  proved require after.keeps_progress_of(before) and after.earns_its_gains_over(before)
 }
 
 pub fn set_row(tube: Size, row: Row) {
