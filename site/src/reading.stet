@@ -63,10 +63,11 @@ pub fn likeliest(plan: Plan, request: Request) -> Reading {
 fn explanations_of(plan: Plan, request: Request, strength: Int) -> List<Misreading> {
   latest_first = plan.tubes().reversed()
   if request.targets.size > 1 { return misreading.all_fitting(plan, latest_first, strength) }
-  found = misreading.explain(plan, latest_first, strength, it => works_once_mended(plan, request, [
-    it,
-  ])) else return []
-  [found]
+  found = misreading.explain(plan, latest_first, strength, candidate => {
+    works_once_mended(plan, request, [candidate])
+  })
+
+  if found is some(habit) { [habit] } else { [] }
 }
 
 // Whether the plan would be accepted, with the water as the total wherever she's said to have meant
