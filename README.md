@@ -33,21 +33,26 @@ A run is read in one way, for all its strengths together. The findings, flags, t
 mistakes that come back all follow that reading, and no tube is taken as a try at two strengths.
 
 With several strengths, **the page takes the reading that gives the most of them a tube.** A tie goes
-to parts before adding, then to fewer slipped tubes, then to later ones. So if taking the water for
-the total in some tubes accounts for every strength, just those tubes are named, even one that hit
-another strength by luck. With one strength, a habit in every tube comes before a lapse in some.
+to parts before adding, then to fewer slipped tubes, then to those whose mending makes the plan work,
+then to later ones. So if taking the water for the total in some tubes accounts for every strength,
+just those tubes are named, even one that hit another strength by luck. With one strength, a habit in
+every tube comes before a lapse in some, and a tie again goes to the tubes whose mending works.
 
 The rule's limits:
 
-- A tie can name the wrong tube. If two equal steps lead to the first strength, a slip in either looks
-  the same, and the later one is named. Mending it still gives every strength.
+- A tie can name the wrong tube. If two equal steps lead to the first strength, and mending either
+  would make the plan work, or neither would, the later one is named. Mending it gives every strength.
 - A reading isn't used if it loses a strength that you did make, or if its adding uses up a tube that
-  could be your try at another strength. Nor are equal parts ever read as "1 in 1". A real mistake
-  may then be reported as a plain miss, which doesn't come back.
+  could be your try at another strength. Nor is one that leaves a strength unexplained and finds
+  several faults, where one wrong step explains the whole run. Equal parts are never read as "1 in 1".
+  A real mistake may then be reported as a plain miss, which doesn't come back.
+- Adding is only recognized where it goes on as far as a strength that's asked for. So 10 + 10, and
+  then × 2, is a plain miss of 1 in 40.
 
 The strengths that are left over are paired with the last spare tubes, from strong to weak, and each
-of those steps is judged from what its source was meant to be. Equipment is always checked. An amount
-is checked once its strength's own tube is right.
+of those steps is judged from what its source was meant to be. So an extra tube at the end can be
+taken for a try. Equipment is always checked. An amount is checked once its strength's own tube is
+right, and it's forgotten liquid if you made enough, in one tube or several, and then passed some on.
 
 ## Its rules
 
@@ -67,10 +72,12 @@ is checked once its strength's own tube is right.
 - **A run judges the plan that's written against the problem that's open.** No row that has anything
   in it is left out, and a draft with a typo changes nothing. Reading the numbers in a row is only
   tested. (`session.stet`, `draft.stet`)
+- **Changing, adding or removing a tube keeps what's typed for the others.** That the buttons lead to
+  those edits is only tested. (`draft.stet`)
 - **A first run that works earns one win, in the problem's skill, and nothing else does.** The win
   makes up for a mistake if one is owed in that skill, and otherwise counts toward the next level. A
   later run that works solves the problem, and a run that doesn't work never does. No edit to the plan
-  gives you a second first run. (`session.stet`, `progress.stet`)
+  gives you a second first run, and moving on leads to other targets. (`session.stet`, `progress.stet`)
 - **A mistake that's recognized in an unsolved problem comes back, and a run brings back no other.**
   It's put down for two repeats, only a win of its kind takes one off, and the skill that the page
   picks next is always one that's owed if any is. Recognizing it is only tested. (`session.stet`,
@@ -78,8 +85,8 @@ is checked once its strength's own tube is right.
 - **A reading never takes one step in two ways.** That the report keeps to the reading is only tested.
   (`reading.stet`)
 - **The page erases progress only after a yes to "Start over?".** Just one other function can write to
-  the browser's storage, and the change that it makes never takes a win away or lets you off a mistake
-  without a win. (`app.stet`, and `save` in `state.stet`)
+  the browser's storage. The change that it makes never takes a win away, and only gives one, or lets
+  you off a mistake, for a first run that works. (`app.stet`, and `save` in `state.stet`)
 
 Where the proofs stop:
 
@@ -88,14 +95,17 @@ Where the proofs stop:
 - `save` is trusted to write only once, through the change that's proved.
 - Moving on tries seeds until the targets differ. That it finds one is only tested.
 - They don't cover Stet's storage slot or the browser. Saved data that can't be read gives a fresh
-  start without asking, and is set aside under `dilution-ladder.unread`. A browser that's killed can
+  start, with a notice, and is set aside under `dilution-ladder.unread`. A browser that's killed can
   lose its last minute of saves, and of two tabs that save within milliseconds, one change can be lost.
 
 **Only tested:**
 
 - Recognizing which mistake was made, and in which tube. Every ladder in the catalog is tried against
-  a simulated learner who has the habit that it's meant to bring up, and every series against a slip of parts
-  in each tube.
+  a simulated learner who has the habit that it's meant to bring up, and against slips of parts in any
+  of its tubes, where mending those that are named has to make the plan work. Every series is tried
+  with a plain miss in each tube.
+- That a volume you're told to make is just enough and fits the tube, and that liquid is called
+  forgotten when it should be, for generated plans of the right strengths. (`findings/advice.tests`)
 - That the reading is chosen as above, that a report never takes a tube for two strengths, and that it
   names just the tubes that are flagged and the mistakes that come back. (`story.tests`)
 - Reading what's typed, and all that's shown: the words, figures, colors, levels and ledger. For every
@@ -133,7 +143,7 @@ session is a new `Move` in `session.stet`.
 | To see how | Read |
 |-|-|
 | a plan is carried out and judged | `plan`, `factor`, `bench`, `request`, `on_paper`, `judge` |
-| a mistake is found and explained | `misreading`, `reading`, `outcome`, `review`, `findings/`, `ledger` |
+| a mistake is found and explained | `misreading`, `reading`, `outcome`, `duty`, `review`, `findings/`, `ledger` |
 | a problem is made and taught | `recipe`, `catalog`, `problem`, `walkthrough`, `hints` |
 | the next problem is chosen | `progress`, `session` |
 
