@@ -1,7 +1,7 @@
 import json
 import test_tabs { BrowserTab, css, open_blank_tab, wait }
 import ./notation
-import ./problem { Ticket }
+import ./problem { Problem, Ticket }
 import ./session { Session }
 
 // Both of these have a 20 µL pipette and 500 µL tubes.
@@ -16,6 +16,11 @@ pub fn open_with(session: Session) -> BrowserTab {
   tab.store(:local, "dilution-ladder", json.encode(session))
   tab.visit("/")
   tab
+}
+
+pub fn open_problem(tab: BrowserTab) -> Problem {
+  saved = tab.stored(:local, "dilution-ladder") else panic("nothing is saved")
+  Problem(json.decode<Session>(saved).ticket)
 }
 
 // Types (transfer, water) for each tube, and adds tubes as they're needed.

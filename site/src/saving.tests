@@ -3,8 +3,7 @@
 import json
 import test_tabs { BrowserTab, css, open_blank_tab, open_tab, role, wait }
 import ./notation
-import ./page_helpers { open_with, run_plan, two_steps, write_plan }
-import ./problem { Problem }
+import ./page_helpers { open_problem, open_with, run_plan, two_steps, write_plan }
 import ./progress { Progress }
 import ./session { Session }
 import ./skill { Skill }
@@ -51,11 +50,6 @@ fn Model.move_on(edit self, choice: Skill?) {
   least_won = Skill.all.min_by(it => @wins[Int(it)]) else panic("there are three skills")
   skill = choice else (if @owed > 0 { Skill.parts } else { least_won })
   self = Model { wins: @wins, owed: @owed, skill, level: min(@wins[Int(skill)] / 2 + 1, 3) }
-}
-
-fn open_problem(tab: BrowserTab) -> Problem {
-  saved = tab.stored(:local, key) else panic("nothing is saved")
-  Problem(json.decode<Session>(saved).ticket)
 }
 
 fn write_try(tab: BrowserTab, kind: Try) {

@@ -1,5 +1,7 @@
 import test_tabs { BrowserTab, css, open_tab, role, wait }
-import ../page_helpers { open_with, run_plan, two_steps, two_targets, write_plan }
+import ../draft { Draft, Row }
+import ../page_helpers { open_problem, open_with, run_plan, two_steps, two_targets, write_plan }
+import ../problem { Ticket }
 import ../progress { Progress }
 import ../session { Session }
 
@@ -52,6 +54,49 @@ test "skipping doesn't get round a mistake" {
   run_plan(tab, [(20, 180), (20, 180)])
   tab.click("Skip this problem")
   expect topic(tab) == "What’s left behind · Level 1" and tab.is_visible("Again")
+}
+
+test "adding comes back at level 2, and she has level 3 again once it's cleared" {
+  ticket = Ticket { skill: :leftover, level: 2, seed: 185 }
+  tab = open_with(Session { ticket, progress: Progress { factors: 4 } })
+  run_plan(tab, [(35, 70), (40, 80), (20, 100)])
+  expect tab.texts(css(".finding h3"))[0].starts_with("Factors added together")
+  tab.click(each("Skip this problem", "Practice Multiplying factors"))
+  for standing in ["Coming back, 1 win to clear", "Level 3 of 3"] {
+    expect topic(tab) == "Multiplying factors · Level 2" and tab.is_visible("Again")
+    expect tab.is_visible(role(:img, "4 of 6 wins"))
+    run_plan(tab, open_problem(tab).working_plan.steps.map(it => (it.transfer / 10, it.water / 10)))
+    expect standings(tab)[1] == standing
+    tab.click("Next problem")
+  }
+
+  expect tab.is_visible(role(:img, "4 of 6 wins"))
+  tab.click("Practice Multiplying factors")
+  expect topic(tab) == "Multiplying factors · Level 3" and not tab.is_visible("Again")
+}
+
+test "any other repeat comes at her own level" {
+  (progress, expected) = each(
+    (Progress { owed: [:factors] }, "Multiplying factors · Level 1"),
+    (Progress { parts: 4, owed: [:parts] }, "Parts and totals · Level 3"),
+    (Progress { leftover: 4, owed: [:leftover, :factors] }, "What’s left behind · Level 3"),
+  )
+
+  tab = open_with(Session { progress })
+  tab.click("Skip this problem")
+  expect topic(tab) == expected
+}
+
+test "a problem that was saved at level 3 opens as it was, though adding is owed" {
+  tab = open_with(Session {
+    ticket: Ticket { skill: :factors, level: 3, seed: 0 },
+    draft: Draft { rows: [Row { transfer: "20", water: "140" }] },
+    progress: Progress { factors: 4, owed: [:factors, :factors] },
+  })
+
+  expect topic(tab) == "Multiplying factors · Level 3"
+  expect tab.texts(css(".targets strong")) == ["200 µL at 1 µg/mL"]
+  expect tab.value("Transfer into tube A") == "20" and tab.value("Water in tube A") == "140"
 }
 
 test "a skill can be chosen, and comes at the level that she has reached" {
