@@ -2,7 +2,9 @@
 import ./draft { Draft, Row }
 import ./factor { one_in }
 import ./plan { Step }
+import ./progress { Progress, repeats, wins_to_master }
 import ./review { Review }
+import ./session { Session }
 import ./walkthrough
 
 fn all_problems(skill: Skill, level: Level) -> List<Problem> {
@@ -151,6 +153,28 @@ test "every problem on factors needs a second tube, and catches a learner who ad
 
     // Below the top level, nothing about the equipment warns her off.
     expect level == 3 or review.breaches.is_empty()
+  }
+}
+
+test "in any problem that's set as a repeat of adding, she can add within the equipment" {
+  var levels = Set<Level>()
+  for wins in 0..=wins_to_master {
+    for owed in 1..=repeats {
+      for choice in [none, some(Skill.factors)] {
+        progress = Progress { factors: wins, owed: List.filled(owed, Skill.factors) }
+        var session = Session { progress }
+        session.make(:move_on(choice, 0))
+        expect session.ticket.skill == :factors
+        levels.add(session.ticket.level)
+      }
+    }
+  }
+
+  for level in levels {
+    for problem in all_problems(:factors, level) {
+      review = Review(problem.request, adding_factors(problem))
+      expect review.slips() == [:factors] and review.breaches.is_empty()
+    }
   }
 }
 
