@@ -27,6 +27,10 @@ A problem is a *win* if its first run works. Two wins raise a skill by a level, 
 levels. A recognized mistake brings its kind of problem back until you've won two of them. You can
 also choose a skill yourself.
 
+While a repeat of adding is owed, new problems in "Multiplying factors" are set at level 2 at most,
+since at level 3 no plan that adds all its factors fits the equipment. You keep your wins and your
+level, and a problem that's already open stays as it is.
+
 ## How a plan is read
 
 A run is read in one way, for all its strengths together. The findings, flags, ticks, ledger and
@@ -82,6 +86,9 @@ right, and it's forgotten liquid if you made enough, in one tube or several, and
   It's put down for two repeats, only a win of its kind takes one off, and the skill that the page
   picks next is always one that's owed if any is. Recognizing it is only tested. (`session.stet`,
   `progress.stet`)
+- **A new problem is at your own level, except that a repeat of adding is at level 2 at most.** That
+  each such repeat has a plan that adds, keeps to the equipment and is recognized is only tested, on
+  every ladder that can be set. (`session.stet`)
 - **A reading never takes one step in two ways.** That the report keeps to the reading is only tested.
   (`reading.stet`)
 - **The page erases progress only after a yes to "Start over?".** Just one other function can write to

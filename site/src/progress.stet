@@ -8,6 +8,9 @@ pub const wins_to_master = wins_per_level * max_level
 // After a mistake, its kind of problem comes back until she has won this many.
 pub const repeats = 2
 
+// Above this level, no plan that adds all its factors fits the equipment.
+const max_level_for_adding = 2
+
 const max_wins = 1_000_000
 pub type Wins = Int where 0 <= it <= max_wins
 
@@ -26,6 +29,12 @@ pub fn Progress.wins(self, skill: Skill) -> edit Wins {
 
 pub fn Progress.level(self, skill: Skill) -> Level {
   min(@wins(skill) / wins_per_level + 1, max_level)
+}
+
+// The level of her next problem in a skill.
+pub fn Progress.level_to_set(self, skill: Skill) -> Level {
+  is_repeat_of_adding = skill == :factors and @repeats_owed(skill) > 0
+  if is_repeat_of_adding { min(@level(skill), max_level_for_adding) } else { @level(skill) }
 }
 
 pub fn Progress.repeats_owed(self, skill: Skill) -> Size { @owed.count(it => it == skill) }

@@ -3,7 +3,7 @@ fn win_in_a_row(edit progress: Progress, count: Int) -> List<(Skill, Int)> {
   var set = List<(Skill, Int)>()
   for _ in 0..count {
     skill = progress.next_skill()
-    set.push((skill, progress.level(skill)))
+    set.push((skill, progress.level_to_set(skill)))
     progress.record_win(skill)
   }
 

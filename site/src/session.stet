@@ -86,6 +86,13 @@ pub fn Session.make(edit self, move: Move) {
     @progress.repeats_owed(@ticket.skill) > 0
   }
 
+  // A new problem is at her own level, except that a repeat of adding is never above level 2.
+  claim if move is :move_on(_, _) {
+    own = @progress.level(@ticket.skill)
+    is_repeat_of_adding = @ticket.skill == :factors and @progress.owed.has(:factors)
+    @ticket.level == if is_repeat_of_adding { min(own, 2) } else { own }
+  }
+
   match move {
     :set_row(tube, row) => @draft.set_row(tube, row)
     :add_tube => @draft.add_tube()
@@ -169,14 +176,14 @@ fn Session.record(edit self, review: Review) {
   }
 }
 
-// Sets a new problem on a skill, at the level that she has reached in it.
+// Sets a new problem on a skill.
 fn Session.move_on(edit self, skill: Skill, seed: u32) {
-  claim @ticket.skill == skill and @ticket.level == old @progress.level(skill)
+  claim @ticket.skill == skill and @ticket.level == old @progress.level_to_set(skill)
   claim @progress == old @progress and @last_run is none and @stage == :open
   claim Problem(@ticket).request.targets != Problem(old @ticket).request.targets
 
   targets = Problem(@ticket).request.targets
-  var ticket = Ticket { skill, level: @progress.level(skill), seed }
+  var ticket = Ticket { skill, level: @progress.level_to_set(skill), seed }
   while Problem(ticket).request.targets == targets { ticket.seed = ticket.seed +% 1 }
   self = Session { ticket, progress: @progress }
 }
