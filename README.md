@@ -15,7 +15,8 @@ no server. Your plan and progress are kept in the browser.
 ## Using it
 
 For each tube, say how much to take, where from, and how much water to add. Then press **Run the
-plan**. There are hints before the first run, and **A working plan** after it.
+plan**. There are hints before the first run, and **A working plan** after it. A double click on
+Remove takes one tube, so a second click there counts only once a second has passed.
 
 The page recognizes three mistakes, and explains each with your numbers:
 
@@ -119,6 +120,8 @@ Where the proofs stop:
   ladder, no strength that's given is rounded, and the working plan is accepted as it's worded.
 - That each button makes the right move, and that work survives a reload or a second tab. Two tabs are
   compared with a plain model of the score, on generated visits. (`saving.tests`)
+- That a double click on Remove takes just one tube, while keys and separate clicks each take one.
+  (`views/plan_form.tests`)
 - That the working plan is hidden until after a run, and that the result shown is the last run's. Both
   are checked each time that the page settles, in every page test. (`state.stet`)
 - That a device that asks for less motion gets each result at once, with no pipette. (`playback.tests`)

@@ -5,9 +5,22 @@ import ../notation
 import ../plan { max_tubes }
 import ../state
 
+// Two clicks that are this far apart are never a double click.
+const double_click_ms = 1000.0
+
+data Removal { tube: Size, time_stamp: F64 }
+
+// A key has no click count. A double tap or a slow hand may be counted as two single clicks, so a
+// click on the same button is taken for a double one too.
+fn Removal.is_repeated_by(self, tube: Size, click: PointerEvent) -> Bool {
+  is_same_spot = click.click_count > 1 or (click.click_count == 1 and tube == @tube)
+  is_same_spot and click.time_stamp - @time_stamp < double_click_ms
+}
+
 pub view PlanForm() {
   // Typos are pointed out once she has tried to run the plan, and not while she's first typing it.
   var checked_rows = 0
+  var last_removal: Removal? = none
 
   fn run() {
     rows = state.draft.rows[..state.draft.rows_in_use()]
@@ -27,9 +40,14 @@ pub view PlanForm() {
     Window.focus("transfer-{state.draft.rows.size}")
   }
 
-  fn remove_tube(tube: Size) {
-    state.remove_tube(tube)
-    @checked_rows = 0
+  // The next tube moves up under the pointer, so the rest of a double click would take it too.
+  fn remove_tube(tube: Size, click: PointerEvent) {
+    if @last_removal?.is_repeated_by(tube, click) != true {
+      state.remove_tube(tube)
+      @checked_rows = 0
+      @last_removal = Removal { tube, time_stamp: click.time_stamp }
+    }
+
     Window.focus("transfer-{min(tube, state.draft.rows.size)}")
   }
 
@@ -44,7 +62,7 @@ pub view PlanForm() {
         row={row}
         shows_typos={i < @checked_rows}
         is_faulty={state.current_review?.faulty_tubes().has(i + 1) == true}
-        on.remove={remove_tube(i + 1)}
+        on.remove={remove_tube(i + 1, value)}
       />
     }
     <div class="row">
@@ -61,7 +79,7 @@ pub view PlanForm() {
 // A phone has no room for the unit in each field, so there it goes in the heading.
 view Unit() { <span class="heading-unit">", µL"</span> }
 
-view StepRow(tube: Size, row: Row, shows_typos: Bool, is_faulty: Bool, on.remove) {
+view StepRow(tube: Size, row: Row, shows_typos: Bool, is_faulty: Bool, on.remove: PointerEvent) {
   live name = notation.vessel(tube)
   live transfer_typo = if shows_typos { row.transfer_typo() } else { none }
   live water_typo = if shows_typos { row.water_typo() } else { none }
@@ -94,7 +112,7 @@ view StepRow(tube: Size, row: Row, shows_typos: Bool, is_faulty: Bool, on.remove
       class="ghost icon"
       aria-label="Remove {@name}"
       disabled={state.draft.rows.size == 1}
-      on.click={on.remove()}
+      on.click={on.remove(event)}
     >
       <Icon name={icons.x}/>
     </button>

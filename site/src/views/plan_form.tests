@@ -32,7 +32,8 @@ test "each gesture on Remove takes just the tube that she aimed at" (gestures: G
   write_plan(tab, four_tubes + [(80, 120)])
   var expected = written(tab)
   for (gesture, aim) in gestures {
-    at = aim % expected.size
+    // A double click on the last tube needs a real layout, so that's in the next test.
+    at = aim % (expected.size - if gesture == :double_click { 1 } else { 0 })
     button = "Remove {notation.vessel(at + 1)}"
     _ = expected.remove(at)
     match gesture {
