@@ -35,6 +35,27 @@ test "skipping, or reloading partway, goes straight to the result" {
   expect tab.texts(css(".working .strength")) == ["2 mg/mL", "200 µg/mL", "50 µg/mL"]
 }
 
+test "a double click on Run keeps the win back until the playing ends, and it counts once" {
+  tab = open_with(two_steps)
+  write_plan(tab, [(20, 180), (50, 150)])
+  tab.double_click("Run the plan")
+  expect tab.count(css(".pipette")) == 1 and tab.count(role(:img, "0 of 6 wins")) == 3
+  wait(10s)
+  expect tab.attribute(css(".progress li:nth-child(2) .drops"), "aria-label") == "1 of 6 wins"
+  expect tab.texts(css(".consequence")) == ["Your first run worked, so this problem is a win."]
+}
+
+test "Enter pressed again while the pipette moves keeps the mistake back until it's stopped" {
+  tab = open_with(two_steps)
+  write_plan(tab, [(20, 380), (20, 380)])
+  tab.press("enter")
+  wait(1s)
+  tab.press("enter")
+  expect tab.count(css(".pipette")) == 1 and tab.texts(css(".standing"))[1] == "Level 1 of 3"
+  tab.click("Skip to the result")
+  expect tab.texts(css(".standing"))[1] == "Coming back, 2 wins to clear"
+}
+
 test "removing a tube while it's being made stops the playing for good" {
   tab = open_with(two_steps)
   write_plan(tab, [(20, 180), (50, 150)])
