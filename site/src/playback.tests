@@ -56,6 +56,46 @@ test "Enter pressed again while the pipette moves keeps the mistake back until i
   expect tab.texts(css(".standing"))[1] == "Coming back, 2 wins to clear"
 }
 
+type Deed = run | enter | write(is_right: Bool) | watch(tenths: Tenths) | stop | see_working_plan
+type Tenths = Int where 0 <= it <= 50
+type Deeds = List<Deed> where it.size <= 8
+
+// Everything outside the rack that a win or a mistake changes.
+fn score(tab: BrowserTab) -> (List<Text>, Int, Int) {
+  (tab.texts(css(".progress")), tab.count(css(".earned")), tab.count(css(".plan .primary")))
+}
+
+fn write_try(tab: BrowserTab, is_right: Bool) {
+  write_plan(tab, if is_right { [(20, 180), (50, 150)] } else { [(20, 380), (20, 380)] })
+}
+
+test "whatever she does, the score stands still while a run plays" (is_right: Bool, deeds: Deeds) {
+  tab = open_with(two_steps)
+  write_try(tab, is_right)
+  var at_rest = score(tab)
+  for deed in [Deed.run] + deeds {
+    match deed {
+      :run => tab.click("Run the plan")
+      :enter => tab.press_in("Water in tube B", "enter")
+      :write(is_now_right) => write_try(tab, is_now_right)
+      :watch(tenths) => wait(100ms * tenths)
+      :stop => if tab.is_visible("Skip to the result") { tab.click("Skip to the result") }
+      :see_working_plan => if tab.is_visible("A working plan") { tab.click("A working plan") }
+    }
+
+    if tab.is_visible("Skip to the result") {
+      expect score(tab) == at_rest
+    } else {
+      at_rest = score(tab)
+    }
+  }
+
+  // Once it's over, nothing is held back, and the first run has counted once.
+  wait(10s)
+  expect tab.count(css(".earned")) == if is_right { 1 } else { 0 }
+  expect tab.texts(css(".owed")) == if is_right { [] } else { ["Coming back, 2 wins to clear"] }
+}
+
 test "removing a tube while it's being made stops the playing for good" {
   tab = open_with(two_steps)
   write_plan(tab, [(20, 180), (50, 150)])
