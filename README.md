@@ -124,6 +124,8 @@ Where the proofs stop:
   (`views/plan_form.tests`)
 - That the working plan is hidden until after a run, and that the result shown is the last run's. Both
   are checked each time that the page settles, in every page test. (`state.stet`)
+- That the score stands still until a run's playing ends or is stopped, even if you run it again
+  meanwhile. (`playback.tests`)
 - That a device that asks for less motion gets each result at once, with no pipette. (`playback.tests`)
 
 A diagnosis of parts or factors is an inference, so the page says "it looks as if". It reads your

@@ -107,9 +107,10 @@ pub fn remove_tube(tube: Size) {
 
 // The run is saved before it's played, so nothing depends on the playing being finished.
 pub fn run_plan() {
+  // A run that's still playing has been saved already, but she hasn't seen its result.
+  if not @is_running { @before_run = @saved.value }
   return_to_her_plan()
   standing = @standing_plan.steps.size
-  @before_run = @saved.value
   save(:run)
   ran = @review else return
   made = ran.bench.tubes_made()
