@@ -1,4 +1,5 @@
 import test_tabs { BrowserTab, css, open_tab }
+import ../page_helpers { write_plan }
 
 with test_tabs
 
@@ -17,4 +18,43 @@ test "starting over on the first problem puts away its typo messages and hints" 
   start_over_in(tab)
   expect tab.value("Transfer into tube A") == "" and tab.value("Water in tube A") == ""
   expect marks.map(it => tab.count(css(it))) == [0, 0, 0]
+}
+
+// Each of these is done only if the page offers it.
+table Control  | label: Str {
+  hint         | "Show a hint"
+  add_tube     | "Add a tube"
+  run          | "Run the plan"
+  stop         | "Skip to the result"
+  working_plan | "A working plan"
+  skip         | "Skip this problem"
+}
+
+type Deed = press(Control) | type_typo | write(is_right: Bool) | switch_tabs
+type Deeds = List<Deed> where it.size <= 6
+
+test "after starting over, every tab looks as it does on a first visit" (deeds: Deeds) {
+  var tabs = [open_tab("/"), open_tab("/")]
+  first_visit = tabs[0].screen()
+
+  // A tab only hears of a start over that erases something.
+  tabs[0].type("Water in tube A", "1")
+  for deed in deeds {
+    tab = tabs[0]
+    match deed {
+      :press(control) => {
+        if tab.is_visible(control.label) and tab.is_enabled(control.label) {
+          tab.click(control.label)
+        }
+
+        if tab.is_visible("Leave it") { tab.click("Leave it") }
+      }
+      :type_typo => tab.type("Transfer into tube A", "abc")
+      :write(is_right) => write_plan(tab, [(20, if is_right { 180 } else { 200 })])
+      :switch_tabs => tabs.swap(0, 1)
+    }
+  }
+
+  start_over_in(tabs[0])
+  for tab in tabs { expect tab.screen() == first_visit }
 }
