@@ -122,6 +122,8 @@ Where the proofs stop:
   compared with a plain model of the score, on generated visits. (`saving.tests`)
 - That a double click on Remove takes just one tube, while keys and separate clicks each take one.
   (`views/plan_form.tests`)
+- That starting over leaves the page as on a first visit, with no typo message or hint. Another tab
+  does the same whenever it sees the saved session become blank. (`views/leaving.tests`)
 - That the working plan is hidden until after a run, and that the result shown is the last run's. Both
   are checked each time that the page settles, in every page test. (`state.stet`)
 - That the score stands still until a run's playing ends or is stopped, even if you run it again

@@ -33,7 +33,7 @@ view Page() {
     <main>
       <div class="column">
         <RequestCard/>
-        <PlanForm key={state.ticket.seed}/>
+        <PlanForm key={state.sitting}/>
         <ProgressPanel/>
       </div>
       <div class="column" tabindex="-1">
@@ -46,7 +46,7 @@ view Page() {
         if state.review is some(review) {
           <Results review={review}/>
         } else {
-          <Briefing key={state.ticket.seed}/>
+          <Briefing key={state.sitting}/>
         }
       </div>
     </main>

@@ -14,7 +14,7 @@ pub table Showing | title: Str {
   working_plan    | "A working plan"
 }
 
-live saved = storage.slot("dilution-ladder", Session {}, on.outside_change: return_to_her_plan())
+live saved = storage.slot("dilution-ladder", Session {}, on.outside_change: follow_other_tab())
 
 // This lasts until her next move, which sets the old text aside.
 pub live is_unreadable = @saved.is_unreadable
@@ -26,6 +26,11 @@ pub live ticket = @saved.value.ticket
 pub live draft = @saved.value.draft
 pub live has_unfinished_work = @saved.value.has_unfinished_work()
 live last_run = @saved.value.last_run
+
+// A view that keeps something about the open problem has this as its key. The ticket alone won't
+// do, since starting over on the first problem leads to that same problem.
+var fresh_starts = 0
+pub live sitting = (@ticket, @fresh_starts)
 
 // While a run plays, the score is shown as it was before, so as not to give the result away.
 var before_run = Session {}
@@ -124,6 +129,12 @@ fn return_to_her_plan() {
   @showing = :her_plan
 }
 
+// A session with nothing in it is all that this tab sees of a start over in another.
+fn follow_other_tab() {
+  return_to_her_plan()
+  if @saved.value == Session {} { @fresh_starts += 1 }
+}
+
 pub fn show(choice: Showing) {
   return_to_her_plan()
   if choice == :working_plan {
@@ -141,4 +152,5 @@ pub fn move_on(skill: Skill?) {
 pub fn erase_progress() {
   return_to_her_plan()
   @saved.set(Session {})
+  @fresh_starts += 1
 }

@@ -20,6 +20,18 @@ test "starting over on the first problem puts away its typo messages and hints" 
   expect marks.map(it => tab.count(css(it))) == [0, 0, 0]
 }
 
+test "a hint and a typo stay through a no and another tab's typing, but not its start over" {
+  (first, second) = (open_tab("/"), open_tab("/"))
+  first.click("Show a hint")
+  first.click("Run the plan")
+  first.click("Start over")
+  first.click("Cancel")
+  second.type("Transfer into tube A", "20")
+  expect first.count(css(".hint")) == 1 and first.texts(css(".typo")) == ["Water: Enter a volume."]
+  start_over_in(second)
+  expect first.count(css(".hint, .typo")) == 0 and second.is_focused(css("#request-title"))
+}
+
 // Each of these is done only if the page offers it.
 table Control  | label: Str {
   hint         | "Show a hint"
