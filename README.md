@@ -32,6 +32,34 @@ While a repeat of adding is owed, new problems in "Multiplying factors" are set 
 since at level 3 no plan that adds all its factors fits the equipment. You keep your wins and your
 level, and a problem that's already open stays as it is.
 
+## Your own job
+
+**Your own job** takes the figures of a real dilution: the stock's strength and volume, the pipette's
+minimum, the tubes' capacity, and one to three targets in any order. A target that's left blank is
+left out.
+
+- Volumes are typed as in a plan, and are above 0. A strength is in mg/mL, µg/mL or ng/mL, from
+  0.1 ng/mL to 100 mg/mL, with at most five significant digits. Zeros at its end don't count.
+- Targets differ in strength, are weaker than the stock by a factor of 100,000 at most, and each fit
+  one tube. The factor needn't be whole. They're shown from strong to weak.
+- A job opens only once the page has found a plan for it, and that plan can be seen before any run.
+  Otherwise the form says how much stock the targets need, if the vial has too little dye for them, or
+  else that no plan was found.
+- A job earns no win and clears no repeat. A recognized mistake comes back as usual, until a run of
+  that job has worked.
+- Opening a job leaves the practice problem for good, and asks first when Skip would. **Back to
+  practice** acts as Skip does. It and Practice lead to other targets than the job's, and than those of
+  the problem that you left.
+- **Change the figures** opens the job afresh, even with the same figures, and keeps the plan that you
+  typed. The form starts with the figures of the last job that opened, until you start over. Cancel
+  drops only what you've typed in the form since.
+
+**The search's limit.** It tries every plan of five tubes at most in which each target has one tube,
+and every other tube dilutes its source by 2, 3, 4, 5, 10, 20, 50 or 100. Any tube may draw on the stock
+or any earlier tube. It gives one with the fewest tubes, and among those prefers whole microliters, and
+then less stock. It doesn't try other steps, or spread a target over several tubes, so a job that it
+finds no plan for may still have one. Your own plan is under no such limit.
+
 ## How a plan is read
 
 A run is read in one way, for all its strengths together. The findings, flags, ticks, ledger and
@@ -137,6 +165,9 @@ some other kind can do that by chance.
 ## What the brief left open
 
 - A strength has to be exact. A near miss is refused and told why, and any rounded figure has a "≈".
+- Advice that has a rounded factor also gives the exact parts in lowest terms, such as "3 parts in 10".
+  If the equipment can't make a tube in the parts that are needed, it says instead to change an earlier
+  tube or split the step. A step from full strength can only be split.
 - A tube is made from one source, which is the stock or any earlier tube, and water. The rack has five
   tubes, the stock is limited, and the pipette is set in steps of 0.1 µL. Its minimum applies to the
   water too, unless there's none.
@@ -147,6 +178,8 @@ some other kind can do that by chance.
   plan is refused. A run stops at a transfer whose source doesn't hold enough.
 - Colors follow Beer's law. For a target weaker than 1 in 10 the scale is squeezed, or the tubes would
   all look like water.
+- The vial has a tube's shape inside, and is filled to the same scale, so less liquid never looks like
+  more. Stock that wouldn't fit a tube stands at the brim.
 
 ## The code
 
