@@ -1,11 +1,10 @@
-// Drawings of a tube and of the stock's vial. Each is 64 units wide and 170 high.
+// Drawings of a tube and of the stock's vial. Each is 64 units wide and 170 high. They have one shape
+// inside, and `share` is a share of a tube's capacity in both, so less liquid never looks like more.
 import ../dye { Color }
 
 const tube_bottom = 164.0
 const cone_height = 48.0
 const barrel_height = 84.0
-const vial_bottom = 164.0
-const vial_height = 62.0
 
 // How high the liquid stands when the tube is `share` full. The tip is a cone, which holds a third
 // of what the barrel would, so the first drops rise fastest. Too much stops at the brim.
@@ -31,19 +30,15 @@ pub view Tube(share: F64, color: Color) {
   </svg>
 }
 
+// A skirt lets the vial stand, and its collar is for a screw cap.
 pub view Vial(share: F64, color: Color) {
   <svg class="glassware" viewBox="0 0 64 170" preserveAspectRatio="none" aria-hidden="true">
-    <path
-      class="glass"
-      d="M21 66V80Q6 84 6 98V158Q6 166 14 166H50Q58 166 58 158V98Q58 84 43 80V66Z"
-    />
-    <g class="inside-vial"><Fill top={vial_bottom - share * vial_height} color={color}/></g>
-    <path class="shine" d="M13 102V154"/>
-    <path
-      class="outline"
-      d="M21 66V80Q6 84 6 98V158Q6 166 14 166H50Q58 166 58 158V98Q58 84 43 80V66"
-    />
-    <rect class="rim" x="16" y="60" width="32" height="8" rx="2.5"/>
+    <path class="skirt" d="M12 116V164L8 167H56L52 164V116Z"/>
+    <path class="glass" d="M12 16V116L28 162Q32 169 36 162L52 116V16Z"/>
+    <g class="inside-vial"><Fill top={tube_bottom - tube_level(share)} color={color}/></g>
+    <path class="shine" d="M18 26V113L26 138"/>
+    <path class="outline" d="M12 16V116L28 162Q32 169 36 162L52 116V16"/>
+    <rect class="collar" x="9" y="8" width="46" height="11" rx="2.5"/>
   </svg>
 }
 

@@ -62,16 +62,6 @@
   border-bottom: 0;
 }
 
-/* The vial is shorter than a tube, so its arch has a longer leg. */
-.from-stock::before {
-  content: "";
-  position: absolute;
-  top: 100%;
-  left: -1.5px;
-  height: 50px;
-  border-left: 1.5px solid #74828f;
-}
-
 .transfer span {
   position: absolute;
   top: 0;

@@ -65,14 +65,14 @@ view Place(
   is_stock: Bool = false,
   mark: Mark = :plain,
 ) {
-  live kit = problem.request.kit
+  live share = F64(liquid.volume) / F64(problem.request.kit.capacity)
   live color = liquid.factor.map(it => problem.color_at(it)) else dye.water
 
   <figure class="place" class.faulty={mark == :faulty} class.finished={mark == :finished}>
     if is_stock {
-      <Vial share={F64(liquid.volume) / F64(@kit.stock_volume)} color={@color}/>
+      <Vial share={@share} color={@color}/>
     } else {
-      <Tube share={F64(liquid.volume) / F64(@kit.capacity)} color={@color}/>
+      <Tube share={@share} color={@color}/>
     }
     <figcaption>
       <b>
@@ -103,7 +103,6 @@ view Transfer(step: Step, tube: Size, count: Size) {
 
   <div
     class="transfer"
-    class.from-stock={step.source == stock}
     style.left="{@from}%"
     style.width="calc({middle_of(tube, count) - @from}% - 10px)"
     style.height="{14 + 15 * (tube - step.source)}px"

@@ -1,4 +1,4 @@
-import test_tabs { css, open_tab }
+import test_tabs { BrowserTab, css, open_tab }
 import ../page_helpers { has_style, open_with, run_plan, two_targets }
 
 with test_tabs
@@ -60,8 +60,8 @@ test "the vial drains, the arches start at their sources, and a swatch has its t
   tab.type("Source of tube C", "Tube A")
   run_plan(tab, [])
 
-  // Half of the vial's 62 units are left, up from 164.
-  expect has_style(tab, ".inside-vial .liquid", " 133px")
+  // 25 µL is a twentieth of a tube, which stands 48 × ∛(5 ÷ 16) up from 164.
+  expect has_style(tab, ".inside-vial .liquid", " 131.4")
 
   // Of four places, tube A's middle is three eighths of the way across, and tube C is two further.
   expect has_style(tab, ":nth-child(3 of .transfer)", "left: 37.5%")
@@ -69,4 +69,23 @@ test "the vial drains, the arches start at their sources, and a swatch has its t
 
   // The light is 236 × e^-0.045, 244 × e^-0.6 and 249 × e^-0.42.
   expect has_style(tab, ".targets li:last-child .swatch", "rgb(226, 134, 164)")
+}
+
+// How far down the drawing the surface of a liquid is.
+fn surface(tab: BrowserTab, selector: Str) -> F64 {
+  style = tab.attribute(css("{selector} .liquid"), "style") else panic("there's no liquid")
+  figure = style.cut_last(' ').1 else panic("there's no level")
+  figure.cut_text("px").0.to_float() else panic("the level isn't a number")
+}
+
+test "less liquid never stands higher, whether it's in the vial or a tube" {
+  // There are 30 µL in the vial, and 200 µL are wanted.
+  tab = open_tab("/")
+  expect surface(tab, ".inside-vial") > surface(tab, ".wanted")
+  run_plan(tab, [(15, 0)])
+  expect surface(tab, ".inside-vial") == surface(tab, ".working .inside-tube")
+  run_plan(tab, [(14, 0)])
+  expect surface(tab, ".inside-vial") < surface(tab, ".working .inside-tube")
+  run_plan(tab, [(14, 3)])
+  expect surface(tab, ".inside-vial") > surface(tab, ".working .inside-tube")
 }
