@@ -2,14 +2,13 @@
 import codec
 import sha256
 import test_tabs { css, open_blank_tab, role }
-import ./factor { one_in, undiluted }
+import ./factor { undiluted }
 import ./problem { Problem, Ticket }
 import ./skill { Skill }
 
 fn described(problem: Problem) -> Text {
   kit = problem.request.kit
-  targets =
-    problem.request.targets.map(it => "{it.amount} {problem.strength_at(one_in(it.factor))}")
+  targets = problem.request.targets.map(it => "{it.amount} {problem.strength_at(it.factor)}")
   steps = problem.working_plan.steps.map(it => "{it.source} {it.transfer} {it.water}")
   "{problem.dye.name} {problem.strength_at(undiluted)} {kit.stock_volume} {kit.pipette_min} "
     + "{kit.capacity}; {targets.join(", ")}; {steps.join(", ")}"

@@ -14,9 +14,9 @@ pub fn of(reading: Reading, plan: Plan, request: Request, tube: Size) -> Duty {
 
   // A share of another tube only moves liquid, so making more of it would keep no more.
   if plan.step_for(tube).water == 0 { return Duty { keep: 0, pass_on } }
-  target = request.targets.first_where(it => reading.meant(tube).is_one_in(it.factor))
+  target = request.targets.first_where(it => reading.meant(tube).matches(it.factor))
     else return Duty { keep: 0, pass_on }
-  others = plan.tubes().filter(it => it != tube and reading.meant(it).is_one_in(target.factor))
+  others = plan.tubes().filter(it => it != tube and reading.meant(it).matches(target.factor))
   elsewhere = others.sum(it => max(plan.step_for(it).total() - plan.taken_from(it), 0))
   Duty { keep: max(target.amount - elsewhere, 0), pass_on }
 }

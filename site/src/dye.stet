@@ -19,8 +19,8 @@ const palest_factor = 10.0
 
 // Light fades through the dye as Beer's law says. A real 1 in 1,000 would look like water, so for a
 // problem that goes that deep, the scale is squeezed until its weakest target shows.
-pub fn Dye.color(self, factor: Factor, weakest_target: Int) -> Color {
-  squeeze = min(palest_factor.ln() / F64(weakest_target).ln(), 1.0)
+pub fn Dye.color(self, factor: Factor, weakest_target: Factor) -> Color {
+  squeeze = min(palest_factor.ln() / weakest_target.approximate().ln(), 1.0)
   depth = factor.approximate().pow(-squeeze)
   Color {
     red: faded(water.red, @absorbs.0 * depth),

@@ -16,7 +16,12 @@ pub fn Factor.plus(self, other: Factor) -> Factor {
 
 pub fn Factor.is_one_in(self, target: Int) -> Bool { @whole == @part * target }
 
-pub fn Factor.is_weaker_than(self, target: Int) -> Bool { @whole > @part * target }
+// Whether the two give the same strength, whatever terms they're in.
+pub fn Factor.matches(self, other: Factor) -> Bool { @whole * other.part == @part * other.whole }
+
+pub fn Factor.is_weaker_than(self, other: Factor) -> Bool {
+  @whole * other.part > @part * other.whole
+}
 
 // This is rounded, so it's only for drawing and describing, and never for judging.
 pub fn Factor.approximate(self) -> F64 { F64(@whole) / F64(@part) }

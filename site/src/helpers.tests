@@ -1,3 +1,4 @@
+import ./factor { one_in }
 import ./plan { Plan, Step, max_tubes, microliters }
 import ./request { Kit, Request, Target }
 
@@ -22,6 +23,9 @@ pub fn any_plan(steps: [Step]) -> Plan {
 pub fn request_for(targets: [(Int, Int)]) -> Request {
   Request {
     kit: Kit { stock_volume: 1000, pipette_min: 200, capacity: 5000 },
-    targets: targets.map(((factor, amount)) => Target { factor, amount: microliters(amount) }),
+    targets: targets.map(((factor, amount)) => Target {
+      factor: one_in(factor),
+      amount: microliters(amount),
+    }),
   }
 }

@@ -6,7 +6,7 @@ import ./request { Request, Target }
 
 // How much liquid of exactly the target's strength is on the bench.
 pub fn amount_at(bench: Bench, target: Target) -> Int {
-  bench.vessels.sum(vessel => if vessel.factor.is_one_in(target.factor) { vessel.left } else { 0 })
+  bench.vessels.sum(vessel => if vessel.factor.matches(target.factor) { vessel.left } else { 0 })
 }
 
 pub fn accepts(request: Request, plan: Plan) -> Bool {

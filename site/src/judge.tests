@@ -1,3 +1,4 @@
+import ./factor { Factor }
 import ./helpers { plan_of, request_for }
 
 test "quite different plans are accepted for one request" {
@@ -35,4 +36,14 @@ test "liquid that has moved on doesn't count toward the amount" {
   request = request_for([(10, 200), (100, 200)])
   expect not accepts(request, plan_of([(0, 20, 180), (1, 20, 180)]))
   expect accepts(request, plan_of([(0, 22, 198), (1, 20, 180)]))
+}
+
+test "a factor that isn't whole has to be met exactly too" {
+  target = Target { factor: Factor { whole: 10, part: 3 }, amount: 2000 }
+  request = Request { ..request_for([]), targets: [target] }
+  expect accepts(request, plan_of([(0, 60, 140)])) and accepts(request, plan_of([(0, 90, 210)]))
+  expect accepts(request, plan_of([(0, 60, 40), (1, 100, 100)]))
+  expect not accepts(request, plan_of([(0, 61, 142)]))
+  expect not accepts(request, plan_of([(0, 20, 180)]))
+  expect not accepts(request, plan_of([(0, 57, 133)]))
 }

@@ -82,12 +82,12 @@ fn candidates(chain: List<Size>) -> List<Misreading> {
   found
 }
 
-// Every misreading by which one of the tubes would be 1 in `target`.
-pub fn all_fitting(plan: Plan, tubes: [Size], target: Int) -> List<Misreading> {
-  claim every found in result { found.expected_at(plan, found.tube()).is_one_in(target) }
+// Every misreading by which one of the tubes would have the strength of `target`.
+pub fn all_fitting(plan: Plan, tubes: [Size], target: Factor) -> List<Misreading> {
+  claim every found in result { found.expected_at(plan, found.tube()).matches(target) }
 
   tubes.flat_map(tube => candidates(plan.chain_to(tube))).filter(candidate => {
-    candidate.is_plausible(plan) and candidate.expected_at(plan, candidate.tube()).is_one_in(target)
+    candidate.is_plausible(plan) and candidate.expected_at(plan, candidate.tube()).matches(target)
   })
 }
 
@@ -95,10 +95,10 @@ pub fn all_fitting(plan: Plan, tubes: [Size], target: Int) -> List<Misreading> {
 pub fn explain(
   plan: Plan,
   tubes: [Size],
-  target: Int,
+  target: Factor,
   is_borne_out: fn(Misreading) -> Bool,
 ) -> Misreading? {
-  claim if result is some(found) { found.expected_at(plan, found.tube()).is_one_in(target) }
+  claim if result is some(found) { found.expected_at(plan, found.tube()).matches(target) }
 
   all_fitting(plan, tubes, target).min_by(it => (it.unlikeliness(), not is_borne_out(it)))
 }

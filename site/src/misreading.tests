@@ -1,9 +1,10 @@
+import ./factor { one_in }
 import ./helpers { plan_of }
 import ./plan { max_volume }
 
 // Gives the tubes that were read as parts and those that were added, for the plan's last tube.
 fn slips(steps: [(Int, Int, Int)], target: Int) -> (List<Size>, List<Size>)? {
-  found = try explain(plan_of(steps), [steps.size], target, _ => true)
+  found = try explain(plan_of(steps), [steps.size], one_in(target), _ => true)
   (found.as_parts, found.added)
 }
 
@@ -36,5 +37,5 @@ test "a miss that no habit explains is left unexplained" {
 
 test "the largest volumes don't overflow" {
   steps = List.filled_by(5, i => Step { source: i, transfer: max_volume - 1, water: max_volume })
-  expect explain(Plan { steps }, [5], 100_000, _ => true) is none
+  expect explain(Plan { steps }, [5], one_in(100_000), _ => true) is none
 }

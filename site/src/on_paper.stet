@@ -39,7 +39,8 @@ pub spec fn never_runs_dry(stock_volume: Int, steps: [Step]) -> Bool {
 // How much liquid of exactly the target's strength is left at the end, in all the vessels.
 pub spec fn yield_of(stock_volume: Int, steps: [Step], target: Target) -> Int {
   range_list(0, steps.size + 1).sum(vessel => {
-    is_right = all_parts(steps, vessel) == stock_parts(steps, vessel) * target.factor
+    is_right = all_parts(steps, vessel) * target.factor.part
+      == stock_parts(steps, vessel) * target.factor.whole
     if is_right { remaining(stock_volume, steps, vessel) } else { 0 }
   })
 }

@@ -51,7 +51,7 @@ pub fn Plan.factor_of(self, vessel: Size) -> Factor {
   @factor_of(step.source).times(step.factor())
 }
 
-// The tubes whose written volumes give 1 in `strength`.
-pub fn Plan.tubes_at(self, strength: Int) -> List<Size> {
-  @tubes().filter(tube => @factor_of(tube).is_one_in(strength))
+// The tubes whose written volumes give a strength.
+pub fn Plan.tubes_at(self, strength: Factor) -> List<Size> {
+  @tubes().filter(tube => @factor_of(tube).matches(strength))
 }

@@ -80,8 +80,8 @@ pub fn Problem.new(ticket: Ticket) -> Problem {
 }
 
 pub fn Problem.color_at(self, factor: Factor) -> Color {
-  weakest = @request.targets.map(target => target.factor).max() else panic("there's no target")
-  @dye.color(factor, weakest)
+  weakest = @request.targets.max_by(it => it.factor.approximate()) else panic("there's no target")
+  @dye.color(factor, weakest.factor)
 }
 
 pub fn Problem.strength_at(self, factor: Factor) -> Text {

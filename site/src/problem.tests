@@ -19,8 +19,8 @@ fn taking_parts_for_totals(problem: Problem) -> Plan {
 
 fn adding_factors(problem: Problem) -> Plan {
   targets = problem.request.targets
-  factor = targets[targets.size - 1].factor
-  first = if targets.size > 1 { targets[0].factor } else { factor / 2 }
+  factor = Int(targets[targets.size - 1].factor.whole)
+  first = if targets.size > 1 { Int(targets[0].factor.whole) } else { factor / 2 }
   transfer = if factor > 100 { 1 } else { problem.request.kit.pipette_min }
   var steps: List<Step> = [
     Step { source: 0, transfer, water: transfer * (first - 1) },
@@ -52,7 +52,9 @@ test "every skill and level has plenty of problems, and each one's own plan is a
   for problem in problems {
     expect Review(problem.request, problem.working_plan).is_accepted()
     expect not problem.request.targets.is_empty()
-    expect problem.request.targets.all(target => problem.stock_strength % target.factor == 0)
+    expect problem.request.targets.all(
+      target => target.factor.part == 1 and problem.stock_strength % target.factor.whole == 0
+    )
   }
 }
 
@@ -147,7 +149,9 @@ test "every problem on factors needs a second tube, and catches a learner who ad
   level = each(1..=3)
   for problem in all_problems(:factors, level) {
     kit = problem.request.kit
-    expect problem.request.targets.any(target => target.factor * kit.pipette_min > kit.capacity)
+    expect problem.request.targets.any(
+      target => target.factor.whole * kit.pipette_min > kit.capacity
+    )
     review = Review(problem.request, adding_factors(problem))
     expect review.slips() == [:factors]
 

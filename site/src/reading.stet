@@ -1,19 +1,19 @@
 // A plan doesn't say what each tube is for. A reading settles that once, for all the strengths
 // together, so that nothing that's said of one strength can contradict what's said of another.
-import ./factor { Factor, one_in, undiluted }
+import ./factor { Factor, undiluted }
 import ./judge
 import ./misreading { Misreading }
 import ./plan { Plan, stock }
 import ./request { Request }
 
-// `tube` was her try at 1 in `strength`, and no known habit explains why it missed. `culprit` is
+// `tube` was her try at `strength`, and no known habit explains why it missed. `culprit` is
 // where its chain went astray.
-pub data Miss { strength: Int, tube: Size, culprit: Size }
+pub data Miss { strength: Factor, tube: Size, culprit: Size }
 
 pub type Reading {
   plan: Plan,
   // These are the targets' factors, from strong to weak.
-  strengths: List<Int>,
+  strengths: List<Factor>,
   // Each of these lands on a strength of its own.
   misreadings: List<Misreading> = [],
   misses: List<Miss> = [],
@@ -31,9 +31,10 @@ pub type Reading {
 
 // Takes every step at its word.
 pub fn as_written(plan: Plan, request: Request) -> Reading {
-  claim every strength: Int { result.misreading_of(strength) is none }
+  claim every strength: Factor { result.misreading_of(strength) is none }
 
-  Reading { plan, strengths: Set.of(request.targets.map(it => Int(it.factor))).keys().sorted() }
+  factors = Set<Factor>.of(request.targets.map(it => it.factor)).keys()
+  Reading { plan, strengths: factors.sorted_by(it => it.approximate()) }
 }
 
 // The reading that gives the most strengths a tube.
@@ -60,7 +61,7 @@ pub fn likeliest(plan: Plan, request: Request) -> Reading {
 }
 
 // A lone strength has no others to tell its explanations apart, so it takes the likeliest habit.
-fn explanations_of(plan: Plan, request: Request, strength: Int) -> List<Misreading> {
+fn explanations_of(plan: Plan, request: Request, strength: Factor) -> List<Misreading> {
   latest_first = plan.tubes().reversed()
   if request.targets.size > 1 { return misreading.all_fitting(plan, latest_first, strength) }
   found = misreading.explain(plan, latest_first, strength, candidate => {
@@ -110,15 +111,15 @@ fn Reading.has_slip_in(self, tube: Size) -> Bool {
 }
 
 // The tubes that have a strength, and not by the luck of a slip.
-pub fn Reading.right_tubes(self, strength: Int) -> List<Size> {
+pub fn Reading.right_tubes(self, strength: Factor) -> List<Size> {
   @plan.tubes_at(strength).filter(tube => not @plan.chain_to(tube).any(it => @has_slip_in(it)))
 }
 
-pub fn Reading.misreading_of(self, strength: Int) -> Misreading? {
-  @misreadings.first_where(it => it.expected_at(@plan, it.tube()).is_one_in(strength))
+pub fn Reading.misreading_of(self, strength: Factor) -> Misreading? {
+  @misreadings.first_where(it => it.expected_at(@plan, it.tube()).matches(strength))
 }
 
-pub fn Reading.miss_of(self, strength: Int) -> Miss? {
+pub fn Reading.miss_of(self, strength: Factor) -> Miss? {
   @misses.first_where(it => it.strength == strength)
 }
 
@@ -130,7 +131,7 @@ pub fn Reading.meant(self, vessel: Size) -> Factor {
   }
 
   if @misses.first_where(it => vessel == it.tube or vessel == it.culprit) is some(miss) {
-    return one_in(miss.strength)
+    return miss.strength
   }
 
   is_right = @strengths.any(strength => @right_tubes(strength).has(vessel))
@@ -146,7 +147,7 @@ pub fn Reading.reached(self, tube: Size) -> Factor {
 // Whether a tube's own step fails to give what she meant it to.
 pub fn Reading.needs_mending(self, tube: Size) -> Bool {
   @has_slip_in(tube) or @misses.any(it => {
-    (tube == it.tube or tube == it.culprit) and not @reached(tube).is_one_in(it.strength)
+    (tube == it.tube or tube == it.culprit) and not @reached(tube).matches(it.strength)
   })
 }
 
@@ -155,19 +156,19 @@ fn Reading.fault_count(self) -> Int {
   @plan.tubes().count(tube => @needs_mending(tube)) + @unmade().size
 }
 
-fn Reading.is_accounted_for(self, strength: Int) -> Bool {
+fn Reading.is_accounted_for(self, strength: Factor) -> Bool {
   not @right_tubes(strength).is_empty()
     or @misreading_of(strength) is not none
     or @miss_of(strength) is not none
 }
 
-fn Reading.unmade(self) -> List<Int> { @strengths.filter(it => not @is_accounted_for(it)) }
+fn Reading.unmade(self) -> List<Factor> { @strengths.filter(it => not @is_accounted_for(it)) }
 
 // Whether a tube is still free to be taken as a try at a strength.
 fn Reading.is_spare(self, tube: Size) -> Bool {
   meant = @meant(tube)
   not @misreadings.any(it => it.chain.has(tube))
-    and not @strengths.any(strength => meant.is_one_in(strength) and @is_accounted_for(strength))
+    and not @strengths.any(strength => meant.matches(strength) and @is_accounted_for(strength))
 }
 
 fn Reading.spare_tubes(self) -> List<Size> { @plan.tubes().filter(tube => @is_spare(tube)) }

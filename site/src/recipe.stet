@@ -1,5 +1,6 @@
 // A recipe is the outline of a ladder. Its volumes are worked out first, and the request is then
 // written to fit them. Volumes here are in whole microliters.
+import ./factor { one_in }
 import ./on_paper
 import ./plan { Plan, Step, max_tubes, max_volume, microliters, tenths_per_microliter }
 import ./request { Kit, Request, Target, max_factor }
@@ -126,7 +127,7 @@ pub fn Recipe.request_for(self, plan: Plan) -> Request {
 
     proof keeps_its_amount(self, plan.steps, kit.stock_volume, i)
     if rung.keep == 0 { continue }
-    targets.push(Target { factor: @factor_after(i + 1), amount: microliters(rung.keep) })
+    targets.push(Target { factor: one_in(@factor_after(i + 1)), amount: microliters(rung.keep) })
   }
 
   Request { kit, targets }

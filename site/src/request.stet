@@ -5,9 +5,14 @@ import ./plan { Step, Volume }
 pub data Kit { stock_volume: Volume, pipette_min: Volume, capacity: Volume }
 
 pub const max_factor = 100_000
-pub type TargetFactor = Int where 2 <= it <= max_factor
 
-// `amount` of dye at 1 in `factor` has to be there when the plan is finished.
+// This is enough for the ratio of any two strengths of five significant digits.
+const max_stock_parts = 99_999
+
+pub type TargetFactor = Factor
+  where it.part <= max_stock_parts and it.part < it.whole <= it.part * max_factor
+
+// `amount` of dye, diluted by `factor`, has to be there when the plan is finished.
 pub data Target { factor: TargetFactor, amount: Volume } where amount > 0
 
 pub data Request { kit: Kit, targets: List<Target> }

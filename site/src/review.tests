@@ -1,3 +1,4 @@
+import ./factor { Factor }
 import ./helpers { any_plan, plan_of, request_for }
 
 fn review(targets: [(Int, Int)], steps: [(Int, Int, Int)]) -> Review {
@@ -118,4 +119,17 @@ test "any plan at all can be reviewed" (request: Request, steps: List<Step>) {
   found = Review(request, any_plan(steps))
   expect found.outcomes.size == request.targets.size
   expect not found.is_accepted() or (found.slips() == [] and found.faulty_tubes() == [])
+}
+
+test "mistakes are recognized where a factor isn't whole" {
+  targets = [Factor { whole: 5, part: 2 }, Factor { whole: 25, part: 3 }]
+  request = Request {
+    ..request_for([]),
+    targets: targets.map(factor => Target { factor, amount: 1000 }),
+  }
+
+  expect Review(request, plan_of([(0, 80, 120), (1, 30, 70)])).is_accepted()
+  expect Review(request, plan_of([(0, 80, 120), (1, 30, 100)])).slips() == [:parts]
+  expect Review(request, plan_of([(0, 80, 120), (1, 30, 145)])).slips() == [:factors]
+  expect Review(request, plan_of([(0, 40, 60), (1, 30, 70)])).slips() == [:leftover]
 }

@@ -1,11 +1,11 @@
 // A report has to tell one story, whatever the plan. These tests read back its words, flags and
 // ledger for many plans, and hold them against each other and against a plain model.
 import random
-import ./factor { Factor, one_in, undiluted }
+import ./factor { Factor, undiluted }
 import ./findings/finding { Finding }
 import ./helpers { plan_of }
 import ./ledger
-import ./notation { ratio, title, vessel }
+import ./notation { ratio, times, title, vessel }
 import ./plan { Plan, Step, max_tubes, max_volume, stock }
 import ./problem { Problem, Ticket }
 import ./review { Review }
@@ -68,7 +68,7 @@ fn Report.meanings(self, tube: Size) -> Set<Text> {
     or @findings.any(it => it.detail.starts_with("{title(tube)} has the right strength"))
   if is_called_right { meanings.add(ratio(@review.plan.factor_of(tube))) }
   for target in @review.request.targets {
-    wanted = one_in(target.factor)
+    wanted = target.factor
     if @misses_in(tube).any(it => it.heading.ends_with(" for {@problem.strength_at(wanted)}")) {
       meanings.add(ratio(wanted))
     }
@@ -92,7 +92,7 @@ fn Report.expect_strength_to_follow(self, tube: Size, advice: Str) {
     }
   }
 
-  expect @review.request.targets.any(target => factor.is_one_in(target.factor))
+  expect @review.request.targets.any(target => factor.matches(target.factor))
 }
 
 fn Report.expect_one_story(self) {
@@ -126,7 +126,7 @@ fn Report.expect_one_story(self) {
   // Each strength that she added her way to is given a step of its own.
   for i, target in @review.request.targets {
     if @review.outcomes[i] is :misread(found) and found.added.has(found.tube()) {
-      step = "to make is {target.factor.with_commas()} ÷"
+      step = "to make is {times(target.factor)} ÷"
       expect @headed("Factors added").any(it => it.advice.contains(step))
     }
   }
@@ -150,7 +150,9 @@ fn gives_every_strength(problem: Problem, plan: Plan, as_parts: [Size]) -> Bool 
     fractions.push((whole * total, part * step.transfer))
   }
 
-  problem.request.targets.all(target => fractions.any(it => it.0 == it.1 * target.factor))
+  problem.request.targets.all(
+    target => fractions.any(it => it.0 * target.factor.part == it.1 * target.factor.whole)
+  )
 }
 
 fn Report.is_mended_by(self, as_parts: [Size]) -> Bool {

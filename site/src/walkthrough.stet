@@ -8,8 +8,8 @@ pub data Explained { instruction: Text, reason: Text }
 // Shows how each target's factor follows from the strengths.
 pub fn factors(problem: Problem) -> Text {
   sums = problem.request.targets.map(target => {
-    weak = problem.stock_strength / target.factor
-    "{problem.stock_strength.with_commas()} ÷ {weak.with_commas()} = {target.factor.with_commas()}"
+    weak = notation.number(target.factor.part * problem.stock_strength, target.factor.whole)
+    "{problem.stock_strength.with_commas()} ÷ {weak} {notation.equals(target.factor)}"
   })
 
   "Divide the stock’s strength by the target’s, both in µg/mL, to get the factor: "
@@ -44,7 +44,7 @@ pub fn steps(problem: Problem) -> List<Explained> {
 
 fn reason(problem: Problem, tube: Size) -> Text {
   (plan, step) = (problem.working_plan, problem.working_plan.step_for(tube))
-  target = problem.request.targets.first_where(it => plan.factor_of(tube).is_one_in(it.factor))
+  target = problem.request.targets.first_where(it => plan.factor_of(tube).matches(it.factor))
   kept: Int = target?.amount else 0
   passed_on = plan.taken_from(tube)
   needed = kept + passed_on

@@ -1,5 +1,4 @@
 // Puts a review into words, using the learner's own volumes.
-import ../factor { one_in }
 import ../judge
 import ../notation { vessel, volume }
 import ../outcome { Outcome }
@@ -58,7 +57,7 @@ pub fn deliveries(problem: Problem, review: Review) -> List<Text> {
   review.request.targets.map(target => {
     tubes = review.tubes_holding(target)
     amount = volume(judge.amount_at(review.bench, target))
-    strength = problem.strength_at(one_in(target.factor))
+    strength = problem.strength_at(target.factor)
     "{amount} at {strength} in {notation.listed(tubes.map(vessel))}"
   })
 }

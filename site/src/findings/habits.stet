@@ -1,5 +1,5 @@
 // Words for the three mistakes that the page recognizes.
-import ../factor { Factor, one_in }
+import ../factor { Factor }
 import ../judge
 import ../misreading { Misreading }
 import ../notation { ratio, times, title, vessel, volume }
@@ -35,8 +35,8 @@ pub fn added_factors(review: Review, found: Misreading, tubes: [Size], target: T
   for it in factors { product = product.times(it) }
   Finding {
     heading: "Factors added together in {vessel(tube)}",
-    detail: "It looks as if you added: {factors.map(times).join(" + ")} = "
-      + "{target.factor.with_commas()}. But {vessel(tube)} dilutes what is already diluted, so the "
+    detail: "It looks as if you added: {factors.map(times).join(" + ")} "
+      + "{notation.equals(target.factor)}. But {vessel(tube)} dilutes what is already diluted, so the "
       + "factors multiply: {factors.map(times).join(" × ")} {notation.equals(product)}.",
     advice: steps_needed(review, found, tubes, start),
     picture: picture.of_factors(factors),
@@ -48,9 +48,9 @@ fn steps_needed(review: Review, found: Misreading, tubes: [Size], start: Factor)
   var steps = List<Text>(), from = start
   for tube in tubes {
     meant = found.expected_at(review.plan, tube)
-    target = review.request.targets.first_where(it => meant.is_one_in(it.factor)) else continue
+    target = review.request.targets.first_where(it => meant.matches(it.factor)) else continue
     steps.push(step_needed(review, from, target))
-    from = one_in(target.factor)
+    from = target.factor
   }
 
   steps.join(" ")

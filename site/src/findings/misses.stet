@@ -1,5 +1,5 @@
 // Words for a target that was missed, where no known habit explains it.
-import ../factor { Factor, one_in }
+import ../factor { Factor }
 import ../judge
 import ../notation { ratio, times, title, vessel, volume }
 import ../plan { max_tubes }
@@ -39,7 +39,7 @@ pub fn missed(
   target: Target,
 ) -> Finding {
   step = review.plan.step_for(culprit)
-  (reached, wanted) = (review.reading.reached(culprit), one_in(target.factor))
+  (reached, wanted) = (review.reading.reached(culprit), target.factor)
   is_too_weak = reached.is_weaker_than(target.factor)
   fault = if is_too_weak { "too weak" } else { "too strong" }
 
@@ -81,7 +81,7 @@ pub fn inherited(review: Review, tube: Size) -> Finding {
 }
 
 pub fn unattempted(problem: Problem, review: Review, target: Target) -> Finding {
-  wanted = one_in(target.factor)
+  wanted = target.factor
   advice = if review.plan.steps.size < max_tubes {
     "Add a tube for it."
   } else {
@@ -98,11 +98,15 @@ pub fn unattempted(problem: Problem, review: Review, target: Target) -> Finding 
 // Says how much further there is to go from a strength, and whether one tube can do it.
 pub fn step_needed(review: Review, start: Factor, target: Target) -> Text {
   kit = review.request.kit
-  needed = Factor { whole: start.part * target.factor, part: start.whole }
+  needed = Factor {
+    whole: start.part * target.factor.whole,
+    part: start.whole * target.factor.part,
+  }
+
   sum = if start.is_one_in(1) {
     "From full strength, the factor to make is {times(needed)}."
   } else {
-    "From {ratio(start)}, the factor still to make is {target.factor.with_commas()} ÷ "
+    "From {ratio(start)}, the factor still to make is {times(target.factor)} ÷ "
       + "{times(start)} {notation.equals(needed)}."
   }
 

@@ -27,7 +27,7 @@ proof fn keeps_its_amount(recipe: Recipe, steps: [Step], stock_volume: Int, at: 
   require recipe.is_followed_by(steps, 0) and on_paper.never_runs_dry(stock_volume, steps)
   require 0 <= at < steps.size
   claim every target: Target {
-    if target.factor == product(recipe.rungs, at + 1) {
+    if target.factor.part == 1 and target.factor.whole == product(recipe.rungs, at + 1) {
       on_paper.yield_of(stock_volume, steps, target)
         >= recipe.rungs[at].keep * tenths_per_microliter
     }
@@ -36,7 +36,7 @@ proof fn keeps_its_amount(recipe: Recipe, steps: [Step], stock_volume: Int, at: 
   passes_on_once(steps, at + 1)
   has_its_strength(recipe, steps, at + 1)
   prove every target: Target {
-    if target.factor == product(recipe.rungs, at + 1) {
+    if target.factor.part == 1 and target.factor.whole == product(recipe.rungs, at + 1) {
       on_paper.yield_of(stock_volume, steps, target)
         >= on_paper.remaining(stock_volume, steps, at + 1)
     }
@@ -47,13 +47,14 @@ proof fn keeps_its_amount(recipe: Recipe, steps: [Step], stock_volume: Int, at: 
 
 proof fn counts_toward_yield(stock_volume: Int, steps: [Step], target: Target, tube: Int) {
   require on_paper.never_runs_dry(stock_volume, steps) and 0 <= tube <= steps.size
-  require on_paper.all_parts(steps, tube) == on_paper.stock_parts(steps, tube) * target.factor
+  require on_paper.all_parts(steps, tube) * target.factor.part
+    == on_paper.stock_parts(steps, tube) * target.factor.whole
   claim on_paper.yield_of(stock_volume, steps, target)
     >= on_paper.remaining(stock_volume, steps, tube)
 
   sum_without(range_list(0, steps.size + 1), tube, vessel => {
-    is_right =
-      on_paper.all_parts(steps, vessel) == on_paper.stock_parts(steps, vessel) * target.factor
+    is_right = on_paper.all_parts(steps, vessel) * target.factor.part
+      == on_paper.stock_parts(steps, vessel) * target.factor.whole
     if is_right { on_paper.remaining(stock_volume, steps, vessel) } else { 0 }
   })
 }

@@ -1,5 +1,6 @@
-// Drawings of a tube and of the stock's vial. Each is 64 units wide and 170 high. They have one shape
-// inside, and `share` is a share of a tube's capacity in both, so less liquid never looks like more.
+// Drawings of a tube and of the stock's vial. Each is 64 units wide and 170 high. They have one
+// shape inside, and `share` is a share of a tube's capacity in both, so less liquid never looks
+// like more.
 import ../dye { Color }
 
 const tube_bottom = 164.0

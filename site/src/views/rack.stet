@@ -1,7 +1,6 @@
 // The stock and the tubes on a light box, with the targets beside them to compare.
 import icons { Icon }
 import ../dye
-import ../factor { one_in }
 import ../notation
 import ../plan { Step, stock }
 import ../problem { Problem }
@@ -43,7 +42,7 @@ pub view Rack(problem: Problem, scene: Scene, review: Review?, label: Str) {
     </div>
     <div class="wanted" style.flex-grow={@targets.size}>
       for target in @targets key target.factor {
-        liquid = Liquid { volume: target.amount, factor: one_in(target.factor) }
+        liquid = Liquid { volume: target.amount, factor: target.factor }
         <Place problem={problem} name="Target" liquid={liquid}/>
       }
     </div>

@@ -1,7 +1,7 @@
 // What has to be made, and what there is to make it with.
 import icons { Icon }
 import ../dye { Color }
-import ../factor { one_in, undiluted }
+import ../factor { undiluted }
 import ../notation { volume }
 import ../plan { max_tubes }
 import ../state
@@ -22,12 +22,11 @@ pub view RequestCard() {
     <h2 id="request-title" tabindex="-1">"Dilute the {state.problem.dye.title} to make"</h2>
     <ul class="targets">
       for target in state.problem.request.targets key target.factor {
-        factor = one_in(target.factor)
         <li>
-          <Swatch color={state.problem.color_at(factor)}/>
-          <strong>"{volume(target.amount)} at {state.problem.strength_at(factor)}"</strong>
+          <Swatch color={state.problem.color_at(target.factor)}/>
+          <strong>"{volume(target.amount)} at {state.problem.strength_at(target.factor)}"</strong>
           // From the second level on, finding the factor is part of the problem.
-          if state.ticket.level == 1 { <span class="badge">{notation.ratio(factor)}</span> }
+          if state.ticket.level == 1 { <span class="badge">{notation.ratio(target.factor)}</span> }
         </li>
       }
     </ul>
