@@ -1,5 +1,5 @@
 // A dilution factor is an exact fraction: `part` parts of stock in `whole` parts of liquid. It's
-// never reduced or rounded. Five tubes of the largest volume give a `whole` of about 3 × 10^26.
+// never rounded, and only reduced on request. Five tubes of the largest volume give a `whole` of about 3 × 10^26.
 pub data Factor { whole: i128, part: i128 } where whole > 0 and part > 0
 
 pub const undiluted = Factor { whole: 1, part: 1 }
@@ -12,6 +12,17 @@ pub fn Factor.times(self, other: Factor) -> Factor {
 
 pub fn Factor.plus(self, other: Factor) -> Factor {
   Factor { whole: @whole * other.part + other.whole * @part, part: @part * other.part }
+}
+
+// The factor that's still to make, to get here from `start`.
+pub fn Factor.over(self, start: Factor) -> Factor {
+  Factor { whole: @whole * start.part, part: @part * start.whole }
+}
+
+pub fn Factor.in_lowest_terms(self) -> Factor {
+  var common = @whole, rest = @part
+  while rest > 0 { (common, rest) = (rest, common % rest) }
+  Factor { whole: @whole / common, part: @part / common }
 }
 
 pub fn Factor.is_one_in(self, target: Int) -> Bool { @whole == @part * target }

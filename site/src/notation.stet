@@ -59,6 +59,23 @@ pub fn ratio(factor: Factor) -> Text {
   "{written.mark()}1 in {written.text}"
 }
 
+pub fn is_rounded(factor: Factor) -> Bool { not figure(factor.whole, factor.part).is_exact }
+
+// Gives "3 parts in 10", which is never rounded.
+pub fn parts(factor: Factor) -> Text {
+  lowest = factor.in_lowest_terms()
+  "{in_full(lowest.part)} {if lowest.part == 1 { "part" } else { "parts" }} in {in_full(lowest.whole)}"
+}
+
+fn in_full(count: i128) -> Text {
+  if count < 1000 { "{count}" } else { "{in_full(count / 1000)},{Int(count % 1000).zero_pad(3)}" }
+}
+
+// Gives " (3 parts in 10)", to follow a factor that had to be rounded, and otherwise nothing.
+pub fn parts_if_rounded(factor: Factor) -> Text {
+  if is_rounded(factor) { " ({parts(factor)})" } else { "" }
+}
+
 pub fn bare_volume(tenths: Int) -> Text { with_point(tenths, 1) }
 
 pub fn volume(tenths: Int) -> Text { "{bare_volume(tenths)} µL" }

@@ -39,3 +39,9 @@ test "a factor is never written like a whole number unless it is one" (steps: Li
   factor = plan.factor_of(plan.steps.size)
   if times(factor).replace(",", "").to_int() is some(whole) { expect factor.is_one_in(whole) }
 }
+
+test "parts are in lowest terms, and in full" {
+  expect parts(Factor { whole: 2000, part: 600 }) == "3 parts in 10"
+  expect parts(one_in(40)) == "1 part in 40"
+  expect parts(Factor { whole: 1_000_020_003, part: 1000 }) == "1,000 parts in 1,000,020,003"
+}

@@ -25,11 +25,15 @@ pub fn open_problem(tab: BrowserTab) -> Problem {
 
 // Types (transfer, water) for each tube, and adds tubes as they're needed.
 pub fn write_plan(tab: BrowserTab, steps: [(Int, Int)]) {
+  type_plan(tab, steps.map(((transfer, water)) => ("{transfer}", "{water}")))
+}
+
+pub fn type_plan(tab: BrowserTab, steps: [(Text, Text)]) {
   for i, (transfer, water) in steps {
     tube = notation.vessel(i + 1)
     if not tab.is_visible("Water in {tube}") { tab.click("Add a tube") }
-    tab.type("Transfer into {tube}", "{transfer}")
-    tab.type("Water in {tube}", "{water}")
+    tab.type("Transfer into {tube}", transfer)
+    tab.type("Water in {tube}", water)
   }
 }
 

@@ -1,6 +1,6 @@
 // What the lab asks for, and what it gives the technician to work with.
 import ./factor { Factor }
-import ./plan { Step, Volume }
+import ./plan { Step, Volume, stock }
 
 pub data Kit { stock_volume: Volume, pipette_min: Volume, capacity: Volume }
 
@@ -28,3 +28,17 @@ pub fn Kit.allows(self, step: Step) -> Bool {
 pub fn Kit.can_reach(self, factor: Factor) -> Bool {
   factor.whole * @pipette_min <= factor.part * @capacity
 }
+
+// The smallest step that dilutes by exactly `factor` and makes at least `needed`, if the equipment
+// allows any. Each part of the factor, in lowest terms, has to be a whole number of tenths.
+pub fn Kit.smallest_step(self, source: Size, factor: Factor, needed: Int) -> Step? {
+  Factor { whole, part } = factor.in_lowest_terms()
+  if whole > @capacity or part > whole { return none }
+  (dye, water) = (Int(part), Int(whole - part))
+  scarcer = if water == 0 { dye } else { min(dye, water) }
+  each_part = max(max(@pipette_min, 1).ceil_div(scarcer), needed.ceil_div(dye + water))
+  if each_part * (dye + water) > @capacity { return none }
+  Step { source, transfer: each_part * dye, water: each_part * water }
+}
+
+pub fn Kit.can_make(self, factor: Factor) -> Bool { @smallest_step(stock, factor, 0) is not none }

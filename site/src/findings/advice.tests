@@ -6,8 +6,10 @@ import ../helpers { any_plan }
 import ../notation { title, vessel }
 import ../plan { Plan, Step, max_tubes }
 import ../problem { Problem, Ticket }
+import ../request { Kit }
 import ../review { Review }
 import ./finding { Finding }
+import ./misses
 
 // The working plan's ladder with other volumes. The rest of the rack may have a second tube of a
 // strength, a share of a tube with no more water, or a side tube of some other strength.
@@ -126,4 +128,40 @@ test "she's only told that a tube is too small for its job if it is" (ticket: Ti
       }
     }
   })
+}
+
+// The model: whether some setting of the pipette gives a tube with just these parts.
+fn can_be_made(kit: Kit, part: i128, whole: i128) -> Bool {
+  for transfer in kit.pipette_min..=kit.capacity {
+    total = whole * transfer / part
+    is_measurable = total == transfer or total - transfer >= kit.pipette_min
+    if whole * transfer % part == 0 and total <= kit.capacity and is_measurable { return true }
+  }
+
+  false
+}
+
+test "advice on a second step can be followed exactly, or says not to try" (ticket: Ticket) {
+  problem = Problem(ticket)
+  (kit, target) = (problem.request.kit, problem.request.targets[0])
+  review = Review(problem.request, problem.working_plan)
+  var rng = random.new(ticket.seed)
+  for _ in 0..20 {
+    unit = [1, 10, 50][rng.below(3)]
+    first = Step {
+      source: 0,
+      transfer: unit * (1 + rng.below(40)),
+      water: unit * (1 + rng.below(99)),
+    }
+
+    advice = misses.step_needed(review, first.factor(), target)
+    (part, whole) = (target.factor.part * first.total(), target.factor.whole * first.transfer)
+    is_possible = can_be_made(kit, part, whole)
+    expect advice.contains("split") == not is_possible
+    expect advice.contains("To be exact") == (is_possible and advice.contains("≈"))
+    given = advice.cut_text("take ").1 else continue
+    words = given.replace(",", "").replace(".", "")
+    [taken, total] = words.words().list().filter_map(it => it.to_int()) else panic("no parts")
+    expect part * total == whole * taken and taken.gcd(total) == 1
+  }
 }

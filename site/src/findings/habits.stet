@@ -6,14 +6,21 @@ import ../notation { ratio, times, title, vessel, volume }
 import ../request { Target }
 import ../review { Review }
 import ./finding { Finding }
-import ./misses { if_it_fits, step_needed }
+import ./misses { if_it_fits, in_exact_parts, step_needed }
 import ./picture
 
 pub fn parts_for_total(review: Review, found: Misreading, tubes: [Size]) -> Finding {
   tube = tubes[0]
   step = review.plan.step_for(tube)
   (transfer, water) = (volume(step.transfer), volume(step.water))
-  meant = ratio(found.step_factor(review.plan, tube))
+  seen = found.step_factor(review.plan, tube)
+  meant = ratio(seen)
+  exactly = if notation.is_rounded(seen) {
+    " {in_exact_parts(review.request.kit, review.reading.meant(step.source), seen)}"
+  } else {
+    ""
+  }
+
   others = notation.listed(tubes[1..].map(vessel))
   Finding {
     heading: "Parts confused with the total in {vessel(tube)}",
@@ -22,7 +29,7 @@ pub fn parts_for_total(review: Review, found: Misreading, tubes: [Size]) -> Find
       + "{ratio(step.factor())}."
       + (if others.is_empty() { "" } else { " The same happened in {others}." }),
     advice: "For {meant}, {water} is the total, so the water is {water} − {transfer} = "
-      + "{volume(step.water - step.transfer)}.",
+      + "{volume(step.water - step.transfer)}.{exactly}",
     picture: picture.of_parts(step),
   }
 }

@@ -4,7 +4,7 @@ import ../judge
 import ../notation { ratio, times, title, vessel, volume }
 import ../plan { max_tubes }
 import ../problem { Problem }
-import ../request { Target }
+import ../request { Kit, Target }
 import ../review { Review }
 import ./finding { Finding }
 
@@ -65,7 +65,8 @@ pub fn missed(
     heading: "{title(culprit)} {verb} {fault} for {problem.strength_at(wanted)}",
     detail: "{volume(step.transfer)} from {vessel(step.source)} in a total of "
       + "{volume(step.total())} is a factor of {times(step.factor())}. {brings} to "
-      + "{ratio(reached)}, and the target is {ratio(wanted)}.{remark}",
+      + "{ratio(reached)}, and the target is {ratio(wanted)}"
+      + "{notation.parts_if_rounded(wanted)}.{remark}",
     advice: step_needed(review, start, target),
   }
 }
@@ -90,19 +91,15 @@ pub fn unattempted(problem: Problem, review: Review, target: Target) -> Finding 
 
   Finding {
     heading: "No tube makes {problem.strength_at(wanted)}",
-    detail: "Each strength needs a tube of its own, and this one is {ratio(wanted)}.",
+    detail: "Each strength needs a tube of its own, and this one is {ratio(wanted)}"
+      + "{notation.parts_if_rounded(wanted)}.",
     advice,
   }
 }
 
 // Says how much further there is to go from a strength, and whether one tube can do it.
 pub fn step_needed(review: Review, start: Factor, target: Target) -> Text {
-  kit = review.request.kit
-  needed = Factor {
-    whole: start.part * target.factor.whole,
-    part: start.whole * target.factor.part,
-  }
-
+  (kit, needed) = (review.request.kit, target.factor.over(start))
   sum = if start.is_one_in(1) {
     "From full strength, the factor to make is {times(needed)}."
   } else {
@@ -110,6 +107,20 @@ pub fn step_needed(review: Review, start: Factor, target: Target) -> Text {
       + "{times(start)} {notation.equals(needed)}."
   }
 
-  if kit.can_reach(needed) { return sum }
+  if [start, target.factor, needed].any(notation.is_rounded) {
+    return "{sum} {in_exact_parts(kit, start, needed)}"
+  }
+
+  if kit.can_make(needed) { return sum }
+  if kit.can_reach(needed) { return "{sum} {in_exact_parts(kit, start, needed)}" }
   "{sum} That’s more than one tube can do, so split it into steps."
+}
+
+// A rounded factor can't be followed. This gives the parts of a step from `start`, unless no tube
+// can be made in them.
+pub fn in_exact_parts(kit: Kit, start: Factor, step: Factor) -> Text {
+  if kit.can_make(step) { return "To be exact, take {notation.parts(step)}." }
+  remedy = if start.is_one_in(1) { "split the step" } else { "change an earlier tube or split the step" }
+  if not kit.can_reach(step) { return "That’s more than one tube can do, so {remedy}." }
+  "No tube can make exactly that with this equipment, so {remedy}."
 }

@@ -1,5 +1,5 @@
 import test_tabs { BrowserTab, css, open_tab }
-import ../page_helpers { has_style, open_with, run_plan, two_steps, two_targets }
+import ../page_helpers { has_style, open_with, run_plan, two_steps, two_targets, type_plan }
 
 with test_tabs
 
@@ -150,4 +150,43 @@ test "the pipette's minimum applies to the water too" {
   run_plan(tab, [(30, 10), (20, 280), (100, 100)])
   expect headings(tab) == ["The water for tube A is too little to measure"]
   expect words(tab)[0] == "10 µL is less than the pipette’s 20 µL minimum."
+}
+
+test "advice with a rounded factor gives its exact parts, and following them works" {
+  tab = open_with(two_steps)
+  run_plan(tab, [(20, 181), (50, 150)])
+  expect tab.texts(css(".advice")) == [
+    "From 1 in 10.05, the factor still to make is 40 ÷ 10.05 ≈ 3.98. To be exact, take 201 parts in "
+      + "800.",
+  ]
+
+  type_plan(tab, [("20", "181"), ("60.3", "179.7")])
+  run_plan(tab, [])
+  expect tab.is_visible("Plan accepted")
+}
+
+test "where no tube can be made in the exact parts, she's told what to change instead" {
+  tab = open_with(two_steps)
+
+  // This would take 2,011 parts in 8,000, and a tube holds 5,000 tenths of a microliter.
+  type_plan(tab, [("20", "181.1"), ("50", "150")])
+  run_plan(tab, [])
+  expect tab.texts(css(".advice")) == [
+    "From 1 in 10.055, the factor still to make is 40 ÷ 10.055 ≈ 3.978. No tube can make exactly "
+      + "that with this equipment, so change an earlier tube or split the step.",
+  ]
+
+  run_plan(tab, [(30, 15), (20, 400)])
+  expect words(tab)[1].ends_with(
+    "≈ 26.67. That’s more than one tube can do, so change an earlier tube or split the step."
+  )
+}
+
+test "advice on parts for the total gives the exact parts too" {
+  tab = open_with(two_steps)
+  run_plan(tab, [(20, 220), (60, 200)])
+  expect tab.texts(css(".advice")) == [
+    "For ≈1 in 3.333, 200 µL is the total, so the water is 200 µL − 60 µL = 140 µL. To be exact, "
+      + "take 3 parts in 10.",
+  ]
 }
