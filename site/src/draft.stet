@@ -27,13 +27,19 @@ fn without_commas(text: Str) -> Text {
   if is_thousands { before + after } else { "{before}.{after}" }
 }
 
-pub fn read_volume(typed: Str) -> Volume {
-  if typed.is_blank() { fail Typo.blank }
+// Gives the digits on each side of the decimal mark, or none if this isn't a number.
+pub fn cut_at_point(typed: Str) -> (Text, Text)? {
   text = without_commas(typed.trim())
   (whole, after_point) = text.cut('.')
   decimals = after_point else ""
   digits = whole + decimals
-  if digits.is_empty() or not digits.bytes.all(it => it.is_digit()) { fail Typo.not_a_number }
+  if digits.is_empty() or not digits.bytes.all(it => it.is_digit()) { return none }
+  (whole, decimals)
+}
+
+pub fn read_volume(typed: Str) -> Volume {
+  if typed.is_blank() { fail Typo.blank }
+  (whole, decimals) = cut_at_point(typed) else fail Typo.not_a_number
   if decimals.size > 1 and decimals.bytes[1..].any(it => it != '0') { fail Typo.too_fine }
   tenths = "{whole}{decimals}0".first_bytes(whole.size + 1).to_int() else fail Typo.too_large
   Volume.of(tenths) else fail Typo.too_large

@@ -1,7 +1,9 @@
 // Writes volumes, factors and strengths. A figure that had to be rounded always says so, with "≈".
 import ./factor { Factor }
 import ./plan { stock, tenths_per_microliter }
+import ./strength { Strength, per_nanogram }
 
+const tenths_per_milliliter = 1000 * tenths_per_microliter
 const max_places = 9
 
 // A number is written in full if it has at most this many digits, and is otherwise rounded.
@@ -80,22 +82,29 @@ pub fn bare_volume(tenths: Int) -> Text { with_point(tenths, 1) }
 
 pub fn volume(tenths: Int) -> Text { "{bare_volume(tenths)} µL" }
 
-// `stock_strength` is in µg/mL.
-pub fn strength(stock_strength: Int, factor: Factor) -> Text {
-  "{in_best_unit(factor.part * stock_strength, factor.whole)}/mL"
+pub fn strength(stock_strength: Strength, factor: Factor) -> Text {
+  "{dye_mass(stock_strength, factor, tenths_per_milliliter)}/mL"
 }
 
 // The mass of dye in a volume of liquid.
-pub fn dye_mass(stock_strength: Int, factor: Factor, tenths: Int) -> Text {
-  tenths_per_milliliter = 1000 * tenths_per_microliter
-  in_best_unit(factor.part * stock_strength * tenths, factor.whole * tenths_per_milliliter)
+pub fn dye_mass(stock_strength: Strength, factor: Factor, tenths: Int) -> Text {
+  // The exact fraction wouldn't fit an i128. So this divides to a place beyond any that's written,
+  // and takes the middle of that place if there's more to come, which rounds just as the fraction
+  // does.
+  in_stock = i128(stock_strength) * tenths * 10
+  both_ways = [Round.floor, Round.ceiling].sum(rounding => {
+    in_stock.mul_div(factor.part, factor.whole, rounding)
+      else panic("no tube is stronger than the stock")
+  })
+
+  in_best_unit(both_ways, 2 * 10 * per_nanogram * tenths_per_milliliter)
 }
 
-// Writes top ÷ bottom micrograms.
+// Writes top ÷ bottom nanograms.
 fn in_best_unit(top: i128, bottom: i128) -> Text {
-  if top >= bottom * 1000 { return "{number(top, bottom * 1000)} mg" }
-  if top >= bottom or top == 0 { return "{number(top, bottom)} µg" }
-  "{number(top * 1000, bottom)} ng"
+  if top >= bottom * 1_000_000 { return "{number(top, bottom * 1_000_000)} mg" }
+  if top >= bottom * 1000 or top == 0 { return "{number(top, bottom * 1000)} µg" }
+  "{number(top, bottom)} ng"
 }
 
 pub fn letter(tube: Size) -> Text { "{Char(u8(Int('A') + tube - 1))}" }

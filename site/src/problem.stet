@@ -11,6 +11,7 @@ import ./plan { Plan }
 import ./recipe { Recipe }
 import ./request { Request, max_factor }
 import ./skill { Level, Skill, max_level }
+import ./strength { Strength, micrograms }
 
 part proofs/problem
 
@@ -22,8 +23,7 @@ pub type Problem {
   pub readonly request: Request,
   pub readonly working_plan: Plan,
   pub readonly dye: Dye,
-  // This is in micrograms to the milliliter.
-  pub readonly stock_strength: Int,
+  pub readonly stock_strength: Strength,
 }
   claim on_paper.works(@request, @working_plan.steps) and not @request.targets.is_empty()
 
@@ -55,7 +55,7 @@ fn build(recipe: Recipe, edit rng: random.Rng) -> Problem? {
   working_plan = try recipe.working_plan()
   request = recipe.request_for(working_plan)
   if not judge.accepts(request, working_plan) { return none }
-  stock_strength = try rng.choice(stock_strengths(recipe))
+  stock_strength = micrograms(try rng.choice(stock_strengths(recipe)))
   Problem { request, working_plan, dye: try rng.choice(Dye.all), stock_strength }
 }
 

@@ -5,6 +5,7 @@ import ./plan { Step }
 import ./progress { Progress, repeats, wins_to_master }
 import ./review { Review }
 import ./session { Session }
+import ./strength { per_microgram }
 import ./walkthrough
 
 fn all_problems(skill: Skill, level: Level) -> List<Problem> {
@@ -53,7 +54,8 @@ test "every skill and level has plenty of problems, and each one's own plan is a
     expect Review(problem.request, problem.working_plan).is_accepted()
     expect not problem.request.targets.is_empty()
     expect problem.request.targets.all(
-      target => target.factor.part == 1 and problem.stock_strength % target.factor.whole == 0
+      target => target.factor.part == 1
+        and problem.stock_strength % (target.factor.whole * per_microgram) == 0
     )
   }
 }
@@ -202,7 +204,7 @@ test "no strength that a problem gives has to be rounded, whichever stock the se
   for recipe in catalog.recipes(each(Skill.all), each(1..=3)) {
     for stock_strength in stock_strengths(recipe) {
       for count in 0..=recipe.rungs.size {
-        shown = notation.strength(stock_strength, one_in(recipe.factor_after(count)))
+        shown = notation.strength(micrograms(stock_strength), one_in(recipe.factor_after(count)))
         expect not shown.contains("≈")
       }
     }

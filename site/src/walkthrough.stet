@@ -2,14 +2,15 @@
 import ./notation { bare_volume, ratio, times, vessel, volume }
 import ./plan { tenths_per_microliter }
 import ./problem { Problem }
+import ./strength { per_microgram }
 
 pub data Explained { instruction: Text, reason: Text }
 
 // Shows how each target's factor follows from the strengths.
 pub fn factors(problem: Problem) -> Text {
   sums = problem.request.targets.map(target => {
-    weak = notation.number(target.factor.part * problem.stock_strength, target.factor.whole)
-    "{problem.stock_strength.with_commas()} ÷ {weak} {notation.equals(target.factor)}"
+    weak = notation.number(target.factor.part * problem.stock_strength, target.factor.whole * per_microgram)
+    "{notation.number(problem.stock_strength, per_microgram)} ÷ {weak} {notation.equals(target.factor)}"
   })
 
   "Divide the stock’s strength by the target’s, both in µg/mL, to get the factor: "
