@@ -1,6 +1,8 @@
 import ./factor { one_in }
+import ./figures { Figures, TypedStrength, TypedTarget }
 import ./plan { Plan, Step, max_tubes, microliters }
 import ./request { Kit, Request, Target }
+import ./strength { Unit }
 
 // Builds a plan from (source, transfer, water), in whole microliters.
 pub fn plan_of(steps: [(Int, Int, Int)]) -> Plan {
@@ -28,4 +30,23 @@ pub fn request_for(targets: [(Int, Int)]) -> Request {
       amount: microliters(amount),
     }),
   }
+}
+
+fn typed_strength(text: Str) -> TypedStrength {
+  (number, label) = text.cut(' ')
+  unit = Unit.all.first_where(it => it.label == label) else panic("there's no such unit")
+  TypedStrength { number, unit }
+}
+
+// As in `figures_for("1 mg/mL", "100 10 500", ["200 at 300 µg/mL"])`. The kit is the vial, the
+// pipette's minimum and the tubes' capacity.
+pub fn figures_for(stock: Str, kit: Str, targets: [Str]) -> Figures {
+  [stock_volume, pipette_min, capacity] = kit.split(' ').list() else panic("a kit has three volumes")
+  var figures = Figures { stock_strength: typed_strength(stock), stock_volume, pipette_min, capacity }
+  for i, target in targets {
+    (amount, some(given)) = target.cut_text(" at ") else continue
+    figures.targets[i] = TypedTarget { amount, strength: typed_strength(given) }
+  }
+
+  figures
 }
