@@ -1,4 +1,5 @@
 // A job's figures as they're being typed, when any field may be blank or wrong.
+import json { Json }
 import ./draft { read_volume }
 import ./factor { Factor }
 import ./job { Job, max_targets }
@@ -9,7 +10,10 @@ import ./search
 import ./strength { Strength, Unit, read_strength }
 
 pub data TypedStrength { number: Text = "", unit: Unit = :micrograms }
+TypedStrength is Json
+
 pub data TypedTarget { amount: Text = "", strength: TypedStrength = TypedStrength {} }
+TypedTarget is Json
 
 pub data Figures {
   stock_strength: TypedStrength = TypedStrength { unit: :milligrams },
@@ -18,6 +22,8 @@ pub data Figures {
   capacity: Text = "",
   targets: List<TypedTarget> = [TypedTarget {}, TypedTarget {}, TypedTarget {}],
 } where targets.size == max_targets
+
+Figures is Json
 
 // A target's fields have its place in the list.
 pub type Field =

@@ -1,9 +1,10 @@
-// A problem is a request, together with the working plan that it was built from.
+// A problem is a request, together with the working plan that it was built from, or that was found for it.
 import json { Json }
 import random
 import ./catalog
 import ./dye { Color, Dye }
 import ./factor { Factor }
+import ./job { Job }
 import ./judge
 import ./notation
 import ./on_paper
@@ -77,6 +78,14 @@ pub fn Problem.new(ticket: Ticket) -> Problem {
   }
 
   panic("the catalog has no recipe that works for this skill and level")
+}
+
+// A job is worked on as any problem is. Its dye only gives it a color.
+pub fn Problem.of_job(job: Job) -> Problem {
+  claim result.request == job.request
+
+  Job { stock_strength, request, working_plan } = job
+  Problem { request, working_plan, dye: :methylene_blue, stock_strength }
 }
 
 pub fn Problem.color_at(self, factor: Factor) -> Color {

@@ -1,8 +1,10 @@
 // What the lab asks for, and what it gives the technician to work with.
+import json { Json }
 import ./factor { Factor }
 import ./plan { Step, Volume, stock }
 
 pub data Kit { stock_volume: Volume, pipette_min: Volume, capacity: Volume }
+Kit is Json
 
 pub const max_factor = 100_000
 
@@ -14,8 +16,10 @@ pub type TargetFactor = Factor
 
 // `amount` of dye, diluted by `factor`, has to be there when the plan is finished.
 pub data Target { factor: TargetFactor, amount: Volume } where amount > 0
+Target is Json
 
 pub data Request { kit: Kit, targets: List<Target> }
+Request is Json
 
 // A volume of 0 isn't pipetted at all, so the minimum doesn't apply to it.
 pub fn Kit.can_pipette(self, volume: Volume) -> Bool { volume == 0 or volume >= @pipette_min }

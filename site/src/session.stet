@@ -1,10 +1,13 @@
 // All that the page remembers, and the moves that change it.
 import json { Json }
 import ./draft { Draft, Row }
+import ./figures { Figures }
+import ./job { Job }
 import ./on_paper
 import ./plan { Plan }
 import ./problem { Problem, Ticket }
 import ./progress { Progress, repeats }
+import ./request { Request }
 import ./review { Review }
 import ./skill { Skill }
 
@@ -16,14 +19,23 @@ Stage is Json
 const first_ticket = Ticket { skill: :parts, level: 1, seed: 368 }
 
 pub data Session {
+  // While a job is open, this is the practice problem that she left for it.
   ticket: Ticket = first_ticket,
   draft: Draft = Draft {},
   last_run: Plan? = none,
   stage: Stage = :open,
   progress: Progress = Progress {},
+  job: Job? = none,
+  // These are the last job's, as she typed them.
+  figures: Figures = Figures {},
 }
 
 Session is Json
+
+// What a run is judged against.
+pub fn Session.request(self) -> Request {
+  if @job is some(job) { job.request } else { Problem(@ticket).request }
+}
 
 // All that she can do to a session, short of starting over.
 pub type Move =
@@ -33,6 +45,7 @@ pub type Move =
   | run
   // With no skill, the page chooses one.
   | move_on(skill: Skill?, seed: u32)
+  | open_job(job: Job, figures: Figures)
 
 // No win is taken away, and a mistake is only made up for by winning a problem of its kind.
 pub spec fn Session.keeps_progress_of(self, before: Session) -> Bool {
@@ -45,7 +58,7 @@ pub spec fn Session.keeps_progress_of(self, before: Session) -> Bool {
   }
 }
 
-// Nothing is gained but by a problem's first run, of a written plan that works.
+// Nothing is gained but by a practice problem's first run, of a written plan that works.
 pub spec fn Session.earns_its_gains_over(self, before: Session) -> Bool {
   has_gained = any skill: Skill {
     @progress.wins(skill) > before.progress.wins(skill)
@@ -53,7 +66,8 @@ pub spec fn Session.earns_its_gains_over(self, before: Session) -> Bool {
   }
 
   not has_gained
-    or (before.last_run is none
+    or (before.job is none
+      and before.last_run is none
       and before.draft.plan() is some(plan)
       and on_paper.works(Problem(before.ticket).request, plan.steps)
       and @last_run == plan
@@ -73,12 +87,37 @@ pub fn Session.make(edit self, move: Move) {
   claim move is :run or (@progress == old @progress and (@stage == old @stage or @stage == :open))
 
   // A problem has one first run. Editing the plan doesn't give her another.
-  claim move is :move_on(_, _)
-    or (@ticket == old @ticket and (old @last_run is none or @last_run is not none))
+  claim move is :move_on(_, _) | :open_job(_, _)
+    or (@ticket == old @ticket
+      and @job == old @job
+      and (old @last_run is none or @last_run is not none))
 
-  // Nor does moving on, which always leads to other targets.
+  // Nor does moving on, which always leads to other targets. From a job, they're neither the job's
+  // nor those of the problem that she left for it.
   claim if move is :move_on(_, _) {
-    Problem(@ticket).request.targets != Problem(old @ticket).request.targets
+    @job is none
+      and @request().targets != (old self).request().targets
+      and @request().targets != Problem(old @ticket).request.targets
+  }
+
+  // A job opens afresh. Her plan is kept if she was in a job already.
+  claim if move is :open_job(job, _) {
+    @job == job
+      and @ticket == old @ticket
+      and @last_run is none
+      and @stage == :open
+      and @draft == if old @job is none { Draft {} } else { old @draft }
+  }
+
+  // The last job's figures are kept until another opens.
+  claim @figures == if move is :open_job(_, figures) { figures } else { old @figures }
+
+  // Whatever she does in a job, she has no more wins for it, and no fewer repeats to make.
+  claim if old @job is not none {
+    every skill: Skill {
+      @progress.wins(skill) == old @progress.wins(skill)
+        and @progress.repeats_owed(skill) >= min(old @progress.repeats_owed(skill), repeats)
+    }
   }
 
   // While a mistake is owed, the problem that the page chooses is of its kind.
@@ -99,6 +138,7 @@ pub fn Session.make(edit self, move: Move) {
     :remove_tube(tube) => @draft.remove_tube(tube)
     :run => @run()
     :move_on(skill, seed) => @move_on(skill else @progress.next_skill(), seed)
+    :open_job(job, figures) => @open_job(job, figures)
   }
 }
 
@@ -112,24 +152,24 @@ spec fn after_run(session: Session) -> Session {
 fn Session.run(edit self) {
   // All that follows is about the plan that's written and the problem that's open.
   spec written = old @draft.plan()
-  spec request = Problem(old @ticket).request
+  spec request = (old self).request()
   spec works = written is some(plan) and on_paper.works(request, plan.steps)
   spec slips = if written is some(plan) { Review(request, plan).slips() } else { [] }
   spec was_open = old @stage == :open
-  spec was_untried = old @last_run is none
+  spec can_win = old @last_run is none and old @job is none
 
   claim if written is none { identical(self, old self) } else { @last_run == written }
-  claim @ticket == old @ticket and @draft.plan() == written
+  claim @ticket == old @ticket and @job == old @job and @figures == old @figures
+  claim @draft.plan() == written
 
-  // A first run that works earns one win, in the problem's own skill.
-  claim if was_open and was_untried and works {
+  // A practice problem's first run that works earns one win, in the problem's own skill.
+  claim if was_open and can_win and works {
     @stage == :won and @progress.is_one_win_after(old @progress, @ticket.skill)
   }
 
-  // A later one solves the problem and earns nothing, since she may have seen the working plan.
-  claim if was_open and not was_untried and works {
-    @stage == :solved and @progress == old @progress
-  }
+  // A later one solves the problem and earns nothing, since she may have seen the working plan. So
+  // does any run of a job that works.
+  claim if was_open and not can_win and works { @stage == :solved and @progress == old @progress }
 
   // A run that doesn't work solves nothing, earns or costs no win, and lets her off no mistake.
   claim if not works {
@@ -155,7 +195,7 @@ fn Session.run(edit self) {
 
   plan = @draft.plan() else return
   @draft.rows.truncate(plan.steps.size)
-  @record(Review(Problem(@ticket).request, plan))
+  @record(Review(@request(), plan))
 }
 
 fn Session.record(edit self, review: Review) {
@@ -163,12 +203,12 @@ fn Session.record(edit self, review: Review) {
     every slip in review.slips() { @progress.repeats_owed(slip) == repeats }
   }
 
-  is_first_run = @last_run is none
+  can_win = @last_run is none and @job is none
   @last_run = review.plan
   if @stage != :open { return }
   if not review.is_accepted() {
     for slip in review.slips() { @progress.record_slip(slip) }
-  } else if is_first_run {
+  } else if can_win {
     @stage = :won
     @progress.record_win(@ticket.skill)
   } else {
@@ -180,12 +220,19 @@ fn Session.record(edit self, review: Review) {
 fn Session.move_on(edit self, skill: Skill, seed: u32) {
   claim @ticket.skill == skill and @ticket.level == old @progress.level_to_set(skill)
   claim @progress == old @progress and @last_run is none and @stage == :open
+  claim @job is none and @figures == old @figures
   claim Problem(@ticket).request.targets != Problem(old @ticket).request.targets
+  claim Problem(@ticket).request.targets != (old self).request().targets
 
-  targets = Problem(@ticket).request.targets
+  seen = [Problem(@ticket).request.targets, @job?.request.targets else []]
   var ticket = Ticket { skill, level: @progress.level_to_set(skill), seed }
-  while Problem(ticket).request.targets == targets { ticket.seed = ticket.seed +% 1 }
-  self = Session { ticket, progress: @progress }
+  while seen.has(Problem(ticket).request.targets) { ticket.seed = ticket.seed +% 1 }
+  self = Session { ticket, progress: @progress, job: none, figures: @figures }
+}
+
+fn Session.open_job(edit self, job: Job, figures: Figures) {
+  draft = if @job is none { Draft {} } else { @draft }
+  self = Session { ticket: @ticket, draft, progress: @progress, job, figures }
 }
 
 // Whether moving on would throw away something that she's in the middle of.

@@ -1,4 +1,5 @@
 import ./draft { Row }
+import ./helpers { figures_for }
 
 // The first problem asks for 200 µL at 1 in 10.
 fn try_volumes(edit session: Session, transfer: Str, water: Str) {
@@ -55,4 +56,59 @@ test "changes that haven't been run are unfinished work, until the problem is so
   session.run()
   session.draft.set_row(1, Row { transfer: "25", water: "" })
   expect not session.has_unfinished_work()
+}
+
+fn open(edit session: Session, figures: Figures) { session.make(:open_job(figures.job(), figures)) }
+
+fn three_in_ten() -> Figures { figures_for("1 mg/mL", "100 10 500", ["200 at 300 µg/mL"]) }
+
+test "a job's first run that works earns no win and clears no repeat" {
+  progress = Progress { parts: 1, owed: List.filled(each(0..=2), Skill.parts) }
+  var session = Session { progress }
+  open(edit session, three_in_ten())
+  try_volumes(edit session, "60", "140")
+  expect session.stage == :solved and session.progress == progress
+}
+
+test "a mistake in a job comes back, until a run of that job has worked" {
+  var session = Session {}
+  open(edit session, three_in_ten())
+  try_volumes(edit session, "60", "140")
+  try_volumes(edit session, "60", "200")
+  expect session.progress == Progress {}
+  open(edit session, three_in_ten())
+  session.run()
+  expect session.progress == Progress { owed: [:parts, :parts] }
+}
+
+test "a job starts with a blank plan, and changing its figures keeps the one that she typed" {
+  var session = Session {}
+  try_volumes(edit session, "20", "20")
+  open(edit session, three_in_ten())
+  expect session.draft == Draft {} and session.last_run is none
+  try_volumes(edit session, "60", "140")
+  open(edit session, figures_for("1 mg/mL", "100 10 500", ["300 at 300 µg/mL"]))
+  expect session.draft.rows == [Row { transfer: "60", water: "140" }]
+  expect session.last_run is none and session.stage == :open
+}
+
+test "leaving a job leads neither to its targets nor to the problem that she left for it" {
+  // Seed 156 asks for 200 µL at 1 in 40, as this job does in other terms.
+  (asked, left) = (Ticket { skill: :factors, level: 1, seed: 156 }, first_ticket)
+  figures = figures_for("0.6 mg/mL", "30 20 500", ["200 at 15,000 ng/mL"])
+  expect figures.job().request.targets == Problem(asked).request.targets
+  var session = Session { ticket: left }
+  open(edit session, figures)
+  tried = each(asked, left)
+  session.make(:move_on(tried.skill, tried.seed))
+  expect session.request().targets != Problem(tried).request.targets
+  expect session.job is none and session.figures == figures
+}
+
+test "a saved job is read back only if its plan works" {
+  var session = Session {}
+  open(edit session, three_in_ten())
+  saved = json.encode(session)
+  expect json.try_decode<Session>(saved) == session
+  expect json.try_decode<Session>(saved.replace(`"water":1400`, `"water":1401`)) is none
 }
