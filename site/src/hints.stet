@@ -11,13 +11,17 @@ pub data Hint { text: Text, picture: Picture? = none }
 // The hints, from the least that they give away to the most.
 pub fn for_problem(problem: Problem, skill: Skill) -> List<Hint> {
   var hints: List<Hint> = [Hint { text: walkthrough.factors(problem) }]
-  if problem.working_plan.steps.size > 1 {
-    hints.push(Hint {
-      text: "{walkthrough.reach(problem)} To go further, dilute one tube into another.",
-    })
-  }
-
+  if problem.working_plan.steps.size > 1 { hints.push(reach_of(problem)) }
   hints + [rule_of(skill)]
+}
+
+// A job isn't set to bring up a skill, so it has no rule to give.
+pub fn for_job(problem: Problem) -> List<Hint> {
+  [Hint { text: walkthrough.factors(problem) }, reach_of(problem)]
+}
+
+fn reach_of(problem: Problem) -> Hint {
+  Hint { text: "{walkthrough.reach(problem)} To go further, dilute one tube into another." }
 }
 
 fn rule_of(skill: Skill) -> Hint {

@@ -1,4 +1,5 @@
-// A problem is a request, together with the working plan that it was built from, or that was found for it.
+// A problem is a request, together with the working plan that it was built from, or that was found
+// for it.
 import json { Json }
 import random
 import ./catalog

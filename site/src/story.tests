@@ -4,6 +4,7 @@ import random
 import ./factor { Factor, undiluted }
 import ./findings/finding { Finding }
 import ./helpers { plan_of }
+import ./job { some_jobs }
 import ./ledger
 import ./notation { ratio, times, title, vessel }
 import ./plan { Plan, Step, max_tubes, max_volume, stock }
@@ -189,7 +190,7 @@ fn spoiled(working: Plan, edit rng: random.Rng) -> Plan {
     var step = working.steps[min(i, working.steps.size - 1)]
     step.source = if rng.chance(0.2) { rng.below(i + 1) } else { i }
     before = working.factor_of(min(i, working.steps.size - 1))
-    step.water = match rng.below(8) {
+    water: Int = match rng.below(8) {
       0 | 1 => step.total()
       2 => step.water - step.transfer
       3 => min(step.water * Int(before.whole / before.part) - step.transfer, 90_000)
@@ -197,6 +198,8 @@ fn spoiled(working: Plan, edit rng: random.Rng) -> Plan {
       else => step.water
     }
 
+    // A job's step can have less water than dye, or so much that a slip couldn't be typed.
+    step.water = water.clamp(0, max_volume)
     steps.push(step)
   }
 
@@ -251,4 +254,11 @@ test "so does a full rack of the largest volumes" {
   check(problem, Plan {
     steps: List.filled_by(max_tubes, i => Step { source: i, transfer, water }),
   })
+}
+
+test "so does a spoiled plan for any job" (seed: u32) {
+  var rng = random.new(seed)
+  for problem in some_jobs(seed) {
+    for _ in 0..5 { check(problem, spoiled(problem.working_plan, edit rng)) }
+  }
 }
