@@ -36,10 +36,11 @@ pub type Field =
 
 pub data Fault { field: Field, reason: Text }
 
-// Why figures don't make a job. There's a fault for each bad field, in the order of the form.
-pub type Refusal = faults(List<Fault>) | too_little_stock(needed: Int) | no_plan_found
+// Why figures don't make a job.
+pub type Refusal = bad_figures | too_little_stock(needed: Int) | no_plan_found
 
 data Wanted { amount: Volume, strength: Strength }
+data Order { stock_strength: Strength, kit: Kit, wanted: List<Wanted> }
 
 // Reads the fields one at a time. Each gives none if it's bad, and leaves a fault to say why.
 data Reader { faults: List<Fault> = [] }
@@ -102,20 +103,29 @@ fn objection_to(target: Strength, stock: Strength?, earlier: [Strength]) -> Text
   "It can be weaker than the stock by a factor of {max_factor.with_commas()} at most."
 }
 
+// Returns none if any field is bad.
+fn Reader.order(edit self, figures: Figures) -> Order? {
+  stock = @strength(:stock_strength, figures.stock_strength)
+  vial = @volume(:stock_volume, figures.stock_volume)
+  least = @volume(:pipette_min, figures.pipette_min)
+  most = @volume(:capacity, figures.capacity)
+  wanted = @targets(figures.targets, stock, most)
+  if not @faults.is_empty() { return none }
+  kit = Kit { stock_volume: try vial, pipette_min: try least, capacity: try most }
+  Order { stock_strength: try stock, kit, wanted }
+}
+
+// There's one for each bad field, in the order of the form.
+pub fn Figures.faults(self) -> List<Fault> {
+  var reader = Reader {}
+  _ = reader.order(self)
+  reader.faults
+}
+
 // Fails with a Refusal.
 pub fn Figures.job(self) -> Job {
   var reader = Reader {}
-  stock = reader.strength(:stock_strength, @stock_strength)
-  vial = reader.volume(:stock_volume, @stock_volume)
-  least = reader.volume(:pipette_min, @pipette_min)
-  most = reader.volume(:capacity, @capacity)
-  wanted = reader.targets(@targets, stock, most)
-  (some(stock_strength), some(stock_volume), some(pipette_min), some(capacity), []) =
-    (stock, vial, least, most, reader.faults[..]) else fail Refusal.faults(reader.faults)
-  job_for(stock_strength, Kit { stock_volume, pipette_min, capacity }, wanted)
-}
-
-fn job_for(stock_strength: Strength, kit: Kit, wanted: [Wanted]) -> Job {
+  Order { stock_strength, kit, wanted } = reader.order(self) else fail Refusal.bad_figures
   needed = least_stock(stock_strength, wanted)
   if needed > kit.stock_volume { fail Refusal.too_little_stock(needed) }
 

@@ -8,8 +8,8 @@ fn refusal_of(figures: Figures) -> Refusal? {
 }
 
 fn faults_of(figures: Figures) -> List<(Field, Text)> {
-  some(:faults(faults)) = refusal_of(figures) else return []
-  faults.map(it => (it.field, it.reason))
+  expect figures.faults().is_empty() == (refusal_of(figures) != Refusal.bad_figures)
+  figures.faults().map(it => (it.field, it.reason))
 }
 
 fn target_faults(targets: [Str]) -> List<(Field, Text)> {

@@ -1,5 +1,6 @@
 import json
 import test_tabs { BrowserTab, css, open_blank_tab, wait }
+import ./figures { Figures, TypedStrength }
 import ./notation
 import ./problem { Problem, Ticket }
 import ./session { Session }
@@ -46,4 +47,24 @@ pub fn run_plan(tab: BrowserTab, steps: [(Int, Int)]) {
 // Whether the style that the page gave an element has this in it. It makes a test run in Chromium.
 pub fn has_style(tab: BrowserTab, selector: Str, part: Str) -> Bool {
   (tab.attribute(css(selector), "style") else "").contains(part)
+}
+
+fn type_strength(tab: BrowserTab, label: Str, typed: TypedStrength) {
+  tab.type(label, typed.number)
+  tab.type("{label}, unit", typed.unit.label)
+}
+
+// Opens the form if it isn't open, fills it in and sends it.
+pub fn enter_job(tab: BrowserTab, figures: Figures) {
+  if not tab.is_visible("Open the job") { tab.click(css(".opener")) }
+  type_strength(tab, "Stock’s strength", figures.stock_strength)
+  tab.type("Stock’s volume", figures.stock_volume)
+  tab.type("Pipette’s minimum", figures.pipette_min)
+  tab.type("Tubes’ capacity", figures.capacity)
+  for i, target in figures.targets {
+    tab.type("Amount {i + 1}", target.amount)
+    type_strength(tab, "Strength {i + 1}", target.strength)
+  }
+
+  tab.click("Open the job")
 }

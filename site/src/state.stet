@@ -1,6 +1,8 @@
 // The page's state. The session is saved at every change, and the rest is derived from it.
 import storage
 import ./draft { Row }
+import ./figures { Figures }
+import ./job { Job }
 import ./plan { Plan }
 import ./playback
 import ./problem { Problem }
@@ -23,14 +25,17 @@ pub live is_unreadable = @saved.is_unreadable
 pub var showing = Showing.her_plan
 
 pub live ticket = @saved.value.ticket
+pub live is_job = @open_job is not none
+pub live last_figures = @saved.value.figures
 pub live draft = @saved.value.draft
 pub live has_unfinished_work = @saved.value.has_unfinished_work()
 live last_run = @saved.value.last_run
+live open_job = @saved.value.job
 
 // A view that keeps something about the open problem has this as its key. The ticket alone won't
 // do, since starting over on the first problem leads to that same problem.
-var fresh_starts = 0
-pub live sitting = (@ticket, @fresh_starts)
+pub var fresh_starts = 0
+pub live sitting = (@ticket, @open_job, @fresh_starts)
 
 // While a run plays, the score is shown as it was before, so as not to give the result away.
 var before_run = Session {}
@@ -38,7 +43,7 @@ pub live is_running = playback.frame is not none and @showing == :her_plan
 pub live stage = if @is_running { @before_run.stage } else { @saved.value.stage }
 pub live progress = if @is_running { @before_run.progress } else { @saved.value.progress }
 
-pub live problem = Problem(@ticket)
+pub live problem = if @open_job is some(job) { Problem.of_job(job) } else { Problem(@ticket) }
 pub live review = @last_run.map(plan => Review(@problem.request, plan))
 pub live working_review = Review(@problem.request, @problem.working_plan)
 pub live is_edited_since_run = @last_run is not none and @draft.plan() != @last_run
@@ -147,6 +152,11 @@ pub fn show(choice: Showing) {
 pub fn move_on(skill: Skill?) {
   return_to_her_plan()
   save(:move_on(skill, u32(Random.below(1 << 32))))
+}
+
+pub fn start_job(job: Job, figures: Figures) {
+  return_to_her_plan()
+  save(:open_job(job, figures))
 }
 
 pub fn erase_progress() {

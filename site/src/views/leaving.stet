@@ -7,15 +7,17 @@ import ../state
 pub action leave_for(skill: Skill?) {
   skip if running
 
-  if state.has_unfinished_work {
-    detail = "You haven’t run this plan yet, and it won’t be kept."
-    if not await dialog.confirm("Leave this problem?", detail: detail, accept: "Leave it") {
-      return
-    }
-  }
-
+  if not await may_leave() { return }
   state.move_on(skill)
   Window.focus("request-title")
+}
+
+// Asks her first, if she has a plan that she hasn't run.
+pub fn may_leave() -> Bool {
+  if not state.has_unfinished_work { return true }
+  title = if state.is_job { "Leave this job?" } else { "Leave this problem?" }
+  detail = "You haven’t run this plan yet, and it won’t be kept."
+  await dialog.confirm(title, detail: detail, accept: "Leave it")
 }
 
 pub action start_over() {

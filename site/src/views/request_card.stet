@@ -5,28 +5,37 @@ import ../factor { undiluted }
 import ../notation { volume }
 import ../plan { max_tubes }
 import ../state
+import ./job_form { JobButton }
 import ./leaving
 
 pub view RequestCard() {
   live kit = state.problem.request.kit
+  live liquid = if state.is_job { "your stock" } else { "the {state.problem.dye.title}" }
   live is_repeat = state.review is none and state.progress.repeats_owed(state.ticket.skill) > 0
 
   <section class="panel request" aria-labelledby="request-title">
     <header>
-      <p class="eyebrow">"{state.ticket.skill.title} · Level {state.ticket.level}"</p>
-      if @is_repeat { <span class="badge warning">"Again"</span> }
-      <button class="ghost small" aria-label="Skip this problem" on.click={leaving.leave_for(none)}>
-        "Skip"<Icon name={icons.skip_forward}/>
-      </button>
+      if state.is_job {
+        <p class="eyebrow">"Your own job"</p>
+        <button class="ghost small" on.click={leaving.leave_for(none)}>
+          "Back to practice"<Icon name={icons.arrow_right}/>
+        </button>
+      } else {
+        <p class="eyebrow">"{state.ticket.skill.title} · Level {state.ticket.level}"</p>
+        if @is_repeat { <span class="badge warning">"Again"</span> }
+        <button class="ghost small" aria-label="Skip this problem" on.click={leaving.leave_for(none)}>
+          "Skip"<Icon name={icons.skip_forward}/>
+        </button>
+      }
     </header>
-    <h2 id="request-title" tabindex="-1">"Dilute the {state.problem.dye.title} to make"</h2>
+    <h2 id="request-title" tabindex="-1">"Dilute {@liquid} to make"</h2>
     <ul class="targets">
       for target in state.problem.request.targets key target.factor {
         <li>
           <Swatch color={state.problem.color_at(target.factor)}/>
           <strong>"{volume(target.amount)} at {state.problem.strength_at(target.factor)}"</strong>
           // From the second level on, finding the factor is part of the problem.
-          if state.ticket.level == 1 { <span class="badge">{notation.ratio(target.factor)}</span> }
+          if state.ticket.level == 1 and not state.is_job { <span class="badge">{notation.ratio(target.factor)}</span> }
         </li>
       }
     </ul>
@@ -41,6 +50,7 @@ pub view RequestCard() {
         <dt>"{max_tubes} tubes"</dt><dd>{volume(@kit.capacity)}</dd><dd>"each, at most"</dd>
       </div>
     </dl>
+    <JobButton key={state.fresh_starts}/>
   </section>
 }
 
