@@ -43,8 +43,8 @@ view Page() {
           review={state.rack_review}
           label={state.showing.title}
         />
-        if state.review is some(review) {
-          <Results review={review}/>
+        if state.review is not none or state.is_job {
+          <Results review={state.review}/>
         } else {
           <Briefing key={state.sitting}/>
         }

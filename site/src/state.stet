@@ -79,8 +79,8 @@ pub live rack_review = match @showing {
   :working_plan => if playback.frame is none { some(@working_review) } else { none }
 }
 
-// The working plan would give the answer away, so it's never out before a first run.
-tested claim @showing == :her_plan or @last_run is not none
+// In practice the working plan would give the answer away, so it's never out before a first run.
+tested claim @showing == :her_plan or @last_run is not none or @is_job
 
 // The result that's shown is for her last run, on the problem that's open.
 tested claim @review?.plan == @last_run

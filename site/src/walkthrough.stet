@@ -76,7 +76,7 @@ fn reason(problem: Problem, tube: Size) -> Text {
   parts = step.factor().in_lowest_terms()
   (whole, part) = (notation.number(parts.whole, 1), notation.number(parts.part, 1))
   (opening, down, up) = if notation.is_rounded(parts) {
-    (" Its step is {notation.parts(parts)}.", "× {part} ÷ {whole}", "× {whole} ÷ {part}")
+    (" Its step is {notation.parts(parts)}, and", "× {part} ÷ {whole}", "× {whole} ÷ {part}")
   } else {
     ("", "÷ {times(parts)}", "× {times(parts)}")
   }

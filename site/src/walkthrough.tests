@@ -25,7 +25,7 @@ test "a factor that would be rounded is given in parts, and its sums are done in
   expect steps(problem) == [
     Explained {
       instruction: "Tube A: 60 µL from the stock and 140 µL of water, to make ≈1 in 3.333 (3 parts in 10)",
-      reason: "It has to hold 200 µL. Its step is 3 parts in 10. 200 × 3 ÷ 10 is 60, so take 60 µL. The "
+      reason: "It has to hold 200 µL. Its step is 3 parts in 10, and 200 × 3 ÷ 10 is 60, so take 60 µL. The "
         + "total is 60 × 10 ÷ 3 = 200 µL, and the rest of that is water.",
     },
   ]

@@ -8,7 +8,11 @@ import ./prose { Prose }
 
 pub view Briefing() {
   var asked: Size = 0
-  live all_hints = hints.for_problem(state.problem, state.ticket.skill)
+  live all_hints = if state.is_job {
+    hints.for_job(state.problem)
+  } else {
+    hints.for_problem(state.problem, state.ticket.skill)
+  }
 
   <section class="panel briefing" aria-labelledby="briefing-title">
     <h2 id="briefing-title">"Write a plan, then run it"</h2>

@@ -18,7 +18,7 @@ pub view Report(review: Review) {
       <h2>
         if review.is_accepted() { "Plan accepted" } else { "Not there yet" }
       </h2>
-      if state.stage != :open {
+      if state.stage != :open and not state.is_job {
         <button class="primary" on.click={leaving.leave_for(none)}>
           "Next problem"<Icon name={icons.arrow_right}/>
         </button>
@@ -33,18 +33,20 @@ pub view Report(review: Review) {
       </p>
     }
     for i, found in finding.findings(state.problem, review) key i { <FindingCard found={found}/> }
-    if consequence(state.stage, review) is some(text) { <p class="consequence">{text}</p> }
+    if consequence(state.stage, review, state.is_job) is some(text) { <p class="consequence">{text}</p> }
+    if state.is_job { <p class="consequence">"A job earns no win and clears no repeat."</p> }
   </section>
 }
 
 // What this run means for the problems to come.
-fn consequence(stage: Stage, review: Review) -> Text? {
+fn consequence(stage: Stage, review: Review, is_job: Bool) -> Text? {
   slips = review.slips().map(skill => "“{skill.title}”")
   match stage {
     :open if slips.is_empty() => none
     :open =>
       "{notation.listed(slips)} will come back until you’ve won {repeats} problems of that kind."
     _ if not review.is_accepted() => "You’ve already solved this one, so this run isn’t counted."
+    _ if is_job => none
     :won => "Your first run worked, so this problem is a win."
     :solved => "You got there. The next one is a win if its first run works."
   }

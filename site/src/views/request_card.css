@@ -5,6 +5,7 @@
 .targets { display: grid; gap: 4px; padding: 0; list-style: none }
 .targets li { display: flex; flex-wrap: wrap; align-items: center; gap: 0 12px; font-size: 1.45rem }
 .targets strong { font-weight: 650; letter-spacing: -0.01em }
+.targets strong:last-child { flex: 1 1 0 }
 .targets .badge { margin-inline-start: auto; font-size: 0.9rem }
 
 .kit {

@@ -1,5 +1,6 @@
 .results { padding-top: 8px }
 .results :global([role="tabpanel"]) { padding: 0 }
+.results :global(.briefing) { padding: 0; border: 0; box-shadow: none }
 
 .playing { display: flex; flex-wrap: wrap; align-items: center; justify-content: space-between; gap: 4px; padding-block: 14px }
 

@@ -1,4 +1,5 @@
-// What's under the rack once a plan has been run: her own result, or the problem's working plan.
+// What's under the rack once a plan has been run, and in a job from the start: her own result, or
+// the working plan.
 import icons { Icon }
 import widgets/tabs
 import ../playback
@@ -6,12 +7,15 @@ import ../review { Review }
 import ../scene { Frame }
 import ../state { Showing }
 import ../walkthrough
+import ./briefing { Briefing }
 import ./leaving
 import ./ledger_table { LedgerTable }
 import ./prose { Prose }
 import ./report { Report }
 
-pub view Results(review: Review) {
+pub view Results(review: Review?) {
+  live shown = if state.showing == :her_plan { review } else { some(state.working_review) }
+
   if playback.frame is some(frame) and state.showing == :her_plan {
     <Playing frame={frame}/>
   } else {
@@ -26,16 +30,17 @@ pub view Results(review: Review) {
         view label(choice) { {choice.title} }
       </tabs.Tabs>
       <tabs.Panel id="results">
+        // It's only hidden behind the working plan, so that her hints are still out afterward.
+        if review is none {
+          <div hidden={state.showing != :her_plan}><Briefing key={state.sitting}/></div>
+        }
         match state.showing {
-          :her_plan => <Report review={review}/>
+          :her_plan => if review is some(ran) { <Report review={ran}/> }
           :working_plan => <WorkingPlan/>
         }
       </tabs.Panel>
     </div>
-    <LedgerTable
-      problem={state.problem}
-      review={if state.showing == :her_plan { review } else { state.working_review }}
-    />
+    if @shown is some(ran) { <LedgerTable problem={state.problem} review={ran}/> }
   }
 }
 
@@ -52,9 +57,11 @@ view WorkingPlan() {
   <div class="working-plan">
     <header>
       <h2>"One plan that works"</h2>
-      <button on.click={leaving.leave_for(none)}>
-        "Next problem"<Icon name={icons.arrow_right}/>
-      </button>
+      if not state.is_job {
+        <button on.click={leaving.leave_for(none)}>
+          "Next problem"<Icon name={icons.arrow_right}/>
+        </button>
+      }
     </header>
     <p class="strategy"><Prose text={walkthrough.strategy(state.problem)}/></p>
     <ol>
