@@ -101,7 +101,10 @@ pub fn run(stock_volume: Volume, plan: Plan) -> Bench {
   }
 
   claim result.supplied == stock_volume + plan.steps[..result.tubes_made()].sum(step => step.water)
-  claim every vessel in result.vessels { vessel.factor.part <= most_parts(max_tubes) }
+  claim every vessel in result.vessels {
+    vessel.factor.part <= vessel.factor.whole <= most_parts(max_tubes)
+  }
+
   claim never panics
 
   var bench = Bench(stock_volume)

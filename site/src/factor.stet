@@ -1,7 +1,8 @@
 import json { Json }
 
 // A dilution factor is an exact fraction: `part` parts of stock in `whole` parts of liquid. It's
-// never rounded, and only reduced on request. Five tubes of the largest volume give a `whole` of about 3 × 10^26.
+// never rounded, and only reduced on request. Five tubes of the largest volume give a `whole` of
+// about 3 × 10^26.
 pub data Factor { whole: i128, part: i128 } where whole > 0 and part > 0
 Factor is Json
 

@@ -41,8 +41,15 @@ fn typed_strength(text: Str) -> TypedStrength {
 // As in `figures_for("1 mg/mL", "100 10 500", ["200 at 300 µg/mL"])`. The kit is the vial, the
 // pipette's minimum and the tubes' capacity.
 pub fn figures_for(stock: Str, kit: Str, targets: [Str]) -> Figures {
-  [stock_volume, pipette_min, capacity] = kit.split(' ').list() else panic("a kit has three volumes")
-  var figures = Figures { stock_strength: typed_strength(stock), stock_volume, pipette_min, capacity }
+  [stock_volume, pipette_min, capacity] =
+    kit.split(' ').list() else panic("a kit has three volumes")
+  var figures = Figures {
+    stock_strength: typed_strength(stock),
+    stock_volume,
+    pipette_min,
+    capacity,
+  }
+
   for i, target in targets {
     (amount, some(given)) = target.cut_text(" at ") else continue
     figures.targets[i] = TypedTarget { amount, strength: typed_strength(given) }

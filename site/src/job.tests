@@ -2,7 +2,6 @@
 import random
 import ./draft { Draft, Row }
 import ./factor { undiluted }
-import ./figures { Figures }
 import ./findings/finding
 import ./helpers { any_plan, figures_for }
 import ./hints

@@ -120,7 +120,12 @@ pub fn step_needed(review: Review, start: Factor, target: Target) -> Text {
 // can be made in them.
 pub fn in_exact_parts(kit: Kit, start: Factor, step: Factor) -> Text {
   if kit.can_make(step) { return "To be exact, take {notation.parts(step)}." }
-  remedy = if start.is_one_in(1) { "split the step" } else { "change an earlier tube or split the step" }
+  remedy = if start.is_one_in(1) {
+    "split the step"
+  } else {
+    "change an earlier tube or split the step"
+  }
+
   if not kit.can_reach(step) { return "That’s more than one tube can do, so {remedy}." }
   "No tube can make exactly that with this equipment, so {remedy}."
 }

@@ -33,8 +33,12 @@ pub view Report(review: Review) {
       </p>
     }
     for i, found in finding.findings(state.problem, review) key i { <FindingCard found={found}/> }
-    if consequence(state.stage, review, state.is_job) is some(text) { <p class="consequence">{text}</p> }
-    if state.is_job { <p class="consequence">"A job earns no win and clears no repeat."</p> }
+    if consequence(state.stage, review, state.is_job) is some(text) {
+      <p class="consequence">{text}</p>
+    }
+    if state.is_job {
+      <p class="consequence">"A job earns no win and clears no repeat."</p>
+    }
   </section>
 }
 

@@ -23,7 +23,11 @@ pub view RequestCard() {
       } else {
         <p class="eyebrow">"{state.ticket.skill.title} · Level {state.ticket.level}"</p>
         if @is_repeat { <span class="badge warning">"Again"</span> }
-        <button class="ghost small" aria-label="Skip this problem" on.click={leaving.leave_for(none)}>
+        <button
+          class="ghost small"
+          aria-label="Skip this problem"
+          on.click={leaving.leave_for(none)}
+        >
           "Skip"<Icon name={icons.skip_forward}/>
         </button>
       }
@@ -35,7 +39,9 @@ pub view RequestCard() {
           <Swatch color={state.problem.color_at(target.factor)}/>
           <strong>"{volume(target.amount)} at {state.problem.strength_at(target.factor)}"</strong>
           // From the second level on, finding the factor is part of the problem.
-          if state.ticket.level == 1 and not state.is_job { <span class="badge">{notation.ratio(target.factor)}</span> }
+          if state.ticket.level == 1 and not state.is_job {
+            <span class="badge">{notation.ratio(target.factor)}</span>
+          }
         </li>
       }
     </ul>
