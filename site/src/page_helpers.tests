@@ -21,7 +21,8 @@ pub fn open_with(session: Session) -> BrowserTab {
 
 pub fn open_problem(tab: BrowserTab) -> Problem {
   saved = tab.stored(:local, "dilution-ladder") else panic("nothing is saved")
-  Problem(json.decode<Session>(saved).ticket)
+  session = json.decode<Session>(saved)
+  if session.job is some(job) { Problem.of_job(job) } else { Problem(session.ticket) }
 }
 
 // Types (transfer, water) for each tube, and adds tubes as they're needed.

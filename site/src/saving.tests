@@ -2,8 +2,9 @@
 // and problem, and that what's saved comes back, in any number of tabs.
 import json
 import test_tabs { BrowserTab, css, open_blank_tab, open_tab, role, wait }
+import ./helpers { figures_for }
 import ./notation
-import ./page_helpers { open_problem, open_with, run_plan, two_steps, write_plan }
+import ./page_helpers { enter_job, open_problem, open_with, run_plan, two_steps, write_plan }
 import ./progress { Progress }
 import ./session { Session }
 import ./skill { Skill }
@@ -20,6 +21,7 @@ type Action =
   | see_working_plan
   | practice(Skill)
   | skip
+  | open_job
   | start_over(Bool)
   | reload
   | switch_tabs
@@ -34,10 +36,11 @@ data Model {
   level: Int = 1,
   was_accepted: Bool? = none,
   is_solved: Bool = false,
+  is_job: Bool = false,
 }
 
 fn Model.run(edit self, is_right: Bool) {
-  if is_right and @was_accepted is none {
+  if is_right and @was_accepted is none and not @is_job {
     if @skill == :parts and @owed > 0 { @owed -= 1 } else { @wins[Int(@skill)] += 1 }
   }
 
@@ -51,6 +54,8 @@ fn Model.move_on(edit self, choice: Skill?) {
   skill = choice else (if @owed > 0 { Skill.parts } else { least_won })
   self = Model { wins: @wins, owed: @owed, skill, level: min(@wins[Int(skill)] / 2 + 1, 3) }
 }
+
+fn Model.offers_working_plan(self) -> Bool { @is_job or @was_accepted is not none }
 
 fn write_try(tab: BrowserTab, kind: Try) {
   write_plan(tab, open_problem(tab).working_plan.steps.map(step => {
@@ -68,7 +73,7 @@ fn act(tab: BrowserTab, edit model: Model, step: Action) {
       if step is :run_and_wait(_) { wait(10s) }
       if kind != :typo { model.run(kind == :right) }
     }
-    :see_working_plan => if model.was_accepted is not none {
+    :see_working_plan => if model.offers_working_plan() {
       if tab.is_visible("Skip to the result") { tab.click("Skip to the result") }
       tab.click(role(:tab, "A working plan"))
     }
@@ -78,9 +83,14 @@ fn act(tab: BrowserTab, edit model: Model, step: Action) {
       model.move_on(skill)
     }
     :skip => {
-      tab.click("Skip this problem")
+      tab.click(if model.is_job { "Back to practice" } else { "Skip this problem" })
       if tab.is_visible("Leave it") { tab.click("Leave it") }
       model.move_on(none)
+    }
+    :open_job => {
+      enter_job(tab, figures_for("1 mg/mL", "100 10 500", ["200 at 300 µg/mL"]))
+      if tab.is_visible("Leave it") { tab.click("Leave it") }
+      model = Model { wins: model.wins, owed: model.owed, is_job: true }
     }
     :start_over(is_sure) => {
       tab.click("Start over")
@@ -93,7 +103,8 @@ fn act(tab: BrowserTab, edit model: Model, step: Action) {
 }
 
 fn expect_to_show(tab: BrowserTab, model: Model) {
-  expect tab.texts(css(".request .eyebrow")) == ["{model.skill.title} · Level {model.level}"]
+  title = if model.is_job { "Your own job" } else { "{model.skill.title} · Level {model.level}" }
+  expect tab.texts(css(".request .eyebrow")) == [title]
   expect tab.texts(css(".targets strong")).map(it => copy it.cut_text(" at ").0)
     == open_problem(tab).request.targets.map(target => notation.volume(target.amount))
 
@@ -110,11 +121,11 @@ fn expect_to_show(tab: BrowserTab, model: Model) {
       ["Coming back, {model.owed.with_noun("win", "wins")} to clear"]
     }
 
-  expect tab.is_visible(role(:tab, "A working plan")) == (model.was_accepted is not none)
+  expect tab.is_visible(role(:tab, "A working plan")) == model.offers_working_plan()
   if tab.count(css(".working-plan")) > 0 { return }
   expect tab.is_visible("Plan accepted") == (model.was_accepted == true)
   expect tab.is_visible("Not there yet") == (model.was_accepted == false)
-  expect tab.is_visible("Next problem") == model.is_solved
+  expect tab.is_visible("Next problem") == (model.is_solved and not model.is_job)
 }
 
 fn follow(actions: [Action]) {
@@ -156,6 +167,13 @@ test "a working plan that's out in one tab is put away when another moves on or 
 
 test "a first run that's made in two tabs at once is one win" {
   follow([:run(:right), :switch_tabs, :run_and_wait(:right)])
+}
+
+test "a job that's run in two tabs at once earns nothing, and its mistake is owed in both" {
+  follow(
+    [:open_job, :run(:right), :switch_tabs, :run(:right), :open_job, :run(:parts_slip)]
+      + [:switch_tabs, :run_and_wait(:right), :reload, :skip, :run_and_wait(:right)]
+  )
 }
 
 test "a win in another tab is kept when she answers a question that was already up" {

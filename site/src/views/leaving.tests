@@ -1,5 +1,6 @@
 import test_tabs { BrowserTab, css, open_tab }
-import ../page_helpers { write_plan }
+import ../helpers { figures_for }
+import ../page_helpers { enter_job, write_plan }
 
 with test_tabs
 
@@ -42,7 +43,7 @@ table Control  | label: Str {
   skip         | "Skip this problem"
 }
 
-type Deed = press(Control) | type_typo | write(is_right: Bool) | switch_tabs
+type Deed = press(Control) | type_typo | write(is_right: Bool) | open_job | switch_tabs
 type Deeds = List<Deed> where it.size <= 6
 
 test "after starting over, every tab looks as it does on a first visit" (deeds: Deeds) {
@@ -63,6 +64,10 @@ test "after starting over, every tab looks as it does on a first visit" (deeds: 
       }
       :type_typo => tab.type("Transfer into tube A", "abc")
       :write(is_right) => write_plan(tab, [(20, if is_right { 180 } else { 200 })])
+      :open_job => {
+        enter_job(tab, figures_for("1 mg/mL", "100 10 500", ["200 at 300 µg/mL"]))
+        if tab.is_visible("Leave it") { tab.click("Leave it") }
+      }
       :switch_tabs => tabs.swap(0, 1)
     }
   }
