@@ -2,7 +2,8 @@
 
 A lab arithmetic drill. The page gives you a dye stock, a target strength, a needed amount and the
 limits of your pipette and tubes. You write a plan, and a pipette carries it out. Each tube takes on
-the color that your plan gives, and the page follows your own volumes to where they went wrong.
+the color that your plan gives, and the page follows your own volumes to where they went wrong. You
+can also enter a real job of your own, to check a plan for it or to get one.
 
 It's written in Stet, whose pages are experimental, and it has only been tried in Chromium. There's
 no server. Your plan and progress are kept in the browser.
@@ -102,17 +103,23 @@ right, and it's forgotten liquid if you made enough, in one tube or several, and
 - **Every skill, level and seed gives a problem, with a target and a working plan.** The request is
   written to fit the plan. The build stops if a skill and level has no usable recipe. That a problem
   brings up its skill's difficulty is only tested. (`problem.stet`, `recipe.stet`)
-- **A run judges the plan that's written against the problem that's open.** No row that has anything
-  in it is left out, and a draft with a typo changes nothing. Reading the numbers in a row is only
+- **Every job that opens has a working plan.** The search isn't proved. Its plan is checked by the judge
+  every time that a job is made or read back, and it's proved that none can be open without that.
+  Turning your figures into the job's targets and equipment is only tested. (`job.stet`, `problem.stet`)
+- **A job never earns a win or clears a repeat,** whatever you do in it. It opens with no run, and keeps
+  your plan only if it takes the place of another job. Moving on from it leads neither to its targets nor
+  to those of the problem that you left. (`session.stet`)
+- **A run judges the plan that's written against the problem or job that's open.** No row that has
+  anything in it is left out, and a draft with a typo changes nothing. Reading the numbers in a row is only
   tested. (`session.stet`, `draft.stet`)
 - **Changing, adding or removing a tube keeps what's typed for the others.** That the buttons lead to
   those edits is only tested. (`draft.stet`)
-- **A first run that works earns one win, in the problem's skill, and nothing else does.** The win
-  makes up for a mistake if one is owed in that skill, and otherwise counts toward the next level. A
+- **A practice problem's first run that works earns one win, in its skill, and nothing else does.** The
+  win makes up for a mistake if one is owed in that skill, and otherwise counts toward the next level. A
   later run that works solves the problem, and a run that doesn't work never does. No edit to the plan
   gives you a second first run, and moving on leads to other targets. (`session.stet`, `progress.stet`)
-- **A mistake that's recognized in an unsolved problem comes back, and a run brings back no other.**
-  It's put down for two repeats, only a win of its kind takes one off, and the skill that the page
+- **A mistake that's recognized in an unsolved problem or job comes back, and a run brings back no
+  other.** It's put down for two repeats, only a win of its kind takes one off, and the skill that the page
   picks next is always one that's owed if any is. Recognizing it is only tested. (`session.stet`,
   `progress.stet`)
 - **A new problem is at your own level, except that a repeat of adding is at level 2 at most.** That
@@ -126,7 +133,7 @@ right, and it's forgotten liquid if you made enough, in one tube or several, and
 
 Where the proofs stop:
 
-- Apart from the judge and the making of a problem, they're about calls that return. That explaining
+- Apart from the judge and the making of a practice problem, they're about calls that return. That explaining
   and drawing a run never overflow is only tested, with the largest volumes that can be typed.
 - `save` is trusted to write only once, through the change that's proved.
 - Moving on tries seeds until the targets differ. That it finds one is only tested.
@@ -140,6 +147,18 @@ Where the proofs stop:
   a simulated learner who has the habit that it's meant to bring up, and against slips of parts in any
   of its tubes, where mending those that are named has to make the plan work. Every series is tried
   with a plain miss in each tube.
+- That the search finds a plan whenever there's one within its limit, and a shortest one. It's held
+  against a plain search with small kits, and against generated plans that only just meet their request.
+  The slowest figures that were found for it took about a tenth of a second in Chromium, timed by hand.
+  (`search.tests`)
+- Reading a job's figures, which field is marked, and the stock that you're told it needs. That the
+  rounding up is right is proved. (`figures.tests`, `strength.tests`)
+- That generated jobs are explained as problems are, that their working plans are accepted as they're
+  worded, and that no strength you gave is rounded. (`job.tests`, `story.tests`)
+- That advice gives exact parts that a tube can be made in, and otherwise says what to change.
+  (`findings/advice.tests`, `request.tests`)
+- That problems and sessions from before there were jobs open as they did, for 108 problems and two
+  sessions. (`compatibility.tests`)
 - That a volume you're told to make is just enough and fits the tube, and that liquid is called
   forgotten when it should be, for generated plans of the right strengths. (`findings/advice.tests`)
 - That the reading is chosen as above, that a report never takes a tube for two strengths, and that it
@@ -152,8 +171,8 @@ Where the proofs stop:
   (`views/plan_form.tests`)
 - That starting over leaves the page as on a first visit, with no typo message or hint. Another tab
   does the same whenever it sees the saved session become blank. (`views/leaving.tests`)
-- That the working plan is hidden until after a run, and that the result shown is the last run's. Both
-  are checked each time that the page settles, in every page test. (`state.stet`)
+- That in practice the working plan is hidden until after a run, and that the result shown is the last
+  run's. Both are checked each time that the page settles, in every page test. (`state.stet`)
 - That the score stands still until a run's playing ends or is stopped, even if you run it again
   meanwhile. (`playback.tests`)
 - That a device that asks for less motion gets each result at once, with no pipette. (`playback.tests`)
@@ -167,7 +186,8 @@ some other kind can do that by chance.
 - A strength has to be exact. A near miss is refused and told why, and any rounded figure has a "≈".
 - Advice that has a rounded factor also gives the exact parts in lowest terms, such as "3 parts in 10".
   If the equipment can't make a tube in the parts that are needed, it says instead to change an earlier
-  tube or split the step. A step from full strength can only be split.
+  tube or split the step, as it does for an exact factor that's within reach but can't be measured out. A
+  step from full strength can only be split.
 - A tube is made from one source, which is the stock or any earlier tube, and water. The rack has five
   tubes, the stock is limited, and the pipette is set in steps of 0.1 µL. Its minimum applies to the
   water too, unless there's none.
@@ -179,7 +199,7 @@ some other kind can do that by chance.
 - Colors follow Beer's law. For a target weaker than 1 in 10 the scale is squeezed, or the tubes would
   all look like water.
 - The vial has a tube's shape inside, and is filled to the same scale, so less liquid never looks like
-  more. Stock that wouldn't fit a tube stands at the brim.
+  more. Stock that would overflow a tube stops at the brim.
 
 ## The code
 
@@ -192,10 +212,12 @@ session is a new `Move` in `session.stet`.
 | a plan is carried out and judged | `plan`, `factor`, `bench`, `request`, `on_paper`, `judge` |
 | a mistake is found and explained | `misreading`, `reading`, `outcome`, `duty`, `review`, `findings/`, `ledger` |
 | a problem is made and taught | `recipe`, `catalog`, `problem`, `walkthrough`, `hints` |
+| a job is read and given a plan | `strength`, `figures`, `search`, `job` |
 | the next problem is chosen | `progress`, `session` |
 
 A saved session holds a problem's seed, so a change to the catalog changes the problem that someone
-has open, and the ones that the tests name.
+has open, and the ones that the tests name. A job is saved with its working plan, so the search can
+change freely. But a saved job that the judge refuses makes the whole session unreadable.
 
 The page uses Stet's look, icons, tabs, dialog and data_table. It leaves out data_table's editing
 grid for the plan, which is a form of at most five rows whose fields should all be in view, and
