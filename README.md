@@ -133,8 +133,9 @@ right, and it's forgotten liquid if you made enough, in one tube or several, and
 
 Where the proofs stop:
 
-- Apart from the judge and the making of a practice problem, they're about calls that return. That explaining
-  and drawing a run never overflow is only tested, with the largest volumes that can be typed.
+- Apart from the judge and the making of a practice problem, they're about calls that return. That
+  explaining and drawing a run never overflow is only tested, with the largest volumes that can be
+  typed.
 - `save` is trusted to write only once, through the change that's proved.
 - Moving on tries seeds until the targets differ. That it finds one is only tested.
 - They don't cover Stet's storage slot or the browser. Saved data that can't be read gives a fresh
