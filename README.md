@@ -33,6 +33,22 @@ While a repeat of adding is owed, new problems in "Multiplying factors" are set 
 since at level 3 no plan that adds all its factors fits the equipment. You keep your wins and your
 level, and a problem that's already open stays as it is.
 
+## Your own pipette
+
+**My pipette's minimum**, under "Your progress", offers Any, and 2, 5, 10, 20, 50 and 100 µL. It starts
+at Any, with which the minimum changes from one problem to the next.
+
+- Once you've chosen a volume, each new practice problem has just that minimum, in every skill and at
+  every level. The page chooses tubes and amounts to suit it, from tubes of 20 to 100 µL for a 2 µL
+  pipette up to tubes of 1,000 to 2,000 µL for a 100 µL one.
+- The choice counts from the next problem. Making it asks nothing, and leaves the open problem, your
+  plan, its result and your hints alone, in every tab. While the open practice problem has another
+  minimum than the volume that you chose, "From your next problem" is shown beside the choice.
+- You keep one set of wins, levels and repeats, whichever pipette you use. A job keeps the minimum
+  that you typed for it.
+- The choice is saved with your progress, and Start over puts it back to Any. A session that was saved
+  before there was a choice opens as it did, with Any.
+
 ## Your own job
 
 **Your own job** takes the figures of a real dilution: the stock's strength and volume, the pipette's
