@@ -3,6 +3,7 @@ import codec
 import sha256
 import test_tabs { css, open_blank_tab, role }
 import ./factor { undiluted }
+import ./minimum { Minimum }
 import ./problem { Problem, Ticket }
 import ./skill { Skill }
 
@@ -26,6 +27,22 @@ test "a seed gives the problem that it gave before there were jobs" {
 
   expect codec.hex(sha256.sha256(problems.join("\n")))
     == "bbab1761e55def025f13941ee9ba1d56e3310cbb88afb922d8b48106034e0177"
+}
+
+test "a seed with a chosen minimum gives the problem that it first gave" {
+  var problems = List<Text>()
+  for minimum in Minimum.all.filter(it => it != :any) {
+    for skill in Skill.all {
+      for level in 1..=3 {
+        for seed in 0..2 {
+          problems.push(described(Problem(Ticket { skill, level, seed: u32(seed), minimum })))
+        }
+      }
+    }
+  }
+
+  expect codec.hex(sha256.sha256(problems.join("\n")))
+    == "494e1ba27099281717d8f189c349eea3f087382bc4f9a447bf978ed2be877b05"
 }
 
 test "a session that was saved before there were jobs opens with its problem and plan"

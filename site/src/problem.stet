@@ -7,6 +7,7 @@ import ./dye { Color, Dye }
 import ./factor { Factor }
 import ./job { Job }
 import ./judge
+import ./minimum { Minimum }
 import ./notation
 import ./on_paper
 import ./plan { Plan }
@@ -18,7 +19,7 @@ import ./strength { Strength, micrograms }
 part proofs/problem
 
 // A ticket is all that has to be saved to get the same problem again.
-pub data Ticket { skill: Skill, level: Level, seed: u32 }
+pub data Ticket { skill: Skill, level: Level, seed: u32, minimum: Minimum = :any }
 Ticket is Json
 
 pub type Problem {
@@ -62,23 +63,23 @@ fn build(recipe: Recipe, edit rng: random.Rng) -> Problem? {
 }
 
 pub fn Problem.new(ticket: Ticket) -> Problem {
-  // There's a problem for every skill, level and seed.
+  // There's a problem for every skill, level, seed and minimum.
   claim never panics
   claim terminates
 
   var rng = random.new(ticket.seed)
-  var recipes = catalog.recipes(ticket.skill, ticket.level)
+  var recipes = catalog.recipes(ticket.skill, ticket.level, ticket.minimum)
   rng.shuffle(edit recipes)
 
   // A usable recipe is in there somewhere, so the loop can't run out.
-  proof example_is_on_hand(ticket.skill, ticket.level)
+  proof example_is_on_hand(ticket.skill, ticket.level, ticket.minimum)
   for tried, recipe in recipes {
     invariant every earlier in recipes[..tried] { not is_usable(earlier) }
 
     if build(recipe, edit rng) is some(problem) { return problem }
   }
 
-  panic("the catalog has no recipe that works for this skill and level")
+  panic("the catalog has no recipe that works for this skill, level and minimum")
 }
 
 // A job is worked on as any problem is. Its dye only gives it a color.

@@ -8,9 +8,9 @@ import ./session { Session }
 import ./strength { per_microgram }
 import ./walkthrough
 
-fn all_problems(skill: Skill, level: Level) -> List<Problem> {
+fn all_problems(skill: Skill, level: Level, minimum: Minimum) -> List<Problem> {
   var rng = random.new(1)
-  catalog.recipes(skill, level).filter_map(recipe => build(recipe, edit rng))
+  catalog.recipes(skill, level, minimum).filter_map(recipe => build(recipe, edit rng))
 }
 
 // These three write the plan that a learner with one habit would.
@@ -44,8 +44,8 @@ fn forgetting_transfers(problem: Problem) -> Plan {
   Plan { steps }
 }
 
-test "every skill and level has plenty of problems, and each one's own plan is accepted" {
-  problems = all_problems(each(Skill.all), each(1..=3))
+test "every skill, level and minimum has plenty of problems, and each one's own plan is accepted" {
+  problems = all_problems(each(Skill.all), each(1..=3), each(Minimum.all))
   expect problems.size >= 30
 
   // Moving on tries seeds until the targets differ, so there have to be others to find.
@@ -60,14 +60,30 @@ test "every skill and level has plenty of problems, and each one's own plan is a
   }
 }
 
+test "every problem for a pipette has just its minimum, and asks for no less than that" {
+  (minimum, tenths) = each(
+    (Minimum.two, 20),
+    (Minimum.five, 50),
+    (Minimum.ten, 100),
+    (Minimum.twenty, 200),
+    (Minimum.fifty, 500),
+    (Minimum.hundred, 1000),
+  )
+
+  for problem in all_problems(each(Skill.all), each(1..=3), minimum) {
+    expect problem.request.kit.pipette_min == tenths
+    expect problem.request.targets.all(target => target.amount >= tenths)
+  }
+}
+
 test "every problem on parts catches a learner who takes parts for totals" {
-  for problem in all_problems(:parts, each(1..=3)) {
+  for problem in all_problems(:parts, each(1..=3), each(Minimum.all)) {
     expect Review(problem.request, taking_parts_for_totals(problem)).slips() == [:parts]
   }
 }
 
 test "that habit is recognized in any other problem too, and never mistaken for adding" {
-  for problem in all_problems(each(Skill.factors, Skill.leftover), each(1..=3)) {
+  for problem in all_problems(each(Skill.factors, Skill.leftover), each(1..=3), each(Minimum.all)) {
     slips = Review(problem.request, taking_parts_for_totals(problem)).slips()
     expect slips.has(:parts) and not slips.has(:factors)
   }
@@ -76,7 +92,7 @@ test "that habit is recognized in any other problem too, and never mistaken for 
 test "one slip in any series is blamed on one tube, and mending that gives every strength" {
   (skill, level) =
     each((Skill.factors, 2), (Skill.leftover, 1), (Skill.leftover, 2), (Skill.leftover, 3))
-  for problem in all_problems(skill, level) {
+  for problem in all_problems(skill, level, each(Minimum.all)) {
     for slipped in problem.working_plan.tubes() {
       var steps = problem.working_plan.steps
       steps[slipped - 1].water = steps[slipped - 1].total()
@@ -96,7 +112,7 @@ test "one slip in any series is blamed on one tube, and mending that gives every
 }
 
 test "whichever tubes of a working plan slip, mending those that are named makes it work" {
-  for problem in all_problems(each(Skill.all), each(1..=3)) {
+  for problem in all_problems(each(Skill.all), each(1..=3), each(Minimum.all)) {
     tubes = problem.working_plan.tubes()
     for bits in 1..1 << tubes.size {
       var steps = problem.working_plan.steps
@@ -119,7 +135,7 @@ test "whichever tubes of a working plan slip, mending those that are named makes
 test "one plain miss in any series isn't told as a habit and more faults besides" {
   (skill, level) =
     each((Skill.factors, 2), (Skill.leftover, 1), (Skill.leftover, 2), (Skill.leftover, 3))
-  for problem in all_problems(skill, level) {
+  for problem in all_problems(skill, level, each(Minimum.all)) {
     for wrong in problem.working_plan.tubes() {
       for extra_parts in [-1, 2, 3] {
         var steps = problem.working_plan.steps
@@ -149,7 +165,7 @@ test "one plain miss in any series isn't told as a habit and more faults besides
 
 test "every problem on factors needs a second tube, and catches a learner who adds" {
   level = each(1..=3)
-  for problem in all_problems(:factors, level) {
+  for problem in all_problems(:factors, level, each(Minimum.all)) {
     kit = problem.request.kit
     expect problem.request.targets.any(
       target => target.factor.whole * kit.pipette_min > kit.capacity
@@ -176,8 +192,9 @@ test "in any problem that's set as a repeat of adding, she can add within the eq
     }
   }
 
+  minimum = each(Minimum.all)
   for level in levels {
-    for problem in all_problems(:factors, level) {
+    for problem in all_problems(:factors, level, minimum) {
       review = Review(problem.request, adding_factors(problem))
       expect review.slips() == [:factors] and review.breaches.is_empty()
     }
@@ -185,7 +202,7 @@ test "in any problem that's set as a repeat of adding, she can add within the eq
 }
 
 test "every problem on leftovers catches a learner who makes just the amount asked for" {
-  for problem in all_problems(:leftover, each(1..=3)) {
+  for problem in all_problems(:leftover, each(1..=3), each(Minimum.all)) {
     review = Review(problem.request, forgetting_transfers(problem))
     expect review.slips() == [:leftover] and review.breaches.is_empty()
   }
@@ -201,7 +218,7 @@ test "a ticket always gives the same problem, and seeds give different ones" {
 }
 
 test "no strength that a problem gives has to be rounded, whichever stock the seed picks" {
-  for recipe in catalog.recipes(each(Skill.all), each(1..=3)) {
+  for recipe in catalog.recipes(each(Skill.all), each(1..=3), each(Minimum.all)) {
     for stock_strength in stock_strengths(recipe) {
       for count in 0..=recipe.rungs.size {
         shown = notation.strength(micrograms(stock_strength), one_in(recipe.factor_after(count)))
@@ -212,7 +229,7 @@ test "no strength that a problem gives has to be rounded, whichever stock the se
 }
 
 test "every working plan is accepted when it's typed in from the words that show it" {
-  for problem in all_problems(each(Skill.all), each(1..=3)) {
+  for problem in all_problems(each(Skill.all), each(1..=3), each(Minimum.all)) {
     rows = walkthrough.steps(problem).map(step => {
       // As in "Tube B: 50 µL from tube A and 150 µL of water, to make 1 in 40".
       words = step.instruction.words().list()
