@@ -67,6 +67,9 @@ pub fn Problem.new(ticket: Ticket) -> Problem {
   claim never panics
   claim terminates
 
+  // It has the minimum that its ticket asks for.
+  claim ticket.minimum.is_met_by(result.request.kit.pipette_min)
+
   var rng = random.new(ticket.seed)
   var recipes = catalog.recipes(ticket.skill, ticket.level, ticket.minimum)
   rng.shuffle(edit recipes)

@@ -3,6 +3,7 @@ import json { Json }
 import ./draft { Draft, Row }
 import ./figures { Figures }
 import ./job { Job }
+import ./minimum { Minimum }
 import ./on_paper
 import ./plan { Plan }
 import ./problem { Problem, Ticket }
@@ -28,6 +29,9 @@ pub data Session {
   job: Job? = none,
   // These are the last job's, as she typed them.
   figures: Figures = Figures {},
+  // This is none until she first chooses. So going back to Any never leaves the session blank,
+  // which another tab would take for a start over.
+  choice: Minimum? = none,
 }
 
 Session is Json
@@ -36,6 +40,9 @@ Session is Json
 pub fn Session.request(self) -> Request {
   if @job is some(job) { job.request } else { Problem(@ticket).request }
 }
+
+// The pipette's minimum that her next practice problem is to have.
+pub fn Session.minimum(self) -> Minimum { @choice else :any }
 
 // All that she can do to a session, short of starting over.
 pub type Move =
@@ -46,6 +53,7 @@ pub type Move =
   // With no skill, the page chooses one.
   | move_on(skill: Skill?, seed: u32)
   | open_job(job: Job, figures: Figures)
+  | choose(minimum: Minimum)
 
 // No win is taken away, and a mistake is only made up for by winning a problem of its kind.
 pub spec fn Session.keeps_progress_of(self, before: Session) -> Bool {
@@ -132,6 +140,22 @@ pub fn Session.make(edit self, move: Move) {
     @ticket.level == if is_repeat_of_adding { min(own, 2) } else { own }
   }
 
+  // A new problem is set for the minimum that she chose, and has just that one.
+  claim if move is :move_on(_, _) { @ticket.minimum == old @minimum() }
+  claim if move is :move_on(_, _) and old @minimum().microliters is some(chosen) {
+    @request().kit.pipette_min == chosen * 10
+  }
+
+  // Making a choice changes nothing else, and nothing else changes her choice.
+  claim if move is :choose(minimum) {
+    identical(self, Session { ..old self, choice: minimum })
+  } else {
+    @choice == old @choice
+  }
+
+  // So it never changes what her plan is held to, or looks like a start over.
+  claim if move is :choose(_) { @request() == (old self).request() and self != Session {} }
+
   match move {
     :set_row(tube, row) => @draft.set_row(tube, row)
     :add_tube => @draft.add_tube()
@@ -139,6 +163,7 @@ pub fn Session.make(edit self, move: Move) {
     :run => @run()
     :move_on(skill, seed) => @move_on(skill else @progress.next_skill(), seed)
     :open_job(job, figures) => @open_job(job, figures)
+    :choose(minimum) => @choice = minimum
   }
 }
 
@@ -160,7 +185,7 @@ fn Session.run(edit self) {
 
   claim if written is none { identical(self, old self) } else { @last_run == written }
   claim @ticket == old @ticket and @job == old @job and @figures == old @figures
-  claim @draft.plan() == written
+  claim @draft.plan() == written and @choice == old @choice
 
   // A practice problem's first run that works earns one win, in the problem's own skill.
   claim if was_open and can_win and works {
@@ -221,18 +246,19 @@ fn Session.move_on(edit self, skill: Skill, seed: u32) {
   claim @ticket.skill == skill and @ticket.level == old @progress.level_to_set(skill)
   claim @progress == old @progress and @last_run is none and @stage == :open
   claim @job is none and @figures == old @figures
+  claim @choice == old @choice and @ticket.minimum == old @minimum()
   claim Problem(@ticket).request.targets != Problem(old @ticket).request.targets
   claim Problem(@ticket).request.targets != (old self).request().targets
 
   seen = [Problem(@ticket).request.targets, @job?.request.targets else []]
-  var ticket = Ticket { skill, level: @progress.level_to_set(skill), seed }
+  var ticket = Ticket { skill, level: @progress.level_to_set(skill), seed, minimum: @minimum() }
   while seen.has(Problem(ticket).request.targets) { ticket.seed = ticket.seed +% 1 }
-  self = Session { ticket, progress: @progress, job: none, figures: @figures }
+  self = Session { ticket, progress: @progress, job: none, figures: @figures, choice: @choice }
 }
 
 fn Session.open_job(edit self, job: Job, figures: Figures) {
   draft = if @job is none { Draft {} } else { @draft }
-  self = Session { ticket: @ticket, draft, progress: @progress, job, figures }
+  self = Session { ticket: @ticket, draft, progress: @progress, job, figures, choice: @choice }
 }
 
 // Whether moving on would throw away something that she's in the middle of.

@@ -112,3 +112,35 @@ test "a saved job is read back only if its plan works" {
   expect json.try_decode<Session>(saved) == session
   expect json.try_decode<Session>(saved.replace(`"water":1400`, `"water":1401`)) is none
 }
+
+test "a choice counts from the next problem, and lasts through a run and a job" {
+  var session = Session {}
+  session.make(:choose(:fifty))
+  expect session.request() == Problem(first_ticket).request
+  try_volumes(edit session, "20", "180")
+  expect session.stage == :won
+  open(edit session, three_in_ten())
+  expect session.request().kit.pipette_min == 100
+  session.make(:move_on(none, 0))
+  expect session.request().kit.pipette_min == 500
+}
+
+test "with Any chosen again, moving on sets what it would have if she'd never chosen" (seed: u32) {
+  var never_chose = Session {}, went_back = Session {}
+  went_back.make(:choose(:two))
+  went_back.make(:choose(:any))
+  never_chose.make(:move_on(none, seed))
+  went_back.make(:move_on(none, seed))
+  expect went_back.ticket == never_chose.ticket and went_back.ticket.minimum == :any
+}
+
+test "whichever pipette she chooses, moving on finds other targets than the ones that she left" (
+  ticket: Ticket,
+  minimum: Minimum,
+) {
+  var session = Session { ticket: Ticket { ..ticket, level: 1 } }
+  left = session.request().targets
+  session.make(:choose(minimum))
+  session.make(:move_on(ticket.skill, ticket.seed))
+  expect session.request().targets != left and minimum.is_met_by(session.request().kit.pipette_min)
+}
