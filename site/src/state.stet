@@ -3,6 +3,7 @@ import storage
 import ./draft { Row }
 import ./figures { Figures }
 import ./job { Job }
+import ./minimum { Minimum }
 import ./plan { Plan }
 import ./playback
 import ./problem { Problem }
@@ -27,6 +28,7 @@ pub var showing = Showing.her_plan
 pub live ticket = @saved.value.ticket
 pub live is_job = @open_job is not none
 pub live last_figures = @saved.value.figures
+pub live chosen_minimum = @saved.value.minimum()
 pub live draft = @saved.value.draft
 pub live has_unfinished_work = @saved.value.has_unfinished_work()
 live last_run = @saved.value.last_run
@@ -47,6 +49,9 @@ pub live problem = if @open_job is some(job) { Problem.of_job(job) } else { Prob
 pub live review = @last_run.map(plan => Review(@problem.request, plan))
 pub live working_review = Review(@problem.request, @problem.working_plan)
 pub live is_edited_since_run = @last_run is not none and @draft.plan() != @last_run
+
+// The open practice problem has another minimum than the volume that she chose.
+pub live is_choice_pending = not @is_job and not @chosen_minimum.is_met_by(@problem.request.kit.pipette_min)
 
 // Her last run, for as long as it's a fair picture of the plan that's written.
 pub live current_review = if @is_edited_since_run or @is_running { none } else { @review }
@@ -158,6 +163,9 @@ pub fn start_job(job: Job, figures: Figures) {
   return_to_her_plan()
   save(:open_job(job, figures))
 }
+
+// This leaves the rack as it is, even while it's playing.
+pub fn choose(minimum: Minimum) { save(:choose(minimum)) }
 
 pub fn erase_progress() {
   return_to_her_plan()

@@ -4,9 +4,13 @@
 .progress li { display: grid; grid-template-columns: minmax(0, 1fr) auto auto; gap: 10px; align-items: center }
 .progress b { display: block; font-weight: 600 }
 
-.standing, .note { color: var(--muted-foreground); font-size: 0.85rem }
+.standing, .note, .pending { color: var(--muted-foreground); font-size: 0.85rem }
 .owed { color: var(--warning); font-weight: 600 }
 .note button { font-size: inherit }
+
+.minimum { display: flex; flex-wrap: wrap; align-items: center; gap: 0 10px; padding-top: 12px; border-top: 1px dashed var(--input) }
+.minimum label { font-weight: 600 }
+.minimum select { width: auto }
 
 /* The drops deepen in pairs, a pair for each level. */
 .drops { display: flex; gap: 4px }

@@ -1,4 +1,6 @@
-// How far she has come in each skill, and which mistakes are due to come back.
+// How far she has come in each skill, which mistakes are due to come back, and which pipette she
+// practices with.
+import ../minimum { Minimum }
 import ../progress { repeats, wins_to_master }
 import ../skill { Skill, max_level }
 import ../state
@@ -15,12 +17,32 @@ pub view ProgressPanel() {
     <ul>
       for skill in Skill.all { <SkillRow skill={skill}/> }
     </ul>
+    <MinimumChoice/>
     <p class="note">
       "A problem is a win if your first run works. A mistake comes back until you’ve won {repeats} "
       "problems of its kind. "
       <button class="link" on.click={leaving.start_over()}>"Start over"</button>
     </p>
   </section>
+}
+
+view MinimumChoice() {
+  <div class="minimum">
+    <label for="minimum">"My pipette’s minimum"</label>
+    <select
+      id="minimum"
+      aria-describedby="minimum-pending"
+      value={state.chosen_minimum}
+      on.change={state.choose(value)}
+    >
+      for minimum in Minimum.all {
+        <option value={minimum.name}>{minimum.microliters.map(it => "{it} µL") else "Any"}</option>
+      }
+    </select>
+    <span id="minimum-pending" class="pending" aria-live="polite">
+      if state.is_choice_pending { "From your next problem" }
+    </span>
+  </div>
 }
 
 view SkillRow(skill: Skill) {
