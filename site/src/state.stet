@@ -19,6 +19,9 @@ pub table Showing | title: Str {
 
 live saved = storage.slot("dilution-ladder", Session {}, on.outside_change: follow_other_tab())
 
+// The session as this tab last knew it, to tell what another tab has changed.
+var last_known = @saved.value
+
 // This lasts until her next move, which sets the old text aside.
 pub live is_unreadable = @saved.is_unreadable
 
@@ -98,6 +101,8 @@ fn save(move: Move) {
     it.make(move)
     keep_progress(before, it)
   })
+
+  @last_known = @saved.value
 }
 
 // A slot's closure can't have a claim, so it calls this.
@@ -139,10 +144,15 @@ fn return_to_her_plan() {
   @showing = :her_plan
 }
 
-// A session with nothing in it is all that this tab sees of a start over in another.
+// A session with nothing in it is all that this tab sees of a start over in another. A choice of
+// minimum leaves the rack alone, as it does when it's made here.
 fn follow_other_tab() {
-  return_to_her_plan()
-  if @saved.value == Session {} { @fresh_starts += 1 }
+  now = @saved.value
+  is_blank = now == Session {}
+  is_only_a_choice = now != @last_known and now == Session { ..@last_known, choice: now.choice }
+  @last_known = now
+  if is_blank or not is_only_a_choice { return_to_her_plan() }
+  if is_blank { @fresh_starts += 1 }
 }
 
 pub fn show(choice: Showing) {
@@ -170,5 +180,6 @@ pub fn choose(minimum: Minimum) { save(:choose(minimum)) }
 pub fn erase_progress() {
   return_to_her_plan()
   @saved.set(Session {})
+  @last_known = @saved.value
   @fresh_starts += 1
 }

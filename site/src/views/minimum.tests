@@ -1,7 +1,7 @@
 // The choice of her own pipette's minimum.
 import test_tabs { BrowserTab, css, open_blank_tab, open_tab, wait }
 import ../helpers { figures_for }
-import ../page_helpers { enter_job, open_with, run_plan, two_steps, type_plan }
+import ../page_helpers { enter_job, open_with, run_plan, two_steps, type_plan, write_plan }
 
 with test_tabs
 
@@ -139,6 +139,41 @@ test "a second tab shows the choice and follows it, and starting over puts both 
     expect chosen(tab) == "Any" and minimum_on_card(tab) == "20 µL"
     expect tab.texts(css(".targets strong")) == ["200 µL at 10 µg/mL"]
   }
+}
+
+test "hints and typo messages stay in every tab, even when she goes back to Any on a first visit" {
+  (first, second) = (open_tab("/"), open_tab("/"))
+  first.click("Show a hint")
+  first.click("Run the plan")
+  chooser = each(first, second)
+  for volume in ["10 µL", "Any"] {
+    chooser.type(choice, volume)
+    expect first.count(css(".hint")) == 1 and first.count(css(".typo")) == 2
+  }
+
+  second.click("Start over")
+  second.click("Erase my progress")
+  expect first.count(css(".hint, .typo")) == 0
+}
+
+test "a run plays on, and its result and the working plan stay out, whichever tab chooses" {
+  (first, second) = (open_with(two_steps), open_tab("/"))
+  chooser = each(first, second)
+  write_plan(second, [(20, 180)])
+  write_plan(first, [(20, 180), (50, 150)])
+  first.click("Run the plan")
+  chooser.type(choice, "100 µL")
+  expect first.is_visible("Skip to the result") and first.count(css(".earned")) == 0
+  wait(20s)
+  chooser.type(choice, "50 µL")
+  expect first.is_visible("Plan accepted") and first.count(css(".earned")) == 1
+  first.click("A working plan")
+  chooser.type(choice, "Any")
+  expect first.is_visible("One plan that works")
+
+  // Any other change in another tab still puts it away.
+  second.type("Water in tube B", "151")
+  expect not first.is_visible("One plan that works")
 }
 
 test "the choice can be made from the keyboard, and fits a phone" {
