@@ -15,6 +15,8 @@ pub table Minimum | microliters: Int? {
 
 Minimum is Json
 
+pub fn Minimum.label(self) -> Text { @microliters.map(it => "{it} µL") else "Any" }
+
 // Whether a pipette whose minimum is this many tenths of a microliter is what she asked for.
 pub fn Minimum.is_met_by(self, pipette_min: Volume) -> Bool {
   wanted = @microliters else return true

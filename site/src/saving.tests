@@ -3,6 +3,7 @@
 import json
 import test_tabs { BrowserTab, css, open_blank_tab, open_tab, role, wait }
 import ./helpers { figures_for }
+import ./minimum { Minimum }
 import ./notation
 import ./page_helpers { enter_job, open_problem, open_with, run_plan, two_steps, write_plan }
 import ./progress { Progress }
@@ -22,6 +23,7 @@ type Action =
   | practice(Skill)
   | skip
   | open_job
+  | choose(Minimum)
   | start_over(Bool)
   | reload
   | switch_tabs
@@ -37,6 +39,9 @@ data Model {
   was_accepted: Bool? = none,
   is_solved: Bool = false,
   is_job: Bool = false,
+  chosen: Minimum = :any,
+  // What the open problem or job is known to have.
+  in_force: Minimum = :twenty,
 }
 
 fn Model.run(edit self, is_right: Bool) {
@@ -52,7 +57,8 @@ fn Model.run(edit self, is_right: Bool) {
 fn Model.move_on(edit self, choice: Skill?) {
   least_won = Skill.all.min_by(it => @wins[Int(it)]) else panic("there are three skills")
   skill = choice else (if @owed > 0 { Skill.parts } else { least_won })
-  self = Model { wins: @wins, owed: @owed, skill, level: min(@wins[Int(skill)] / 2 + 1, 3) }
+  level = min(@wins[Int(skill)] / 2 + 1, 3)
+  self = Model { wins: @wins, owed: @owed, skill, level, chosen: @chosen, in_force: @chosen }
 }
 
 fn Model.offers_working_plan(self) -> Bool { @is_job or @was_accepted is not none }
@@ -90,7 +96,17 @@ fn act(tab: BrowserTab, edit model: Model, step: Action) {
     :open_job => {
       enter_job(tab, figures_for("1 mg/mL", "100 10 500", ["200 at 300 µg/mL"]))
       if tab.is_visible("Leave it") { tab.click("Leave it") }
-      model = Model { wins: model.wins, owed: model.owed, is_job: true }
+      model = Model {
+        wins: model.wins,
+        owed: model.owed,
+        is_job: true,
+        chosen: model.chosen,
+        in_force: :ten,
+      }
+    }
+    :choose(minimum) => {
+      tab.type("My pipette’s minimum", minimum.label())
+      model.chosen = minimum
     }
     :start_over(is_sure) => {
       tab.click("Start over")
@@ -107,6 +123,12 @@ fn expect_to_show(tab: BrowserTab, model: Model) {
   expect tab.texts(css(".request .eyebrow")) == [title]
   expect tab.texts(css(".targets strong")).map(it => copy it.cut_text(" at ").0)
     == open_problem(tab).request.targets.map(target => notation.volume(target.amount))
+
+  on_card = tab.texts(css(".kit dd"))[2]
+  expect model.in_force == :any or on_card == model.in_force.label()
+  expect tab.value("My pipette’s minimum") == model.chosen.name
+  expect tab.is_visible("From your next problem")
+    == (not model.is_job and model.chosen != :any and on_card != model.chosen.label())
 
   // A tab that's still playing a run holds back its result.
   if tab.is_visible("Skip to the result") { return }
@@ -174,6 +196,22 @@ test "a job that's run in two tabs at once earns nothing, and its mistake is owe
     [:open_job, :run(:right), :switch_tabs, :run(:right), :open_job, :run(:parts_slip)]
       + [:switch_tabs, :run_and_wait(:right), :reload, :skip, :run_and_wait(:right)]
   )
+}
+
+test "a choice gives no second first run, and one score is kept across pipettes and tabs" {
+  follow(
+    [:run(:parts_slip), :switch_tabs, :choose(:two), :run_and_wait(:right), :skip, :run(:right)]
+      + [:switch_tabs, :choose(:hundred), :reload, :skip, :run_and_wait(:right), :open_job, :skip]
+  )
+}
+
+test "a choice in another tab counts when she answers a question that was already up" {
+  (first, second) = (open_with(two_steps), open_tab("/"))
+  write_plan(first, [(20, 180)])
+  first.click("Skip this problem")
+  second.type("My pipette’s minimum", "2 µL")
+  first.click("Leave it")
+  for tab in [first, second] { expect tab.texts(css(".kit dd"))[2] == "2 µL" }
 }
 
 test "a win in another tab is kept when she answers a question that was already up" {

@@ -54,7 +54,8 @@ pub live working_review = Review(@problem.request, @problem.working_plan)
 pub live is_edited_since_run = @last_run is not none and @draft.plan() != @last_run
 
 // The open practice problem has another minimum than the volume that she chose.
-pub live is_choice_pending = not @is_job and not @chosen_minimum.is_met_by(@problem.request.kit.pipette_min)
+pub live is_choice_pending =
+  not @is_job and not @chosen_minimum.is_met_by(@problem.request.kit.pipette_min)
 
 // Her last run, for as long as it's a fair picture of the plan that's written.
 pub live current_review = if @is_edited_since_run or @is_running { none } else { @review }

@@ -1,5 +1,6 @@
 import test_tabs { BrowserTab, css, open_tab }
 import ../helpers { figures_for }
+import ../minimum { Minimum }
 import ../page_helpers { enter_job, write_plan }
 
 with test_tabs
@@ -43,7 +44,14 @@ table Control  | label: Str {
   skip         | "Skip this problem"
 }
 
-type Deed = press(Control) | type_typo | write(is_right: Bool) | open_job | switch_tabs
+type Deed =
+  | press(Control)
+  | type_typo
+  | write(is_right: Bool)
+  | open_job
+  | choose(Minimum)
+  | switch_tabs
+
 type Deeds = List<Deed> where it.size <= 6
 
 test "after starting over, every tab looks as it does on a first visit" (deeds: Deeds) {
@@ -68,6 +76,7 @@ test "after starting over, every tab looks as it does on a first visit" (deeds: 
         enter_job(tab, figures_for("1 mg/mL", "100 10 500", ["200 at 300 µg/mL"]))
         if tab.is_visible("Leave it") { tab.click("Leave it") }
       }
+      :choose(minimum) => tab.type("My pipette’s minimum", minimum.label())
       :switch_tabs => tabs.swap(0, 1)
     }
   }

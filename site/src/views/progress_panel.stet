@@ -36,7 +36,7 @@ view MinimumChoice() {
       on.change={state.choose(value)}
     >
       for minimum in Minimum.all {
-        <option value={minimum.name}>{minimum.microliters.map(it => "{it} µL") else "Any"}</option>
+        <option value={minimum.name}>{minimum.label()}</option>
       }
     </select>
     <span id="minimum-pending" class="pending" aria-live="polite">
