@@ -1,5 +1,6 @@
 // Chooses the recipes in which each difficulty comes up. Volumes are in whole microliters.
 import ./minimum { Minimum }
+import ./plan { microliters }
 import ./recipe { Recipe, Rung, largest_tube }
 import ./skill { Level, Skill }
 
@@ -109,6 +110,7 @@ fn brings_up(recipe: Recipe, skill: Skill, level: Level) -> Bool {
 // The order matters, since a saved seed picks from it.
 pub fn recipes(skill: Skill, level: Level, minimum: Minimum) -> List<Recipe> {
   claim every recipe in result { recipe.factor_after(recipe.rungs.size) <= deepest_factor }
+  claim every recipe in result { minimum.is_met_by(microliters(recipe.pipette_min)) }
   claim every recipe: Recipe {
     if lists(recipe, skill, level, minimum) { result.has(recipe) }
   }

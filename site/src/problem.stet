@@ -10,7 +10,7 @@ import ./judge
 import ./minimum { Minimum }
 import ./notation
 import ./on_paper
-import ./plan { Plan }
+import ./plan { Plan, microliters }
 import ./recipe { Recipe }
 import ./request { Request, max_factor }
 import ./skill { Level, Skill, max_level }
@@ -53,6 +53,10 @@ fn is_usable(recipe: Recipe) -> Bool {
 fn build(recipe: Recipe, edit rng: random.Rng) -> Problem? {
   proved require recipe.factor_after(recipe.rungs.size) <= max_factor
   claim (result is not none) == is_usable(recipe)
+  claim if result is some(problem) {
+    problem.request.kit.pipette_min == microliters(recipe.pipette_min)
+  }
+
   claim never panics
 
   working_plan = try recipe.working_plan()

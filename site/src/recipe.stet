@@ -110,6 +110,7 @@ pub fn Recipe.working_plan(self) -> Plan? {
 pub fn Recipe.request_for(self, plan: Plan) -> Request {
   proved require @factor_after(@rungs.size) <= max_factor and @is_followed_by(plan.steps, 0)
   claim on_paper.works(result, plan.steps) and not result.targets.is_empty()
+  claim result.kit.pipette_min == @pipette_min * tenths_per_microliter
   claim never panics
 
   taken = plan.step_for(1).transfer

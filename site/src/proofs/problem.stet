@@ -18,19 +18,37 @@ spec fn is_on_hand(skill: Skill, level: Level, minimum: Minimum) -> Bool {
     and catalog.lists(example(skill, level, minimum), skill, level, minimum)
 }
 
+spec fn has_every_level(skill: Skill, minimum: Minimum) -> Bool {
+  is_on_hand(skill, 1, minimum) and is_on_hand(skill, 2, minimum) and is_on_hand(skill, 3, minimum)
+}
+
+spec fn is_covered(minimum: Minimum) -> Bool {
+  has_every_level(:parts, minimum)
+    and has_every_level(:factors, minimum)
+    and has_every_level(:leftover, minimum)
+}
+
+// The prover works through each example, and all of them would be too much for one lemma.
+proof fn covers_any() { claim is_covered(:any) }
+proof fn covers_two() { claim is_covered(:two) }
+proof fn covers_five() { claim is_covered(:five) }
+proof fn covers_ten() { claim is_covered(:ten) }
+proof fn covers_twenty() { claim is_covered(:twenty) }
+proof fn covers_fifty() { claim is_covered(:fifty) }
+proof fn covers_hundred() { claim is_covered(:hundred) }
+
 proof fn example_is_on_hand(skill: Skill, level: Level, minimum: Minimum) {
   claim is_on_hand(skill, level, minimum) by {
     cases skill
     cases level
   }
 
-  prove is_on_hand(:parts, 1, minimum) by { cases minimum }
-  prove is_on_hand(:parts, 2, minimum) by { cases minimum }
-  prove is_on_hand(:parts, 3, minimum) by { cases minimum }
-  prove is_on_hand(:factors, 1, minimum) by { cases minimum }
-  prove is_on_hand(:factors, 2, minimum) by { cases minimum }
-  prove is_on_hand(:factors, 3, minimum) by { cases minimum }
-  prove is_on_hand(:leftover, 1, minimum) by { cases minimum }
-  prove is_on_hand(:leftover, 2, minimum) by { cases minimum }
-  prove is_on_hand(:leftover, 3, minimum) by { cases minimum }
+  covers_any()
+  covers_two()
+  covers_five()
+  covers_ten()
+  covers_twenty()
+  covers_fifty()
+  covers_hundred()
+  prove is_covered(minimum) by { cases minimum }
 }
