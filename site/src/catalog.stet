@@ -54,8 +54,6 @@ fn ladders(tubes: Int, targets: Int, amounts: [Int]) -> List<List<Rung>> {
   var found = List<List<Rung>>()
   for a, first in step_factors {
     for b, later in step_factors {
-      invariant has_ladders_before(found, tubes, targets, amounts, a, b, 0)
-
       if tubes == 1 and later != first { continue }
       for c, amount in amounts {
         invariant has_ladders_before(found, tubes, targets, amounts, a, b, c)

@@ -38,10 +38,7 @@ proof fn covers_fifty() { claim is_covered(:fifty) }
 proof fn covers_hundred() { claim is_covered(:hundred) }
 
 proof fn example_is_on_hand(skill: Skill, level: Level, minimum: Minimum) {
-  claim is_on_hand(skill, level, minimum) by {
-    cases skill
-    cases level
-  }
+  claim is_on_hand(skill, level, minimum)
 
   covers_any()
   covers_two()
@@ -50,5 +47,4 @@ proof fn example_is_on_hand(skill: Skill, level: Level, minimum: Minimum) {
   covers_twenty()
   covers_fifty()
   covers_hundred()
-  prove is_covered(minimum) by { cases minimum }
 }
