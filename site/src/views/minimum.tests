@@ -1,7 +1,11 @@
 // The choice of her own pipette's minimum.
 import test_tabs { BrowserTab, css, open_blank_tab, open_tab, wait }
 import ../helpers { figures_for }
-import ../page_helpers { enter_job, open_with, run_plan, two_steps, type_plan, write_plan }
+import ../page_helpers {
+  enter_job, open_problem, open_with, run_plan, two_steps, type_plan, write_plan,
+}
+import ../problem { Problem, Ticket }
+import ../session { Session }
 
 with test_tabs
 
@@ -185,4 +189,14 @@ test "the choice can be made from the keyboard, and fits a phone" {
   for _ in 0..6 { tab.press("down") }
   expect tab.is_focused(choice) and chosen(tab) == "100 µL" and tab.is_visible(pending)
   expect not tab.overflows_horizontally(css("html"))
+}
+
+test "a series of four-digit volumes for the largest pipette can be won on a phone" {
+  set_time_limit(120s)
+  var ticket = Ticket { skill: :leftover, level: 3, seed: 0, minimum: :hundred }
+  while Problem(ticket).request.targets[0].amount < 15_000 { ticket.seed += 1 }
+  tab = open_with(Session { ticket })
+  tab.resize(360, 740)
+  run_plan(tab, open_problem(tab).working_plan.steps.map(it => (it.transfer / 10, it.water / 10)))
+  expect tab.is_visible("Plan accepted") and not tab.overflows_horizontally(css("html"))
 }
