@@ -116,9 +116,14 @@ right, and it's forgotten liquid if you made enough, in one tube or several, and
   standard is `on_paper.stet`, which looks at nothing but the written volumes. The judge always
   answers, and its arithmetic never overflows. A plan that works is never charged with a mistake, nor
   a tube with a limit that it keeps. (`judge.stet`, `review.stet`)
-- **Every skill, level and seed gives a problem, with a target and a working plan.** The request is
-  written to fit the plan. The build stops if a skill and level has no usable recipe. That a problem
-  brings up its skill's difficulty is only tested. (`problem.stet`, `recipe.stet`)
+- **Every skill, level, seed and choice of minimum gives a problem, with a target and a working plan.**
+  The request is written to fit the plan. The build stops if a skill, level and minimum has no usable
+  recipe. That a problem brings up its skill's difficulty is only tested. (`problem.stet`, `recipe.stet`)
+- **A practice problem that's set while a volume is chosen has just that minimum.** (`session.stet`,
+  `problem.stet`)
+- **Making a choice changes nothing else in the session, and no other move changes the choice.** So the
+  open problem or job, your plan, its last run and your progress stay as they were. That hints and the
+  rack stay too is only tested. (`session.stet`)
 - **Every job that opens has a working plan.** The search isn't proved. Its plan is checked by the judge
   every time that a job is made or read back, and it's proved that none can be open without that.
   Turning your figures into the job's targets and equipment is only tested. (`job.stet`, `problem.stet`)
@@ -176,6 +181,9 @@ Where the proofs stop:
   (`findings/advice.tests`, `request.tests`)
 - That problems and sessions from before there were jobs open as they did, for 108 problems and two
   sessions. (`compatibility.tests`)
+- That a problem and a job that were saved before there was a choice of minimum open with Any, that Start
+  over goes back to Any, and when "From your next problem" is shown. (`views/minimum.tests`,
+  `saving.tests`)
 - That a volume you're told to make is just enough and fits the tube, and that liquid is called
   forgotten when it should be, for generated plans of the right strengths. (`findings/advice.tests`)
 - That the reading is chosen as above, that a report never takes a tube for two strengths, and that it
@@ -228,14 +236,16 @@ session is a new `Move` in `session.stet`.
 |-|-|
 | a plan is carried out and judged | `plan`, `factor`, `bench`, `request`, `on_paper`, `judge` |
 | a mistake is found and explained | `misreading`, `reading`, `outcome`, `duty`, `review`, `findings/`, `ledger` |
-| a problem is made and taught | `recipe`, `catalog`, `problem`, `walkthrough`, `hints` |
+| a problem is made and taught | `recipe`, `minimum`, `catalog`, `problem`, `walkthrough`, `hints` |
 | a job is read and given a plan | `strength`, `figures`, `search`, `job` |
 | the next problem is chosen | `progress`, `session` |
 
-A saved session holds a problem's seed, so a change to the catalog changes the problem that someone
-has open, and the ones that the tests name. A job is saved with its working plan, so the search can
-change freely. But a saved job that the judge refuses makes the whole session unreadable.
+A saved session holds a problem's seed and the minimum that it was set for, so a change to the catalog
+changes the problem that someone has open, and the ones that the tests name. A job is saved with its
+working plan, so the search can change freely. But a saved job that the judge refuses makes the whole
+session unreadable.
 
 The page uses Stet's look, icons, tabs, dialog and data_table. It leaves out data_table's editing
 grid for the plan, which is a form of at most five rows whose fields should all be in view, and
-extra/sortable, since a tube can only come after its source.
+extra/sortable, since a tube can only come after its source. The choice of minimum is the browser's own
+select, since menus' Select is for options that need markup.
