@@ -106,62 +106,65 @@ right, and it's forgotten liquid if you made enough, in one tube or several, and
 
 ## Its rules
 
-**Proved,** for every plan, request and saved session:
+**Proved,** for every plan, problem, job and saved session:
 
 - **Volumes and dye are conserved exactly at every transfer.** The source loses just what the new
   tube gains, no other vessel changes, and no vessel gives more than it holds. Volumes are whole
-  tenths of a microliter and strengths are exact fractions. What's worked out for the rack at rest is
-  just what its plan leaves. Drawing that is only tested. (`bench.stet`, `scene.stet`)
-- **A plan is accepted if it meets the targets, amounts and equipment limits, and only then.** The
-  standard is `on_paper.stet`, which looks at nothing but the written volumes. The judge always
-  answers, and its arithmetic never overflows. A plan that works is never charged with a mistake, nor
-  a tube with a limit that it keeps. (`judge.stet`, `review.stet`)
-- **Every skill, level, seed and choice of minimum gives a problem, with a target and a working plan.**
-  The request is written to fit the plan. The build stops if a skill, level and minimum has no usable
-  recipe. That a problem brings up its skill's difficulty is only tested. (`problem.stet`, `recipe.stet`)
+  tenths of a microliter and strengths are exact fractions. When the pipette is at rest, the volumes and
+  strengths worked out for the rack are just what the plan leaves. (`bench.stet`, `scene.stet`)
+- **A plan is accepted if it meets the targets, amounts and equipment limits, and only then.** That
+  depends on nothing but its written volumes, and there's always a verdict. A plan that works is never
+  charged with a mistake, and a tube is never said to break a limit that it keeps. (`on_paper.stet`,
+  `judge.stet`, `review.stet`)
+- **There's a problem for every skill, level and choice of minimum, and each has a target and a working
+  plan.** That it brings up its skill's difficulty is only tested. (`problem.stet`, `recipe.stet`)
 - **A practice problem that's set while a volume is chosen has just that minimum.** (`session.stet`,
   `problem.stet`)
-- **Making a choice changes nothing else in the session, and no other move changes the choice.** So the
-  open problem or job, your plan, its last run and your progress stay as they were. That hints and the
-  rack stay too is only tested. (`session.stet`)
-- **Every job that opens has a working plan.** The search isn't proved. Its plan is checked by the judge
-  every time that a job is made or read back, and it's proved that none can be open without that.
-  Turning your figures into the job's targets and equipment is only tested. (`job.stet`, `problem.stet`)
+- **Choosing a minimum leaves the open problem or job, your plan, its last run and your progress as they
+  were.** That hints and the rack stay too is only tested. Your choice stands until you make another or
+  start over. (`session.stet`)
+- **Every job that opens has a working plan.** The search for it isn't proved. Its plan is checked each
+  time that a job is made or loaded, and it's proved that no job can be open without that check. Turning
+  your figures into the job's targets and equipment is only tested. (`job.stet`, `problem.stet`)
 - **A job never earns a win or clears a repeat,** whatever you do in it. It opens with no run, and keeps
-  your plan only if it takes the place of another job. Moving on from it leads neither to its targets nor
-  to those of the problem that you left. (`session.stet`)
+  your plan only if it takes the place of another job. (`session.stet`)
 - **A run judges the plan that's written against the problem or job that's open.** No row that has
-  anything in it is left out, and a draft with a typo changes nothing. Reading the numbers in a row is only
+  anything typed in it is left out, and a plan with a typo isn't run. Reading the numbers in a row is only
   tested. (`session.stet`, `draft.stet`)
-- **Changing, adding or removing a tube keeps what's typed for the others.** That the buttons lead to
-  those edits is only tested. (`draft.stet`)
-- **A practice problem's first run that works earns one win, in its skill, and nothing else does.** The
-  win makes up for a mistake if one is owed in that skill, and otherwise counts toward the next level. A
-  later run that works solves the problem, and a run that doesn't work never does. No edit to the plan
-  gives you a second first run, and moving on leads to other targets. (`session.stet`, `progress.stet`)
+- **Changing, adding or removing a tube keeps the volumes typed for the others.** Which tubes they draw
+  on after a removal is only tested. (`draft.stet`)
+- **You win a practice problem if your very first run of it works, and in no other way.** That's one win,
+  in its skill. It clears a repeat if one is owed in that skill, and otherwise counts toward the next
+  level. A later run that works solves the problem without a win, and a run that doesn't work never solves
+  it. Editing the plan never gives you a second first run. (`session.stet`, `progress.stet`)
+- **Moving on never sets the same dilutions in the same amounts as the problem or job that you leave.**
+  From a job, that also goes for the problem that you left for it. The same strength can still be asked
+  for again, from a different stock. (`session.stet`)
 - **A mistake that's recognized in an unsolved problem or job comes back, and a run brings back no
-  other.** It's put down for two repeats, only a win of its kind takes one off, and the skill that the page
-  picks next is always one that's owed if any is. Recognizing it is only tested. (`session.stet`,
-  `progress.stet`)
-- **A new problem is at your own level, except that a repeat of adding is at level 2 at most.** That
-  each such repeat has a plan that adds, keeps to the equipment and is recognized is only tested, on
-  every ladder that can be set. (`session.stet`)
-- **A reading never takes one step in two ways.** That the report keeps to the reading is only tested.
-  (`reading.stet`)
-- **The page erases progress only after a yes to "Start over?".** Just one other function can write to
-  the browser's storage. The change that it makes never takes a win away, and only gives one, or lets
-  you off a mistake, for a first run that works. (`app.stet`, and `save` in `state.stet`)
+  other.** You then owe two repeats, and only a win of that kind clears one. While any is owed, the page
+  picks a skill that's owed. (`session.stet`, `progress.stet`)
+- **A new problem is at your own level, except that a repeat of adding is at level 2 at most.** Working
+  out your level from your wins is only tested. That each such repeat has a plan that adds, keeps to the
+  equipment and is recognized is tested on every ladder that can be set. (`session.stet`)
+- **Where several strengths are put down to parts or adding, they agree on which steps slipped.** This
+  says nothing about plain misses. (`reading.stet`)
+- **The page erases your wins and repeats only after a yes to "Start over?".** Every other change that it
+  saves keeps your wins, and only adds one, or clears a repeat, for a first run that works. Asking before
+  it drops a plan that you haven't run is only tested. (`app.stet`, and `save` in `state.stet`)
 
 Where the proofs stop:
 
-- Apart from the judge and the making of a practice problem, they're about calls that return. That
-  explaining and drawing a run never overflow is only tested, with the largest volumes that can be
-  typed.
-- `save` is trusted to write only once, through the change that's proved.
-- Moving on tries seeds until the targets differ. That it finds one is only tested.
-- They don't cover Stet's storage slot or the browser. Saved data that can't be read gives a fresh
-  start, with a notice, and is set aside under `dilution-ladder.unread`. A browser that's killed can
-  lose its last minute of saves, and of two tabs that save within milliseconds, one change can be lost.
+- Recognizing a mistake, choosing the tube to blame and giving advice aren't proved. REVIEWS.md has cases
+  where the tube or the advice is wrong.
+- That each button, field and choice does what it says, and that the page shows what was worked out, is
+  only tested.
+- Judging a plan and making a practice problem are proved always to finish. The other rules hold as long
+  as the page doesn't crash or hang partway. So it's only tested that explaining and drawing a run can
+  cope with the largest volumes, and that moving on always finds a different problem.
+- The function that saves, `save`, is trusted to write nothing but the change that's proved.
+- They don't cover Stet's storage or the browser. Saved data that can't be read gives a fresh start,
+  with a notice, and is set aside under `dilution-ladder.unread`. A browser that's killed can lose its
+  last minute of saves, and of two tabs that save within milliseconds, one change can be lost.
 
 **Only tested:**
 
