@@ -1,6 +1,7 @@
 import json
-import test_tabs { BrowserTab, css, open_blank_tab, wait }
+import test_tabs { BrowserTab, css, open_blank_tab, open_tab, wait }
 import ./figures { Figures, TypedStrength }
+import ./helpers { figures_for }
 import ./notation
 import ./problem { Problem, Ticket }
 import ./session { Session }
@@ -68,4 +69,11 @@ pub fn enter_job(tab: BrowserTab, figures: Figures) {
   }
 
   tab.click("Open the job")
+}
+
+// Opens a job with 100 µL of stock at 1 mg/mL, a 20 µL pipette, and tubes of `capacity` µL.
+pub fn in_a_job(capacity: Int, targets: [Str]) -> BrowserTab {
+  tab = open_tab("/")
+  enter_job(tab, figures_for("1 mg/mL", "100 20 {capacity}", targets))
+  tab
 }

@@ -1,6 +1,6 @@
 // What the whole page says of a run, where a problem asks for several strengths.
 import test_tabs { BrowserTab, css }
-import ../page_helpers { open_with, run_plan, two_steps, write_plan }
+import ../page_helpers { in_a_job, open_with, run_plan, two_steps, write_plan }
 import ../problem { Ticket }
 import ../session { Session }
 import ../skill { Level, Skill }
@@ -25,6 +25,8 @@ fn flagged(tab: BrowserTab) -> List<Text> {
   expect tab.texts(css(".place.faulty b")) == tab.texts(css(".ledger .faulty"))
   tab.texts(css(".ledger .faulty"))
 }
+
+fn ticked(tab: BrowserTab) -> List<Text> { tab.texts(css(".finished b")) }
 
 fn coming_back(tab: BrowserTab) -> List<Skill> {
   Skill.all.filter(skill => tab.texts(css(".consequence")).any(it => it.contains(skill.title)))
@@ -200,4 +202,30 @@ test "the ledger doesn't correct a tube that came out as she expected" {
   tab = after_running(:parts, 2, 8, [(20, 20), (20, 20), (20, 140)])
   expect details(tab)[0].contains("2 + 2 + 8 = 12")
   expect expectations(tab) == ["1 in 32, not 1 in 12"]
+}
+
+test "a series that lacks its last tube is told so, and the tube that leads in isn't blamed" {
+  // 100 µL each at 50, 10 and 2 µg/mL, which are 1 in 30, 150 and 750.
+  tab = after_running(:leftover, 3, 1, [(20, 100), (25, 100), (24, 96)])
+  expect headings(tab) == ["No tube makes 2 µg/mL"] and advice(tab) == ["Add a tube for it."]
+  expect flagged(tab) == [] and ticked(tab) == ["Tube B", "Tube C"] and coming_back(tab) == []
+  run_plan(tab, [(20, 100), (25, 100), (24, 96), (20, 80)])
+  expect tab.is_visible("Plan accepted")
+
+  write_plan(tab, [(20, 100), (40, 160)])
+  tab.type("Source of tube D", "Tube B")
+  run_plan(tab, [])
+  expect headings(tab) == ["No tube makes 2 µg/mL"] and flagged(tab) == []
+}
+
+test "where a plan branches, the miss is put on the branch that went wrong" {
+  tab = in_a_job(500, ["200 at 200 µg/mL", "200 at 5 µg/mL"])
+  write_plan(tab, [(40, 170), (20, 180), (20, 380)])
+  tab.type("Source of tube B", "Stock")
+  run_plan(tab, [])
+  expect headings(tab) == ["Tube A is too weak for 200 µg/mL"]
+  expect advice(tab) == ["From full strength, the factor to make is 5."]
+  expect flagged(tab) == ["Tube A"] and ticked(tab) == ["Tube C"]
+  run_plan(tab, [(40, 160)])
+  expect tab.is_visible("Plan accepted")
 }
