@@ -3,12 +3,14 @@ import random
 import ./draft { Draft, Row }
 import ./factor { undiluted }
 import ./findings/finding
-import ./helpers { any_plan, figures_for }
+import ./helpers { any_plan, figures_for, request_for }
 import ./hints
 import ./ledger
 import ./plan { Step, max_tubes, max_volume }
 import ./problem { Problem }
+import ./request { Target }
 import ./review { Review }
+import ./strength { micrograms }
 import ./walkthrough
 
 fn any_strength(edit rng: random.Rng, unit: Str) -> Text {
@@ -32,6 +34,26 @@ pub fn some_jobs(seed: u32) -> List<Problem> {
   }
 
   jobs
+}
+
+// A job whose working plan may have any shape. Every tube that feeds no other is a target.
+pub fn branching_job(edit rng: random.Rng) -> Problem {
+  loop {
+    plan = Plan {
+      steps: List.filled_by(rng.between(2, max_tubes), i => Step {
+        source: max(rng.below(i + 1), rng.below(i + 1)),
+        transfer: 200,
+        water: 200 * [3, 4, 5, 7, 9][rng.below(5)],
+      }),
+    }
+
+    kept = plan.tubes().filter(tube => plan.taken_from(tube) == 0 or rng.chance(0.3))
+    factors = Set.of(kept.map(tube => plan.factor_of(tube).in_lowest_terms())).keys()
+    if factors.size != kept.size or kept.size > max_targets { continue }
+    targets = factors.sorted_by(it => it.whole).map(factor => Target { factor, amount: 200 })
+    request = Request { ..request_for([]), targets }
+    return Problem.of_job(Job { stock_strength: micrograms(1000), request, working_plan: plan })
+  }
 }
 
 test "a job's working plan is accepted as it's worded, and no strength of hers is rounded" (

@@ -28,6 +28,12 @@ pub type Reading {
       }
     }
   }
+  // A miss is never put on a right tube, or on one that a right tube depends on.
+  claim every miss in @misses {
+    every strength in @strengths {
+      every right in @right_tubes(strength) { not @plan.chain_to(right).has(miss.culprit) }
+    }
+  }
 
 // Takes every step at its word.
 pub fn as_written(plan: Plan, request: Request) -> Reading {

@@ -4,7 +4,7 @@ import random
 import ./factor { Factor, undiluted }
 import ./findings/finding { Finding }
 import ./helpers { plan_of }
-import ./job { some_jobs }
+import ./job { branching_job, some_jobs }
 import ./ledger
 import ./notation { ratio, times, title, vessel }
 import ./plan { Plan, Step, max_tubes, max_volume, stock }
@@ -135,6 +135,18 @@ fn Report.expect_one_story(self) {
   expect @review.slips() == Skill.all.filter(skill => not @headed(heading_for(skill)).is_empty())
 }
 
+// Changing a tube changes all that are made from it, so no miss may lie on the way to a right one.
+fn Report.expect_right_tubes_to_be_left_alone(self) {
+  (plan, slipped) = (@review.plan, @named_as_parts() + @named_as_added())
+  for tube in plan.tubes() {
+    chain = plan.chain_to(tube)
+    is_wanted = @review.request.targets.any(it => plan.factor_of(tube).matches(it.factor))
+    if is_wanted and not chain.any(it => slipped.has(it)) {
+      expect chain.flat_map(it => @misses_in(it)) == []
+    }
+  }
+}
+
 table heading_for(skill: Skill) -> Str {
   :parts    => "Parts confused"
   :factors  => "Factors added"
@@ -180,6 +192,7 @@ fn Report.expect_whole_reading(self) {
 fn check(problem: Problem, plan: Plan) {
   report = Report(problem, plan)
   report.expect_one_story()
+  report.expect_right_tubes_to_be_left_alone()
   if problem.request.targets.size > 1 { report.expect_whole_reading() }
 }
 
@@ -260,5 +273,20 @@ test "so does a spoiled plan for any job" (seed: u32) {
   var rng = random.new(seed)
   for problem in some_jobs(seed) {
     for _ in 0..5 { check(problem, spoiled(problem.working_plan, edit rng)) }
+  }
+}
+
+test "so does a plan that branches, with some tubes wrong or left off" (seed: u32) {
+  var rng = random.new(seed)
+  for _ in 0..20 {
+    problem = branching_job(edit rng)
+    var steps = problem.working_plan.first(rng.between(2, 2 * max_tubes)).steps
+    for edit step in steps {
+      if rng.chance(0.3) {
+        step.water = step.transfer * [1, 2, 3, 5, 10, 40][rng.below(6)]
+      }
+    }
+
+    check(problem, Plan { steps })
   }
 }
