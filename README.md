@@ -99,6 +99,12 @@ The rule's limits:
 - Adding is only recognized where it goes on as far as a strength that's asked for. So 10 + 10, and
   then × 2, is a plain miss of 1 in 40.
 
+**A plain miss is never put on a tube that a right tube depends on,** directly or through others. A right
+tube is one with a strength that's asked for, and not by the luck of a recognized mistake. This can let a
+wrong tube off. If you miss a strength in tube A, and tube B is right all the same, by chance or because
+its step makes up for A, then A isn't flagged. You're told that no tube makes that strength, or a spare
+tube is taken for your try at it.
+
 The strengths that are left over are paired with the last spare tubes, from strong to weak, and each
 of those steps is judged from what its source was meant to be. So an extra tube at the end can be
 taken for a try. Equipment is always checked. An amount is checked once its strength's own tube is

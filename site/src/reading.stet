@@ -30,8 +30,11 @@ pub type Reading {
   }
   // A miss is never put on a right tube, or on one that a right tube depends on.
   claim every miss in @misses {
-    every strength in @strengths {
-      every right in @right_tubes(strength) { not @plan.chain_to(right).has(miss.culprit) }
+    every right in @plan.tubes() {
+      is_wanted = @strengths.any(it => @plan.factor_of(right).matches(it))
+      chain = @plan.chain_to(right)
+      is_luck = chain.any(tube => @misreadings.any(it => it.slipped_tubes().has(tube)))
+      if is_wanted and not is_luck { not chain.has(miss.culprit) }
     }
   }
 
@@ -92,7 +95,7 @@ fn works_once_mended(plan: Plan, request: Request, misreadings: [Misreading]) ->
 // Returns none if that would read a step in two ways, or take a tube twice.
 fn Reading.along_with(self, found: Misreading) -> Reading? {
   if @misreadings.any(it => it.tube() == found.tube() or not it.agrees_with(found)) { return none }
-  Reading { ..self, misreadings: @misreadings + [found] }
+  Reading { plan: @plan, strengths: @strengths, misreadings: @misreadings + [found] }
 }
 
 // A reading mustn't lose a strength that she made. And small factors often add up by chance, so
@@ -116,9 +119,14 @@ fn Reading.has_slip_in(self, tube: Size) -> Bool {
   @misreadings.any(it => it.slipped_tubes().has(tube))
 }
 
-// The tubes that have a strength, and not by the luck of a slip.
+// Whether a tube has a strength that's asked for, and not by the luck of a slip.
+fn Reading.is_right(self, tube: Size) -> Bool {
+  @strengths.any(it => @plan.factor_of(tube).matches(it))
+    and not @plan.chain_to(tube).any(it => @has_slip_in(it))
+}
+
 pub fn Reading.right_tubes(self, strength: Factor) -> List<Size> {
-  @plan.tubes_at(strength).filter(tube => not @plan.chain_to(tube).any(it => @has_slip_in(it)))
+  @plan.tubes_at(strength).filter(tube => @is_right(tube))
 }
 
 pub fn Reading.misreading_of(self, strength: Factor) -> Misreading? {
@@ -140,8 +148,7 @@ pub fn Reading.meant(self, vessel: Size) -> Factor {
     return miss.strength
   }
 
-  is_right = @strengths.any(strength => @right_tubes(strength).has(vessel))
-  if is_right { @plan.factor_of(vessel) } else { @reached(vessel) }
+  if @is_right(vessel) { @plan.factor_of(vessel) } else { @reached(vessel) }
 }
 
 // The strength that a tube's step gives, if its source is as she meant it.
@@ -170,10 +177,12 @@ fn Reading.is_accounted_for(self, strength: Factor) -> Bool {
 
 fn Reading.unmade(self) -> List<Factor> { @strengths.filter(it => not @is_accounted_for(it)) }
 
-// Whether a tube is still free to be taken as a try at a strength.
+// Whether a tube is still free to be taken as a try at a strength. One that leads to a right tube
+// isn't, since changing it would ruin that one.
 fn Reading.is_spare(self, tube: Size) -> Bool {
   meant = @meant(tube)
   not @misreadings.any(it => it.chain.has(tube))
+    and not @plan.tubes().any(it => @is_right(it) and @plan.chain_to(it).has(tube))
     and not @strengths.any(strength => meant.matches(strength) and @is_accounted_for(strength))
 }
 
@@ -191,10 +200,13 @@ fn Reading.with_misses(self) -> Reading {
     // Water can't be taken out again, so a chain is lost at the first tube that's too weak.
     too_weak = @plan.chain_to(tube).first_where(it => reading.meant(it).is_weaker_than(unmade[i]))
     culprit = too_weak else tube
-    if reading.is_spare(tube) and reading.is_spare(culprit) {
-      reading.misses.push(Miss { strength: unmade[i], tube, culprit })
-    }
+    reading.add(Miss { strength: unmade[i], tube, culprit })
   }
 
   reading
+}
+
+// Does nothing if the miss would take a tube that isn't spare.
+fn Reading.add(edit self, miss: Miss) {
+  if @is_spare(miss.tube) and @is_spare(miss.culprit) { @misses.push(miss) }
 }

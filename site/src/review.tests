@@ -93,7 +93,7 @@ test "a mistake is still named where it accounts for only some of the strengths"
 test "but not where that would lose a strength that she made" {
   // Parts in the first two tubes would give 3 and 6, and leave nothing at 12.
   found = review([(3, 50), (6, 50), (12, 50)], [(0, 35, 105), (1, 45, 90)])
-  expect found.outcomes == [:missed(1, 1), :unattempted, :met] and found.slips() == []
+  expect found.outcomes == [:unattempted, :unattempted, :met] and found.slips() == []
 }
 
 test "parts come before adding where either accounts for every strength" {
