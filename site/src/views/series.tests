@@ -229,3 +229,36 @@ test "where a plan branches, the miss is put on the branch that went wrong" {
   run_plan(tab, [(40, 160)])
   expect tab.is_visible("Plan accepted")
 }
+
+test "one wrong lead-in tube is a plain miss of that tube, and isn't taken for slips" {
+  // 1 in 6, 18 and 54. Parts in tubes A and B would give 18 and 54.
+  tab = open_with(Session {
+    ticket: Ticket { skill: :leftover, level: 3, seed: 81241, minimum: :twenty },
+  })
+
+  run_plan(tab, [(20, 180), (29, 58), (27, 54), (20, 40)])
+  expect headings(tab)
+    == ["Tube A is too weak for 45 µg/mL", "Tube C inherits the error", "Tube D inherits the error"]
+  expect details(tab)[0]
+    == "20 µL from the stock in a total of 200 µL is a factor of 10. That brings it to 1 in 10, and "
+      + "the target is 1 in 6. No later tube can make it stronger. For tube B to reach the target, "
+      + "tube A has to be 1 in 2."
+  expect advice(tab)[0] == "From full strength, the factor to make is 2."
+  expect flagged(tab) == ["Tube A"] and coming_back(tab) == []
+  run_plan(tab, [(20, 20)])
+  expect tab.is_visible("Plan accepted")
+}
+
+test "a 0 too many in the lead-in tube has her mend that tube, and no other" {
+  tab = after_running(:leftover, 3, 1, [(20, 1000), (25, 100), (24, 96), (20, 80)])
+  expect headings(tab) == [
+    "Tube A is too weak for 50 µg/mL",
+    "Tube C inherits the error",
+    "Tube D inherits the error",
+    "Tube A overflows",
+  ]
+
+  expect advice(tab)[0] == "From full strength, the factor to make is 6."
+  expect advice(tab)[1..3] == List.filled(2, "Mend tube A, and this strength will follow.")
+  expect flagged(tab) == ["Tube A"] and coming_back(tab) == []
+}
