@@ -137,7 +137,7 @@ test "one plain miss in any series isn't told as a habit and more faults besides
     each((Skill.factors, 2), (Skill.leftover, 1), (Skill.leftover, 2), (Skill.leftover, 3))
   for problem in all_problems(skill, level, each(Minimum.all)) {
     for wrong in problem.working_plan.tubes() {
-      for extra_parts in [-1, 2, 3] {
+      for extra_parts in [-1, 2, 3, 8] {
         var steps = problem.working_plan.steps
         steps[wrong - 1].water += extra_parts * steps[wrong - 1].transfer
         plan = Plan { steps }

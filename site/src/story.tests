@@ -6,7 +6,7 @@ import ./findings/finding { Finding }
 import ./helpers { plan_of }
 import ./job { branching_job, some_jobs }
 import ./ledger
-import ./notation { ratio, times, title, vessel }
+import ./notation { equals, ratio, times, title, vessel }
 import ./plan { Plan, Step, max_tubes, max_volume, stock }
 import ./problem { Problem, Ticket }
 import ./review { Review }
@@ -147,6 +147,14 @@ fn Report.expect_right_tubes_to_be_left_alone(self) {
   }
 }
 
+fn Report.expect_only_flagged_tubes_to_be_mended(self) {
+  for found in @findings {
+    named = found.advice.cut_text("Mend ").1 else continue
+    tubes = @review.plan.tubes().filter(tube => named.contains(vessel(tube)))
+    expect not tubes.is_empty() and tubes.all(tube => @review.faulty_tubes().has(tube))
+  }
+}
+
 table heading_for(skill: Skill) -> Str {
   :parts    => "Parts confused"
   :factors  => "Factors added"
@@ -193,6 +201,7 @@ fn check(problem: Problem, plan: Plan) {
   report = Report(problem, plan)
   report.expect_one_story()
   report.expect_right_tubes_to_be_left_alone()
+  report.expect_only_flagged_tubes_to_be_mended()
   if problem.request.targets.size > 1 { report.expect_whole_reading() }
 }
 
@@ -288,5 +297,47 @@ test "so does a plan that branches, with some tubes wrong or left off" (seed: u3
     }
 
     check(problem, Plan { steps })
+  }
+}
+
+// Spoils one step of the working plan. Unless a habit accounts for every strength, that has to be
+// told as one miss, with a factor that gives them all.
+fn expect_one_miss(problem: Problem, wrong: Size, water: Int) {
+  (working, targets) = (problem.working_plan, problem.request.targets)
+  var steps = working.steps
+  steps[wrong - 1].water = min(water, max_volume)
+  plan = Plan { steps }
+
+  // A tube that has a strength by chance can't be told from one that was meant to.
+  spoiled_tubes = plan.tubes().filter(tube => plan.chain_to(tube).has(wrong))
+  if targets.any(it => plan.tubes_at(it.factor).any(tube => spoiled_tubes.has(tube))) { return }
+  check(problem, plan)
+  report = Report(problem, plan)
+  if not report.review.outcomes.any(it => it is :missed(_, _) | :inherited(_) | :unattempted) {
+    return
+  }
+
+  for words in ["Parts confused", "Factors added", "No tube"] { expect report.headed(words) == [] }
+  blamed = plan.tubes().flat_map(tube => report.misses_in(tube).map(miss => (tube, miss.advice)))
+  expect blamed.size == 1
+  (tube, advice) = blamed[0]
+  mended = report.review.reading.meant(tube).over(plan.factor_of(plan.step_for(tube).source))
+  expect advice.contains("is {times(mended)}.") or advice.contains(" {equals(mended)}.")
+  var factors: List<Factor> = [undiluted]
+  for i, step in steps {
+    factors.push(factors[step.source].times(if i + 1 == tube { mended } else { step.factor() }))
+  }
+
+  expect targets.all(target => factors.any(it => it.matches(target.factor)))
+}
+
+test "one wrong step is told as one miss, whatever the plan's shape" (ticket: Ticket) {
+  var rng = random.new(ticket.seed)
+  for problem in [Problem(ticket), branching_job(edit rng), branching_job(edit rng)] {
+    for i, step in problem.working_plan.steps {
+      for water in [rng.below(12) * step.transfer, 10 * step.water, step.water + 10] {
+        expect_one_miss(problem, i + 1, water)
+      }
+    }
   }
 }
