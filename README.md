@@ -107,8 +107,17 @@ tube is taken for your try at it.
 
 The strengths that are left over are paired with the last spare tubes, from strong to weak, and each
 of those steps is judged from what its source was meant to be. So an extra tube at the end can be
-taken for a try. Equipment is always checked. An amount is checked once its strength's own tube is
-right, and it's forgotten liquid if you made enough, in one tube or several, and then passed some on.
+taken for a try. The miss goes to the first tube on the way that's already too weak, or else to the try
+itself, so a lead-in tube that's only a little off is made up for in the tube after it. If that would
+take several faults, and one step that the equipment can make would give every strength, that step is
+named alone.
+
+A tube that only leads to a strength is given the factor that makes the later tubes right. If the
+equipment can't make that one, it's given the factor for the strength itself. You're only told to mend
+tubes that are flagged.
+
+Equipment is always checked. An amount is checked once its strength's own tube is right, and it's
+forgotten liquid if you made enough, in one tube or several, and then passed some on.
 
 ## Its rules
 

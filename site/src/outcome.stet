@@ -53,6 +53,6 @@ fn wrong_strength(reading: Reading, target: Target) -> Outcome {
   claim result is :inherited(_) | :missed(_, _) | :unattempted
 
   miss = reading.miss_of(target.factor) else return :unattempted
-  if reading.reached(miss.culprit).matches(target.factor) { return :inherited(miss.tube) }
+  if not reading.needs_mending(miss.culprit) { return :inherited(miss.tube) }
   :missed(miss.tube, miss.culprit)
 }

@@ -4,11 +4,11 @@ import ./factor { Factor, undiluted }
 import ./judge
 import ./misreading { Misreading }
 import ./plan { Plan, stock }
-import ./request { Request }
+import ./request { Kit, Request }
 
 // `tube` was her try at `strength`, and no known habit explains why it missed. `culprit` is
-// where its chain went astray.
-pub data Miss { strength: Factor, tube: Size, culprit: Size }
+// where its chain went astray, and `aim` is the strength that the culprit ought to have.
+pub data Miss { strength: Factor, tube: Size, culprit: Size, aim: Factor }
 
 pub type Reading {
   plan: Plan,
@@ -57,7 +57,7 @@ pub fn likeliest(plan: Plan, request: Request) -> Reading {
 
   readings.retain(it => it.costs_nothing(plain))
   best = readings.find_min_by(it => it.rank(request)) else panic("the plain reading costs nothing")
-  (chosen, missed) = (readings[best].with_misses(), plain.with_misses())
+  (chosen, missed) = (readings[best].with_misses(request.kit), plain.with_misses(request.kit))
 
   // A wrong step can line up with slips in right ones by chance. So slips that leave some strength
   // unexplained give way to a single miss that explains it all.
@@ -144,10 +144,7 @@ pub fn Reading.meant(self, vessel: Size) -> Factor {
     return found.expected_at(@plan, vessel)
   }
 
-  if @misses.first_where(it => vessel == it.tube or vessel == it.culprit) is some(miss) {
-    return miss.strength
-  }
-
+  if @misses.first_where(it => it.culprit == vessel) is some(miss) { return miss.aim }
   if @is_right(vessel) { @plan.factor_of(vessel) } else { @reached(vessel) }
 }
 
@@ -159,9 +156,7 @@ pub fn Reading.reached(self, tube: Size) -> Factor {
 
 // Whether a tube's own step fails to give what she meant it to.
 pub fn Reading.needs_mending(self, tube: Size) -> Bool {
-  @has_slip_in(tube) or @misses.any(it => {
-    (tube == it.tube or tube == it.culprit) and not @reached(tube).matches(it.strength)
-  })
+  @has_slip_in(tube) or @misses.any(it => it.culprit == tube and not @reached(tube).matches(it.aim))
 }
 
 // Counts the steps to mend, and the strengths that no tube was a try at.
@@ -182,6 +177,7 @@ fn Reading.unmade(self) -> List<Factor> { @strengths.filter(it => not @is_accoun
 fn Reading.is_spare(self, tube: Size) -> Bool {
   meant = @meant(tube)
   not @misreadings.any(it => it.chain.has(tube))
+    and not @misses.any(it => it.culprit == tube)
     and not @plan.tubes().any(it => @is_right(it) and @plan.chain_to(it).has(tube))
     and not @strengths.any(strength => meant.matches(strength) and @is_accounted_for(strength))
 }
@@ -190,20 +186,68 @@ fn Reading.spare_tubes(self) -> List<Size> { @plan.tubes().filter(tube => @is_sp
 
 fn Reading.tubes_lacking(self) -> Int { max(@unmade().size - @spare_tubes().size, 0) }
 
+// Puts the strengths that have no tube down to plain misses, and never to several where one will
+// do.
+fn Reading.with_misses(self, kit: Kit) -> Reading {
+  paired = @with_paired_misses(kit)
+  single = @with_one_wrong_step(kit) else return paired
+  if single.fault_count() < paired.fault_count() { single } else { paired }
+}
+
 // A ladder ends with what it was built for, so this pairs the last spare tubes with the strengths
 // that have no tube, both from strong to weak.
-fn Reading.with_misses(self) -> Reading {
+fn Reading.with_paired_misses(self, kit: Kit) -> Reading {
   unmade = @unmade()
   tries = @spare_tubes().last_items(unmade.size).sorted_by(tube => @meant(tube).approximate())
   var reading = self
-  for i, tube in tries {
-    // Water can't be taken out again, so a chain is lost at the first tube that's too weak.
-    too_weak = @plan.chain_to(tube).first_where(it => reading.meant(it).is_weaker_than(unmade[i]))
-    culprit = too_weak else tube
-    reading.add(Miss { strength: unmade[i], tube, culprit })
+  for i, tube in tries { reading.add(reading.miss_by(tube, unmade[i], kit)) }
+  reading
+}
+
+// Takes a tube as her try at a strength.
+fn Reading.miss_by(self, tube: Size, strength: Factor, kit: Kit) -> Miss {
+  chain = @plan.chain_to(tube)
+  if chain.last_where(it => @meant(it).matches(strength)) is some(heir) {
+    return Miss { strength, tube: heir, culprit: heir, aim: strength }
   }
 
-  reading
+  // Water can't be taken out again, so a chain is lost at the first tube that's too weak. If no
+  // step there would suit the tubes after it, it has to make the strength itself.
+  culprit = chain.first_where(it => @meant(it).is_weaker_than(strength)) else tube
+  Miss { strength, tube, culprit, aim: @aim_for(culprit, tube, strength, kit) else strength }
+}
+
+// What `culprit` has to be, for the steps from there to `tube` to end at `strength`. Returns none
+// if no dilution that the equipment can make would give that.
+fn Reading.aim_for(self, culprit: Size, tube: Size, strength: Factor, kit: Kit) -> Factor? {
+  var aim = strength
+  for later in @plan.chain_to(tube) {
+    if later > culprit { aim = aim.over(@plan.step_for(later).factor()) }
+  }
+
+  step = aim.over(@meant(@plan.step_for(culprit).source))
+  if step.is_weaker_than(undiluted) and kit.can_make(step) { aim.in_lowest_terms() } else { none }
+}
+
+// Finds the latest step whose mending would give every strength a tube.
+fn Reading.with_one_wrong_step(self, kit: Kit) -> Reading? {
+  spare = @spare_tubes().reversed()
+  strength = try @unmade().first()
+  for culprit in spare {
+    for tube in spare.filter(it => @plan.chain_to(it).has(culprit)) {
+      aim = @aim_for(culprit, tube, strength, kit) else continue
+      var reading = self
+      reading.add(Miss { strength, tube, culprit, aim })
+      for other in reading.unmade() {
+        heir = spare.first_where(it => reading.meant(it).matches(other)) else break
+        reading.add(Miss { strength: other, tube: heir, culprit: heir, aim: other })
+      }
+
+      if reading.unmade().is_empty() { return reading }
+    }
+  }
+
+  none
 }
 
 // Does nothing if the miss would take a tube that isn't spare.

@@ -70,8 +70,12 @@ fn Report.meanings(self, tube: Size) -> Set<Text> {
   if is_called_right { meanings.add(ratio(@review.plan.factor_of(tube))) }
   for target in @review.request.targets {
     wanted = target.factor
-    if @misses_in(tube).any(it => it.heading.ends_with(" for {@problem.strength_at(wanted)}")) {
-      meanings.add(ratio(wanted))
+    for miss in @misses_in(tube) {
+      if not miss.heading.ends_with(" for {@problem.strength_at(wanted)}") { continue }
+
+      // A tube that only leads to the strength is given one of its own.
+      own = miss.detail.cut_text("{vessel(tube)} has to be ").1?.strip_suffix(".")
+      meanings.add(own else ratio(wanted))
     }
   }
 
@@ -313,10 +317,7 @@ fn expect_one_miss(problem: Problem, wrong: Size, water: Int) {
   if targets.any(it => plan.tubes_at(it.factor).any(tube => spoiled_tubes.has(tube))) { return }
   check(problem, plan)
   report = Report(problem, plan)
-  if not report.review.outcomes.any(it => it is :missed(_, _) | :inherited(_) | :unattempted) {
-    return
-  }
-
+  if report.review.outcomes.all(it => it is not :missed(_, _) and it is not :unattempted) { return }
   for words in ["Parts confused", "Factors added", "No tube"] { expect report.headed(words) == [] }
   blamed = plan.tubes().flat_map(tube => report.misses_in(tube).map(miss => (tube, miss.advice)))
   expect blamed.size == 1

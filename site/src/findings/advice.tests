@@ -154,7 +154,7 @@ test "advice on a second step can be followed exactly, or says not to try" (tick
       water: unit * (1 + rng.below(99)),
     }
 
-    advice = misses.step_needed(review, first.factor(), target)
+    advice = misses.step_needed(review, first.factor(), target.factor)
     (part, whole) = (target.factor.part * first.total(), target.factor.whole * first.transfer)
     is_possible = can_be_made(kit, part, whole)
     expect advice.contains("split") == not is_possible

@@ -56,7 +56,7 @@ fn steps_needed(review: Review, found: Misreading, tubes: [Size], start: Factor)
   for tube in tubes {
     meant = found.expected_at(review.plan, tube)
     target = review.request.targets.first_where(it => meant.matches(it.factor)) else continue
-    steps.push(step_needed(review, from, target))
+    steps.push(step_needed(review, from, target.factor))
     from = target.factor
   }
 

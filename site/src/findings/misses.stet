@@ -39,8 +39,9 @@ pub fn missed(
   target: Target,
 ) -> Finding {
   step = review.plan.step_for(culprit)
-  (reached, wanted) = (review.reading.reached(culprit), target.factor)
-  is_too_weak = reached.is_weaker_than(target.factor)
+  (reached, aim) = (review.reading.reached(culprit), review.reading.meant(culprit))
+  wanted = target.factor
+  is_too_weak = reached.is_weaker_than(aim)
   fault = if is_too_weak { "too weak" } else { "too strong" }
 
   // The step is judged from what its source was meant to be, since that's to be mended too.
@@ -51,14 +52,20 @@ pub fn missed(
     "With {vessel(step.source)} at {ratio(start)}, that would bring it"
   }
 
-  is_so_now = review.plan.factor_of(culprit).is_weaker_than(target.factor) == is_too_weak
+  is_so_now = review.plan.factor_of(culprit).is_weaker_than(aim) == is_too_weak
   verb = if is_so_now { "is" } else { "would be" }
-  remark = if (reached.approximate() / wanted.approximate() - 1.0).abs() < near_miss {
+  remark = if (reached.approximate() / aim.approximate() - 1.0).abs() < near_miss {
     " It’s very close, but it has to be exact, so choose volumes that need no rounding."
-  } else if culprit != tube {
+  } else if culprit != tube and reached.is_weaker_than(wanted) {
     " No later tube can make it stronger."
   } else {
     ""
+  }
+
+  leading_in = if aim.matches(wanted) {
+    ""
+  } else {
+    " For {vessel(tube)} to reach the target, {vessel(culprit)} has to be {ratio(aim)}."
   }
 
   Finding {
@@ -66,8 +73,8 @@ pub fn missed(
     detail: "{volume(step.transfer)} from {vessel(step.source)} in a total of "
       + "{volume(step.total())} is a factor of {times(step.factor())}. {brings} to "
       + "{ratio(reached)}, and the target is {ratio(wanted)}"
-      + "{notation.parts_if_rounded(wanted)}.{remark}",
-    advice: step_needed(review, start, target),
+      + "{notation.parts_if_rounded(wanted)}.{remark}{leading_in}",
+    advice: step_needed(review, start, aim),
   }
 }
 
@@ -98,16 +105,16 @@ pub fn unattempted(problem: Problem, review: Review, target: Target) -> Finding 
 }
 
 // Says how much further there is to go from a strength, and whether one tube can do it.
-pub fn step_needed(review: Review, start: Factor, target: Target) -> Text {
-  (kit, needed) = (review.request.kit, target.factor.over(start))
+pub fn step_needed(review: Review, start: Factor, aim: Factor) -> Text {
+  (kit, needed) = (review.request.kit, aim.over(start))
   sum = if start.is_one_in(1) {
     "From full strength, the factor to make is {times(needed)}."
   } else {
-    "From {ratio(start)}, the factor still to make is {times(target.factor)} ÷ "
+    "From {ratio(start)}, the factor still to make is {times(aim)} ÷ "
       + "{times(start)} {notation.equals(needed)}."
   }
 
-  if [start, target.factor, needed].any(notation.is_rounded) {
+  if [start, aim, needed].any(notation.is_rounded) {
     return "{sum} {in_exact_parts(kit, start, needed)}"
   }
 
