@@ -1,5 +1,7 @@
 import test_tabs { BrowserTab, css, open_tab }
-import ../page_helpers { has_style, open_with, run_plan, two_steps, two_targets, type_plan }
+import ../page_helpers {
+  has_style, in_a_job, open_with, run_plan, two_steps, two_targets, type_plan,
+}
 
 with test_tabs
 
@@ -189,4 +191,29 @@ test "advice on parts for the total gives the exact parts too" {
     "For ≈1 in 3.333, 200 µL is the total, so the water is 200 µL − 60 µL = 140 µL. To be exact, "
       + "take 3 parts in 10.",
   ]
+}
+
+test "a tube that overflows with the wrong water is advised by the factor that it ought to have" {
+  tab = in_a_job(200, ["200 at 100 µg/mL"])
+  run_plan(tab, [(20, 200)])
+  expect headings(tab) == ["Parts confused with the total in tube A", "Tube A overflows"]
+  expect tab.texts(css(".advice")) == [
+    "For 1 in 10, 200 µL is the total, so the water is 200 µL − 20 µL = 180 µL.",
+    "With the right water, for a factor of 10, it will fit.",
+  ]
+
+  run_plan(tab, [(30, 300)])
+  expect words(tab)[3] == "Scale down the transfer and the water together, at a factor of 10."
+  run_plan(tab, [(20, 230)])
+  expect headings(tab) == ["Tube A is too weak for 100 µg/mL", "Tube A overflows"]
+  expect words(tab)[3] == "With the right water, for a factor of 10, it will fit."
+}
+
+test "a step is still to be split if the factor that it ought to have is out of reach" {
+  tab = open_with(two_steps)
+  for volumes in [(20, 780), (20, 800), (10, 90)] {
+    run_plan(tab, [volumes])
+    expect words(tab).last()
+      == "A factor of 40 is more than one tube can do, so split it into steps."
+  }
 }

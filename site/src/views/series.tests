@@ -260,5 +260,6 @@ test "a 0 too many in the lead-in tube has her mend that tube, and no other" {
 
   expect advice(tab)[0] == "From full strength, the factor to make is 6."
   expect advice(tab)[1..3] == List.filled(2, "Mend tube A, and this strength will follow.")
+  expect advice(tab)[3] == "With the right water, for a factor of 6, it will fit."
   expect flagged(tab) == ["Tube A"] and coming_back(tab) == []
 }
