@@ -210,7 +210,7 @@ fn check(problem: Problem, plan: Plan) {
 }
 
 // The working plan, with mistakes of every kind, and perhaps a tube too many or too few.
-fn spoiled(working: Plan, edit rng: random.Rng) -> Plan {
+pub fn spoiled(working: Plan, edit rng: random.Rng) -> Plan {
   var steps = List<Step>()
   for i in 0..min(working.steps.size + rng.between(-1, 2), max_tubes) {
     var step = working.steps[min(i, working.steps.size - 1)]

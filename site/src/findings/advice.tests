@@ -2,13 +2,17 @@
 // plans of the right strengths and any volumes, and hold it against a plain count of the liquid.
 import random
 import ../draft
+import ../factor { Factor }
 import ../helpers { any_plan }
-import ../notation { title, vessel }
+import ../job { branching_job }
+import ../notation { times, title, vessel }
 import ../plan { Plan, Step, max_tubes }
 import ../problem { Problem, Ticket }
 import ../request { Kit }
 import ../review { Review }
+import ../story { spoiled }
 import ./finding { Finding }
+import ./limits
 import ./misses
 
 // The working plan's ladder with other volumes. The rest of the rack may have a second tube of a
@@ -164,4 +168,49 @@ test "advice on a second step can be followed exactly, or says not to try" (tick
     [taken, total] = words.words().list().filter_map(it => it.to_int()) else panic("no parts")
     expect part * total == whole * taken and taken.gcd(total) == 1
   }
+}
+
+// The working plan with mistakes in its strengths, and each tube made up to ten times too large or
+// too small.
+fn for_spoiled_plans(ticket: Ticket, check: fn(Review, List<Finding>)) {
+  var rng = random.new(ticket.seed)
+  for problem in [Problem(ticket), branching_job(edit rng)] {
+    for _ in 0..20 {
+      var steps = spoiled(problem.working_plan, edit rng).steps
+      for edit step in steps {
+        tenths = [1, 5, 10, 10, 10, 20, 100][rng.below(7)]
+        if step.total() * tenths > 900_000 or step.transfer * tenths < 10 { continue }
+        (transfer, water) = (step.transfer * tenths / 10, step.water * tenths / 10)
+        step = Step { ..step, transfer, water }
+      }
+
+      review = Review(problem.request, Plan { steps })
+      check(review, finding.findings(problem, review))
+    }
+  }
+}
+
+// The model: the factor that takes a tube from what its source is meant to be, to what it is.
+fn factor_wanted(review: Review, tube: Size) -> Factor {
+  step = review.plan.step_for(tube)
+  if not review.reading.needs_mending(tube) { return step.factor() }
+  review.reading.meant(tube).over(review.reading.meant(step.source))
+}
+
+test "advice on a broken limit goes by the factor that the tube ought to have" (ticket: Ticket) {
+  for_spoiled_plans(ticket, (review, _) => {
+    for breach in review.breaches.filter(it => it.limit != :source_runs_dry) {
+      (kit, wanted) = (review.request.kit, factor_wanted(review, breach.tube))
+      advice = limits.about_breach(review, breach).advice
+      expect advice.contains("more than one tube can do") == not kit.can_reach(wanted)
+      if advice.cut_text("factor of ").1 is some(rest) {
+        expect [" ", ",", "."].any(it => rest.starts_with("{times(wanted)}{it}"))
+      }
+
+      mended_total = review.plan.step_for(breach.tube).transfer * wanted.whole
+      fits = mended_total <= review.request.kit.capacity * wanted.part
+      if advice.contains("it will fit") { expect fits }
+      if advice.contains("Scale down") { expect not fits }
+    }
+  })
 }
