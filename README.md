@@ -116,8 +116,10 @@ A tube that only leads to a strength is given the factor that makes the later tu
 equipment can't make that one, it's given the factor for the strength itself. You're only told to mend
 tubes that are flagged.
 
-Equipment is always checked. An amount is checked once its strength's own tube is right, and it's
-forgotten liquid if you made enough, in one tube or several, and then passed some on.
+Equipment is always checked. Where a tube's factor is found wrong too, the advice on a broken limit goes
+by the factor that it ought to have, and says so if the right water is all that it takes. An amount is
+checked once its strength's own tube is right, and it's forgotten liquid if you made enough, in one tube
+or several, and then passed some on.
 
 ## Its rules
 

@@ -159,6 +159,13 @@ pub fn Reading.needs_mending(self, tube: Size) -> Bool {
   @has_slip_in(tube) or @misses.any(it => it.culprit == tube and not @reached(tube).matches(it.aim))
 }
 
+// The factor that a tube's step ought to have, which is its own unless it needs mending.
+pub fn Reading.due_factor(self, tube: Size) -> Factor {
+  step = @plan.step_for(tube)
+  if not @needs_mending(tube) { return step.factor() }
+  @meant(tube).in_lowest_terms().over(@meant(step.source).in_lowest_terms())
+}
+
 // Counts the steps to mend, and the strengths that no tube was a try at.
 fn Reading.fault_count(self) -> Int {
   @plan.tubes().count(tube => @needs_mending(tube)) + @unmade().size

@@ -1,7 +1,6 @@
 // Words for a step that the equipment can't carry out.
-import ../notation { title, vessel, volume }
-import ../plan { Step, stock }
-import ../request { Kit }
+import ../notation { times, title, vessel, volume }
+import ../plan { stock }
 import ../review { Breach, Review }
 import ./finding { Finding }
 import ./habits { gifts_from }
@@ -15,29 +14,44 @@ pub fn about_breach(review: Review, breach: Breach) -> Finding {
     :transfer_too_small => Finding {
       heading: "The transfer into {name} is too small",
       detail: "{volume(step.transfer)} {too_small}",
-      advice: rescale(kit, step, "up"),
+      advice: rescale(review, breach, "up the transfer and the water together"),
     }
     :water_too_small => Finding {
       heading: "The water for {name} is too little to measure",
       detail: "{volume(step.water)} {too_small}",
-      advice: "Scale up both volumes, or share the dilution more evenly between the tubes.",
+      advice: rescale(
+        review,
+        breach,
+        "up both volumes",
+        or_else: ", or share the dilution more evenly between the tubes",
+      ),
     }
     :overflows => Finding {
       heading: "{title(breach.tube)} overflows",
       detail: "{volume(step.transfer)} + {volume(step.water)} = {volume(step.total())}, and a tube "
         + "holds {volume(kit.capacity)}.",
-      advice: rescale(kit, step, "down"),
+      advice: rescale(review, breach, "down the transfer and the water together"),
     }
     :source_runs_dry => runs_dry(review, breach)
   }
 }
 
-fn rescale(kit: Kit, step: Step, direction: Str) -> Text {
-  if kit.can_reach(step.factor()) {
-    return "Scale {direction} the transfer and the water together."
+// Her own factor may be wrong too, so this goes by the one that the tube ought to have.
+fn rescale(review: Review, breach: Breach, how: Str, or_else: Str = "") -> Text {
+  (kit, factor) = (review.request.kit, review.reading.due_factor(breach.tube))
+  if not kit.can_reach(factor) {
+    return "A factor of {times(factor)} is more than one tube can do, so split it into steps."
   }
 
-  "A factor of {notation.times(step.factor())} is more than one tube can do, so split it into steps."
+  if not review.reading.needs_mending(breach.tube) { return "Scale {how}{or_else}." }
+  transfer = review.plan.step_for(breach.tube).transfer
+  mended = "With the right water, for a factor of {times(factor)}, it will"
+  match breach.limit {
+    :overflows if transfer * factor.whole <= kit.capacity * factor.part => "{mended} fit."
+    :water_too_small if transfer * (factor.whole - factor.part) >= kit.pipette_min * factor.part =>
+      "{mended} be enough to measure."
+    else => "Scale {how}, at a factor of {times(factor)}{or_else}."
+  }
 }
 
 fn runs_dry(review: Review, breach: Breach) -> Finding {
