@@ -1,7 +1,9 @@
 import test_tabs { BrowserTab, css, open_tab }
 import ../page_helpers {
-  has_style, in_a_job, open_with, run_plan, two_steps, two_targets, type_plan,
+  has_style, in_a_job, open_with, run_plan, two_steps, two_targets, type_plan, write_plan,
 }
+import ../problem { Ticket }
+import ../session { Session }
 
 with test_tabs
 
@@ -216,4 +218,57 @@ test "a step is still to be split if the factor that it ought to have is out of 
     expect words(tab).last()
       == "A factor of 40 is more than one tube can do, so split it into steps."
   }
+}
+
+test "she isn't told to scale a tube that no size of its step would suit" {
+  // 100 µL at 1 in 24, in tubes of 100 µL.
+  tab = open_with(Session {
+    ticket: Ticket { skill: :factors, level: 1, seed: 956464, minimum: :five },
+  })
+
+  way_out =
+    "With this equipment, no step of 1 in 6 makes the 100 µL that tube B needs. So change an "
+      + "earlier tube, or make more of that strength in a second tube."
+  run_plan(tab, [(5, 15), (15, 75)])
+  expect headings(tab) == ["Too little in tube B"] and tab.texts(css(".advice")) == [way_out]
+  type_plan(tab, [("5", "15"), ("16.7", "83.5")])
+  run_plan(tab, [])
+  expect headings(tab) == ["Tube B overflows"] and tab.texts(css(".advice")) == [way_out]
+  run_plan(tab, [(5, 25), (25, 75)])
+  expect tab.is_visible("Plan accepted")
+}
+
+test "a step that has to be split isn't also to be scaled up" {
+  tab = open_with(two_steps)
+  run_plan(tab, [(2, 78)])
+  expect headings(tab) == ["Too little in tube A", "The transfer into tube A is too small"]
+  expect tab.texts(css(".advice"))
+    == List.filled(2, "A factor of 40 is more than one tube can do, so split it into steps.")
+  run_plan(tab, [(20, 180), (25, 75)])
+  expect tab.texts(css(".advice"))
+    == ["Scale up the transfer and the water together, to make at least 200 µL."]
+}
+
+test "she isn't told to take less where no transfer would leave enough" {
+  tab = in_a_job(500, ["500 at 100 µg/mL", "200 at 10 µg/mL"])
+  run_plan(tab, [(50, 450), (20, 180)])
+  expect headings(tab) == ["Liquid forgotten after a transfer from tube A"]
+  expect tab.texts(css(".advice")) == [
+    "Tube A would need 520 µL, and it holds 500 µL. So make more of that strength in a second tube.",
+  ]
+
+  write_plan(tab, [(50, 450), (20, 180), (20, 180)])
+  tab.type("Source of tube B", "Stock")
+  run_plan(tab, [])
+  expect tab.is_visible("Plan accepted")
+}
+
+test "nor to take less of the stock, where two of the smallest transfers are too much" {
+  tab = open_with(two_steps)
+  write_plan(tab, [(20, 180), (20, 180), (50, 150)])
+  tab.type("Source of tube B", "Stock")
+  run_plan(tab, [])
+  expect tab.texts(css(".advice")) == [
+    "That’s all the stock there is. Change an earlier tube, or draw on a tube that you’ve already made.",
+  ]
 }
