@@ -6,9 +6,9 @@ import ../factor { Factor }
 import ../helpers { any_plan }
 import ../job { branching_job }
 import ../notation { times, title, vessel }
-import ../plan { Plan, Step, max_tubes }
+import ../plan { Plan, Step, max_tubes, stock }
 import ../problem { Problem, Ticket }
-import ../request { Kit }
+import ../request { Kit, Request }
 import ../review { Review }
 import ../story { spoiled }
 import ./finding { Finding }
@@ -53,7 +53,10 @@ fn for_resized_plans(ticket: Ticket, check: fn(Review, List<Finding>)) {
 // The model: whether a tube that's made with `filled` can give all that the plan asks of it, and
 // leave enough of its strength. A share of another tube only moves liquid, so it can't add any.
 fn is_enough(review: Review, tube: Size, filled: Int) -> Bool {
-  plan = review.plan
+  is_enough_in(review.plan, review.request, tube, filled)
+}
+
+fn is_enough_in(plan: Plan, request: Request, tube: Size, filled: Int) -> Bool {
   var left = plan.steps.map(step => step.transfer + step.water)
   left[tube - 1] = filled
   for step in plan.steps {
@@ -61,7 +64,7 @@ fn is_enough(review: Review, tube: Size, filled: Int) -> Bool {
   }
 
   if plan.step_for(tube).water == 0 { return left[tube - 1] >= 0 }
-  left[tube - 1] >= 0 and review.request.targets.all(target => {
+  left[tube - 1] >= 0 and request.targets.all(target => {
     holders = plan.tubes_at(target.factor)
     not holders.has(tube) or holders.sum(it => max(left[it - 1], 0)) >= target.amount
   })
@@ -211,6 +214,91 @@ test "advice on a broken limit goes by the factor that the tube ought to have" (
       fits = mended_total <= review.request.kit.capacity * wanted.part
       if advice.contains("it will fit") { expect fits }
       if advice.contains("Scale down") { expect not fits }
+    }
+  })
+}
+
+// The model: counts up through the pipette's settings, to the first size of a tube's step that the
+// equipment allows and that's enough.
+fn first_size(plan: Plan, request: Request, tube: Size) -> Step? {
+  (kit, step) = (request.kit, plan.step_for(tube))
+  var sizes = List<Step>()
+  for transfer in kit.pipette_min..=kit.capacity * step.transfer / step.total() {
+    if transfer * step.water % step.transfer != 0 { continue }
+    size = Step { ..step, transfer, water: transfer * step.water / step.transfer }
+    is_in_the_vial = step.source != stock or transfer <= kit.stock_volume
+    if is_in_the_vial and (size.water == 0 or size.water >= kit.pipette_min) { sizes.push(size) }
+  }
+
+  sizes.get(sizes.partition_point(it => not is_enough_in(plan, request, tube, it.total())))
+}
+
+// The plan once she has taken as little from a vessel as leaves the tubes below it enough.
+fn having_taken_less(review: Review, source: Size) -> Plan {
+  var plan = review.plan
+  for tube in review.plan.tubes().reversed() {
+    if source == stock or plan.chain_to(plan.step_for(tube).source).has(source) {
+      plan.steps[tube - 1] = first_size(plan, review.request, tube) else continue
+    }
+  }
+
+  plan
+}
+
+fn vessel_named(plan: Plan, found: Finding) -> Size {
+  plan.tubes().first_where(it => [vessel(it), title(it)].any(name => found.heading.contains(name)))
+    else stock
+}
+
+fn says_to_scale(found: Finding) -> Bool {
+  found.advice.starts_with("Scale") or found.advice.contains("at least")
+}
+
+test "she's told to scale a tube if some size of it would do, and only then" (ticket: Ticket) {
+  for_resized_plans(ticket, (review, findings) => {
+    for found in findings {
+      tube = vessel_named(review.plan, found)
+      if tube == stock { continue }
+      expect says_to_scale(found) == (first_size(review.plan, review.request, tube) is not none)
+    }
+  })
+}
+
+test "she's only told to take less if that leaves every tube enough" (ticket: Ticket) {
+  for_resized_plans(ticket, (review, findings) => {
+    for found in findings {
+      is_told = found.advice.lower_ascii().contains("take less")
+      if says_to_scale(found) and not is_told { continue }
+      source = vessel_named(review.plan, found)
+      lean = having_taken_less(review, source)
+      if source == stock {
+        expect is_told == (lean.taken_from(stock) <= review.request.kit.stock_volume)
+        continue
+      }
+
+      is_less = lean.taken_from(source) < review.plan.taken_from(source)
+      expect is_told == (is_less and first_size(lean, review.request, source) is not none)
+      if not is_told { continue }
+      step = lean.step_for(source)
+      is_short = not is_enough_in(lean, review.request, source, step.total())
+        or step.transfer < review.request.kit.pipette_min
+        or 0 < step.water < review.request.kit.pipette_min
+      expect found.advice.contains("scale it up") == is_short
+      if step.total() > review.request.kit.capacity and not says_to_scale(found) {
+        expect found.advice.contains("scale it down")
+      }
+    }
+  })
+}
+
+test "a tube of any strength is only to be scaled if its step can be made" (ticket: Ticket) {
+  for_spoiled_plans(ticket, (review, findings) => {
+    for found in findings {
+      if not says_to_scale(found) and not found.advice.contains("scale") { continue }
+      tube = vessel_named(review.plan, found)
+      needed = volume_advised(review.plan, found)?.1 else 0
+      step = review.request.kit.smallest_step(stock, factor_wanted(review, tube), needed)
+      expect step is not none
     }
   })
 }
