@@ -121,6 +121,18 @@ by the factor that it ought to have, and says so if the right water is all that 
 checked once its strength's own tube is right, and it's forgotten liquid if you made enough, in one tube
 or several, and then passed some on.
 
+## Advice on an amount
+
+You're told to scale a tube only if some size of its step keeps to the pipette and the tube, and makes
+all that it has to keep and pass on. You're told to take less from a tube, or from the stock, only if
+that leaves enough while the tubes below it still make what they need. Otherwise you're told to change an
+earlier tube, split the step, or make more of that strength in a second tube.
+
+The advice is for one tube at a time. Scaling one up can leave its source short, which the next run
+tells you, and the page doesn't check that there's stock for a second tube. Where a run stops at a tube
+that hasn't enough, the flag is on the step that asked for it, though the advice may be to make more in
+that source.
+
 ## Its rules
 
 **Proved,** for every plan, problem, job and saved session:

@@ -28,10 +28,12 @@ pub fn Kit.allows(self, step: Step) -> Bool {
   @can_pipette(step.transfer) and @can_pipette(step.water) and step.total() <= @capacity
 }
 
-// Whether one tube has room to dilute the smallest transfer by this much.
-pub fn Kit.can_reach(self, factor: Factor) -> Bool {
-  factor.whole * @pipette_min <= factor.part * @capacity
+// Whether one tube has room to dilute a transfer by this much.
+pub fn Kit.has_room_for(self, transfer: Volume, factor: Factor) -> Bool {
+  factor.whole * transfer <= factor.part * @capacity
 }
+
+pub fn Kit.can_reach(self, factor: Factor) -> Bool { @has_room_for(@pipette_min, factor) }
 
 // The smallest step that dilutes by exactly `factor` and makes at least `needed`, if the equipment
 // allows any. Each part of the factor, in lowest terms, has to be a whole number of tenths.

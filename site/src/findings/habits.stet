@@ -5,8 +5,9 @@ import ../misreading { Misreading }
 import ../notation { ratio, times, title, vessel, volume }
 import ../request { Target }
 import ../review { Review }
+import ./amounts { if_it_scales }
 import ./finding { Finding }
-import ./misses { if_it_fits, in_exact_parts, step_needed }
+import ./misses { in_exact_parts, step_needed }
 import ./picture
 
 pub fn parts_for_total(review: Review, found: Misreading, tubes: [Size]) -> Finding {
@@ -86,7 +87,7 @@ pub fn drawn_down(review: Review, tube: Size, target: Target) -> Finding {
     detail: "{title(tube)} has the right strength. You made {volume(held.filled)}, but it then gave "
       + "{gifts_from(review, tube)}. That leaves {volume(held.left)}, and "
       + "{volume(keep)} is needed{besides}.",
-    advice: if_it_fits(review, tube, keep + given, advice),
+    advice: if_it_scales(review, tube, keep + given, advice),
     picture: picture.of_leftover(keep, held.filled, held.left),
   }
 }

@@ -1,10 +1,11 @@
 // Words for a step that the equipment can't carry out.
+import ../duty
 import ../notation { times, title, vessel, volume }
 import ../plan { stock }
 import ../review { Breach, Review }
+import ./amounts { if_it_scales, step_after_taking_less }
 import ./finding { Finding }
 import ./habits { gifts_from }
-import ./misses { if_it_fits }
 import ./picture
 
 pub fn about_breach(review: Review, breach: Breach) -> Finding {
@@ -38,20 +39,18 @@ pub fn about_breach(review: Review, breach: Breach) -> Finding {
 
 // Her own factor may be wrong too, so this goes by the one that the tube ought to have.
 fn rescale(review: Review, breach: Breach, how: Str, or_else: Str = "") -> Text {
-  (kit, factor) = (review.request.kit, review.reading.due_factor(breach.tube))
-  if not kit.can_reach(factor) {
-    return "A factor of {times(factor)} is more than one tube can do, so split it into steps."
+  (kit, tube) = (review.request.kit, breach.tube)
+  (factor, is_wrong) = (review.reading.due_factor(tube), review.reading.needs_mending(tube))
+  if is_wrong and kit.can_make(factor) {
+    transfer = review.plan.step_for(tube).transfer
+    mended = "With the right water, for a factor of {times(factor)}, it will"
+    if breach.limit == :overflows and kit.has_room_for(transfer, factor) { return "{mended} fit." }
+    is_measurable = transfer * (factor.whole - factor.part) >= kit.pipette_min * factor.part
+    if breach.limit == :water_too_small and is_measurable { return "{mended} be enough to measure." }
   }
 
-  if not review.reading.needs_mending(breach.tube) { return "Scale {how}{or_else}." }
-  transfer = review.plan.step_for(breach.tube).transfer
-  mended = "With the right water, for a factor of {times(factor)}, it will"
-  match breach.limit {
-    :overflows if transfer * factor.whole <= kit.capacity * factor.part => "{mended} fit."
-    :water_too_small if transfer * (factor.whole - factor.part) >= kit.pipette_min * factor.part =>
-      "{mended} be enough to measure."
-    else => "Scale {how}, at a factor of {times(factor)}{or_else}."
-  }
+  at_factor = if is_wrong { ", at a factor of {times(factor)}" } else { "" }
+  if_it_scales(review, tube, review.duty_of(tube).total(), "Scale {how}{at_factor}{or_else}.")
 }
 
 fn runs_dry(review: Review, breach: Breach) -> Finding {
@@ -76,13 +75,24 @@ fn runs_dry(review: Review, breach: Breach) -> Finding {
 
 // What to do about a source that ran dry.
 fn more_from(review: Review, source: Size) -> Text {
-  if source == stock {
-    if review.bench.tubes_made() == 0 { return "That’s all the stock there is, so take less." }
-    return "That’s all the stock there is. Take less, or draw on a tube that you’ve already made."
+  if source == stock { return about_stock(review) }
+  owed = review.duty_of(source)
+  keeping = if owed.keep > 0 { ", so that it keeps {volume(owed.keep)}" } else { "" }
+  would_do = step_after_taking_less(review, source) is some(smallest)
+    and smallest.transfer <= review.plan.step_for(source).transfer
+  or_less = if would_do { ", or take less" } else { "" }
+  advice = "Make at least {volume(owed.total())} in {vessel(source)}{keeping}{or_less}."
+  if_it_scales(review, source, owed.total(), advice)
+}
+
+fn about_stock(review: Review) -> Text {
+  lean = duty.taking_least(review.reading, review.plan, review.request, stock)
+  can_take_less = lean.taken_from(stock) <= review.request.kit.stock_volume
+  all = "That’s all the stock there is"
+  if review.bench.tubes_made() == 0 {
+    return "{all}, so {if can_take_less { "take less" } else { "change the plan to need less of it" }}."
   }
 
-  duty = review.duty_of(source)
-  keeping = if duty.keep > 0 { ", so that it keeps {volume(duty.keep)}" } else { "" }
-  advice = "Make at least {volume(duty.total())} in {vessel(source)}{keeping}, or take less."
-  if_it_fits(review, source, duty.total(), advice)
+  remedy = if can_take_less { "Take less" } else { "Change an earlier tube" }
+  "{all}. {remedy}, or draw on a tube that you’ve already made."
 }

@@ -6,18 +6,11 @@ import ../plan { max_tubes }
 import ../problem { Problem }
 import ../request { Kit, Target }
 import ../review { Review }
+import ./amounts { if_it_scales }
 import ./finding { Finding }
 
 // A miss this small is probably a rounded volume.
 const near_miss = 0.01
-
-// Gives `advice` on making `needed` in a tube, unless the tube can't hold that. Every amount fits a
-// tube, so it's then the transfers from it that have to change.
-pub fn if_it_fits(review: Review, tube: Size, needed: Int, advice: Str) -> Text {
-  capacity = review.request.kit.capacity
-  if needed <= capacity { return advice }
-  "{title(tube)} would need {volume(needed)}, and it holds {volume(capacity)}. So take less from it."
-}
 
 pub fn too_little(review: Review, tube: Size, target: Target) -> Finding {
   have = judge.amount_at(review.bench, target)
@@ -27,7 +20,7 @@ pub fn too_little(review: Review, tube: Size, target: Target) -> Finding {
     heading: "Too little in {vessel(tube)}",
     detail: "The strength is right, but you end with {volume(have)} of it, and "
       + "{volume(target.amount)} is needed.",
-    advice: if_it_fits(review, tube, enough, advice),
+    advice: if_it_scales(review, tube, enough, advice),
   }
 }
 

@@ -118,7 +118,7 @@ test "drawing the same liquid twice is forgotten liquid too" {
   expect words(tab) == [
     "Tube C asks for 20 µL, but tube A has already given 100 µL to tube B. That leaves 0 µL of its "
       + "100 µL, so the run stopped there.",
-    "Make at least 120 µL in tube A, or take less.",
+    "Make at least 120 µL in tube A.",
   ]
 }
 
@@ -271,4 +271,28 @@ test "nor to take less of the stock, where two of the smallest transfers are too
   expect tab.texts(css(".advice")) == [
     "That’s all the stock there is. Change an earlier tube, or draw on a tube that you’ve already made.",
   ]
+}
+
+test "she's still told to take less where that works, and to scale the tube if it needs that too" {
+  tab = open_with(two_targets)
+  run_plan(tab, [(25, 225), (300, 2700)])
+  expect words(tab)[3] == "Make at least 500 µL in tube A, so that it keeps 200 µL, or take less."
+  run_plan(tab, [(20, 180), (400, 3600)])
+  expect words(tab)[2..] == [
+    "Tube B asks for 400 µL, but tube A has only 200 µL, so the run stopped there.",
+    "Tube A would need 600 µL, and it holds 500 µL. So take less from it, and scale it up.",
+  ]
+
+  run_plan(tab, [(22, 198), (20, 180)])
+  expect tab.is_visible("Plan accepted")
+}
+
+test "water that's too little at any size isn't to be scaled up, or split" {
+  tab = open_with(two_steps)
+  run_plan(tab, [(20, 180), (99, 1), (99, 297)])
+  expect headings(tab)
+    == ["Tube C is too weak for 50 µg/mL", "The water for tube B is too little to measure"]
+  expect words(tab)[3]
+    == "No tube can make exactly 99 parts in 100 with this equipment, so share the "
+      + "dilution more evenly between the tubes."
 }

@@ -120,7 +120,7 @@ test "a tube that runs dry is to be made with enough to keep, as well as to pass
   // 60 µL each at 1 in 3, 6 and 12.
   tab = after_running(:leftover, 2, 185, [(20, 40), (70, 70), (30, 30)])
   expect headings(tab) == ["There isn’t enough in tube A"] and coming_back(tab) == []
-  expect advice(tab) == ["Make at least 130 µL in tube A, so that it keeps 60 µL, or take less."]
+  expect advice(tab) == ["Make at least 130 µL in tube A, so that it keeps 60 µL."]
   expect tab.texts(css(".finished b")) == []
   run_plan(tab, [(44, 88)])
   expect tab.is_visible("Plan accepted")
