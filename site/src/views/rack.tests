@@ -1,5 +1,7 @@
 import test_tabs { BrowserTab, css, open_tab }
 import ../page_helpers { has_style, open_with, run_plan, two_targets }
+import ../problem { Ticket }
+import ../session { Session }
 
 with test_tabs
 
@@ -88,4 +90,28 @@ test "less liquid never stands higher, whether it's in the vial or a tube" {
   expect surface(tab, ".inside-vial") < surface(tab, ".working .inside-tube")
   run_plan(tab, [(14, 3)])
   expect surface(tab, ".inside-vial") > surface(tab, ".working .inside-tube")
+}
+
+// Every label lies inside the rack, and clear of all the others.
+fn expect_whole_labels(tab: BrowserTab) {
+  rack = tab.bounding_box(css(".rack"))
+  labels = tab.bounding_boxes(css(".rack :is(figcaption > *, .transfer > span, .eyebrow)"))
+  for i, label in labels {
+    expect rack.x <= label.x and label.x + label.width <= rack.x + rack.width and rack.y <= label.y
+    expect labels[..i].filter(other => other.overlaps(label)) == []
+  }
+}
+
+test "every tube's letter, strength and volume can be read on a phone and on a tablet" {
+  set_time_limit(120s)
+  tab = open_with(Session { ticket: Ticket { skill: :leftover, level: 3, seed: 1 } })
+  accepted = [(20, 100), (25, 100), (24, 96), (20, 80), (20, 80)]
+  for tubes in 4..=5 {
+    run_plan(tab, accepted[..tubes])
+    for width in [360, 980, 1024, 1100] {
+      tab.resize(width, 800)
+      expect tab.count(css(".working figcaption > *")) == 3 * (tubes + 1)
+      expect_whole_labels(tab)
+    }
+  }
 }
