@@ -1,5 +1,7 @@
 import test_tabs { BrowserTab, css, open_tab }
-import ../page_helpers { has_style, open_with, run_plan, two_targets }
+import ../helpers { figures_for }
+import ../notation { title, vessel }
+import ../page_helpers { enter_job, has_style, open_with, run_plan, two_targets, type_plan }
 import ../problem { Ticket }
 import ../session { Session }
 
@@ -111,6 +113,48 @@ test "every tube's letter, strength and volume can be read on a phone and on a t
     for width in [360, 980, 1024, 1100] {
       tab.resize(width, 800)
       expect tab.count(css(".working figcaption > *")) == 3 * (tubes + 1)
+      expect_whole_labels(tab)
+    }
+  }
+}
+
+// The page's layout changes at 560, 700 and 980 px, and the rack is narrowest just above each.
+const widths = [
+  360, 400, 480, 559, 560, 699, 700, 760, 979, 980, 1040, 1100, 1165, 1170, 1200, 1400,
+]
+
+test "no label covers another, whatever the width and however full the rack" {
+  set_time_limit(120s)
+  tab = open_tab("/")
+  tab.set_reduced_motion(true)
+  wanted = ["1,234.5 at 6.1725 mg/mL", "1,234.5 at 1.2345 mg/mL", "1,234.5 at 617.25 µg/mL"]
+  enter_job(tab, figures_for("12.345 mg/mL", "9,999.9 0.1 9,999.9", wanted[..each(1, 3)]))
+
+  // These give ticks, flags, the longest volumes and strengths, and arches of every height.
+  large: (Text, Text) = ("1,412.5", "1,412.5")
+  weak: (Text, Text) = ("0.1", "8,888.8")
+  for (volumes, sources) in [
+    (large, [0, 1, 2, 3, 4]),
+    (large, [0, 0, 0, 0, 0]),
+    (large, [0, 0, 1, 2, 1]),
+    (weak, [0, 1, 2, 3, 4]),
+  ] {
+    type_plan(tab, List.filled(5, volumes))
+    for i in 1..5 { tab.type("Source of {vessel(i + 1)}", title(sources[i])) }
+    run_plan(tab, [])
+    for width in widths {
+      tab.resize(width, 800)
+      expect_whole_labels(tab)
+    }
+  }
+
+  // With fewer tubes, a phone shows the targets too.
+  for tube in ["E", "D", "C"] {
+    tab.press_in("Remove tube {tube}", "enter")
+    type_plan(tab, [large, large])
+    run_plan(tab, [])
+    for width in widths {
+      tab.resize(width, 800)
       expect_whole_labels(tab)
     }
   }
