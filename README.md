@@ -257,6 +257,8 @@ some other kind can do that by chance.
   all look like water.
 - The vial has a tube's shape inside, and is filled to the same scale, so less liquid never looks like
   more. Stock that would overflow a tube stops at the brim.
+- From 360 px up, no label on the rack covers another. Where it's crowded the type is smaller, and a
+  tick or a flag may be left as just its color.
 
 ## The code
 

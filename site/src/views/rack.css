@@ -2,6 +2,7 @@
 .rack {
   --headroom: 92px;
   --glass-height: 170px;
+  container: rack / inline-size;
   position: relative;
   display: flex;
   gap: 0;
@@ -11,7 +12,10 @@
   background: radial-gradient(ellipse at 45% 45%, #fff 45%, #edf2f6);
 }
 
-.eyebrow { position: absolute; top: 12px; left: 16px; color: #566370 }
+/* The tallest arches would reach the rack's own label. */
+.tall { --headroom: 124px }
+
+.eyebrow { position: absolute; top: 9px; left: 16px; color: #566370 }
 
 .working, .wanted {
   position: relative;
@@ -32,11 +36,12 @@
   background: #e6ebf0;
 }
 
+.working { container-type: inline-size }
 .wanted { max-width: fit-content; padding-inline: 10px; border-inline-start: 1px dashed #aab5c0 }
 .wanted .place { width: 110px; flex: 0 1 auto }
 
-.place { position: relative; display: grid; flex: 1 1 0; grid-template-columns: minmax(0, 1fr); place-content: start; justify-items: center; min-width: 0 }
-.place figcaption { display: grid; align-content: start; justify-items: center; min-height: 84px; padding: 10px 2px; font-size: 0.85rem; line-height: 1.4; text-align: center; color: inherit }
+.place { container: place / inline-size; position: relative; display: grid; flex: 1 1 0; grid-template-columns: minmax(0, 1fr); place-content: start; justify-items: center; min-width: 0; font-size: 0.85rem }
+.place figcaption { display: grid; align-content: start; justify-items: center; min-height: 84px; padding: 10px 2px; font-size: inherit; line-height: 1.4; text-align: center; overflow-wrap: anywhere; color: inherit }
 .place b { display: flex; align-items: center; gap: 3px; padding-inline: 6px; border-radius: 10px; white-space: nowrap }
 .faulty b { background: #ffe2a8; color: #6b3f00 }
 .finished b { background: #c6efd0; color: #0f5128 }
@@ -62,18 +67,22 @@
   border-bottom: 0;
 }
 
+/* A volume is as high as one arch is above the next, and shrinks to be no wider than a place. */
 .transfer span {
+  --padding: 7px;
+  --largest: 0.8rem;
   position: absolute;
   top: 0;
   left: 50%;
   z-index: 1;
   translate: -50% -50%;
-  padding: 0 7px;
+  padding: 0 var(--padding);
   border: 1px solid #c3ccd5;
   border-radius: 10px;
   background: #fff;
-  font-size: 0.8rem;
+  font-size: min(var(--largest), (100cqi / var(--places) - 2 * var(--padding) - 2px) / var(--letters) / 0.6);
   font-weight: 600;
+  line-height: 13px;
   white-space: nowrap;
 }
 
@@ -84,9 +93,20 @@
 
 @media (width < 700px) {
   .crowded .wanted { display: none }
-  .crowded b :global(svg) { display: none }
+}
+
+/* Beside the plan's form the rack can be as narrow as on a phone, so these go by its own width. */
+@container rack (width < 658px) {
   .wanted { padding-inline: 2px }
   .wanted .place { width: 72px }
-  .place figcaption, .transfer span { font-size: 0.72rem }
-  .place b, .transfer span { padding-inline: 3px }
+  .place { font-size: 0.72rem }
+  .transfer span { --padding: 2px; --largest: 0.72rem }
+}
+
+@container place (width < 6.4em) {
+  .place b { padding-inline: 3px }
+}
+
+@container place (width < 5.4em) {
+  .place b :global(svg) { display: none }
 }

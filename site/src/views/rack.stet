@@ -17,10 +17,11 @@ pub view Rack(problem: Problem, scene: Scene, review: Review?, label: Str) {
     id="rack"
     class="panel light rack"
     class.crowded={@count + @targets.size > 5}
+    class.tall={has_a_tall_arch(scene.steps)}
     aria-label="The rack"
   >
     <p class="eyebrow">{label}</p>
-    <div class="working" style.flex-grow={@count}>
+    <div class="working" style.flex-grow={@count} style.--places={@count}>
       for i, step in scene.steps key i { <Transfer step={step} tube={i + 1} count={@count}/> }
       for i, liquid in scene.liquids key i {
         <Place
@@ -96,9 +97,18 @@ view Place(
 // How far across the rack the middle of a place is, as a percentage.
 fn middle_of(vessel: Size, count: Size) -> F64 { (F64(vessel) + 0.5) * 100.0 / F64(count) }
 
+fn has_a_tall_arch(steps: [Step]) -> Bool {
+  for i, step in steps {
+    if i + 1 - step.source > 3 { return true }
+  }
+
+  false
+}
+
 // An arch from the source to the tube. One that passes over other tubes is taller.
 view Transfer(step: Step, tube: Size, count: Size) {
   live from = middle_of(step.source, count)
+  live label = notation.volume(step.transfer)
 
   <div
     class="transfer"
@@ -106,6 +116,6 @@ view Transfer(step: Step, tube: Size, count: Size) {
     style.width="calc({middle_of(tube, count) - @from}% - 10px)"
     style.height="{14 + 15 * (tube - step.source)}px"
   >
-    <span>{notation.volume(step.transfer)}</span>
+    <span style.--letters={@label.char_count()}>{@label}</span>
   </div>
 }
