@@ -109,8 +109,8 @@ The strengths that are left over are paired with the last spare tubes, from stro
 of those steps is judged from what its source was meant to be. So an extra tube at the end can be
 taken for a try. The miss goes to the first tube on the way that's already too weak, or else to the try
 itself, so a lead-in tube that's only a little off is made up for in the tube after it. If that would
-take several faults, and one step that the equipment can make would give every strength, that step is
-named alone.
+take several faults, and one step that the equipment can make would give every strength and leave no
+tube without a use, that step is named alone.
 
 A tube that only leads to a strength is given the factor that makes the later tubes right. If the
 equipment can't make that one, it's given the factor for the strength itself. You're only told to mend

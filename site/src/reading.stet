@@ -236,7 +236,7 @@ fn Reading.aim_for(self, culprit: Size, tube: Size, strength: Factor, kit: Kit) 
   if step.is_weaker_than(undiluted) and kit.can_make(step) { aim.in_lowest_terms() } else { none }
 }
 
-// Finds the latest step whose mending would give every strength a tube.
+// Finds the latest step whose mending would give every strength a tube, and every tube a use.
 fn Reading.with_one_wrong_step(self, kit: Kit) -> Reading? {
   spare = @spare_tubes().reversed()
   strength = try @unmade().first()
@@ -250,7 +250,8 @@ fn Reading.with_one_wrong_step(self, kit: Kit) -> Reading? {
         reading.add(Miss { strength: other, tube: heir, culprit: heir, aim: other })
       }
 
-      if reading.unmade().is_empty() { return reading }
+      has_idle_tube = reading.spare_tubes().any(it => @plan.taken_from(it) == 0)
+      if reading.unmade().is_empty() and not has_idle_tube { return reading }
     }
   }
 

@@ -72,6 +72,13 @@ test "a right step isn't blamed for the tube above it" {
   expect found.outcomes == [:missed(1, 1), :inherited(2)] and found.faulty_tubes() == [1]
 }
 
+test "one wrong step comes before two misses, unless it would leave a tube with no use" {
+  branches = review([(20, 50), (50, 50)], [(0, 20, 120), (1, 20, 20), (1, 20, 80)])
+  expect branches.outcomes == [:missed(2, 1), :inherited(3)] and branches.faulty_tubes() == [1]
+  longer = review([(10, 50), (50, 50)], [(0, 20, 140), (1, 20, 80), (2, 20, 40)])
+  expect longer.outcomes == [:missed(2, 2), :missed(3, 3)]
+}
+
 test "a tube that meets one target isn't taken as a try at another" {
   expect review([(10, 100), (50, 100)], [(0, 20, 180)]).outcomes == [:met, :unattempted]
 }
