@@ -17,7 +17,7 @@ no server. Your plan and progress are kept in the browser.
 
 For each tube, say how much to take, where from, and how much water to add. Then press **Run the
 plan**. There are hints before the first run, and **A working plan** after it. A double click on
-Remove takes one tube, so a second click there counts only once a second has passed.
+Remove takes one tube, so a second click on a Remove counts only once a second has passed.
 
 The page recognizes three mistakes, and explains each with your numbers:
 
@@ -177,14 +177,16 @@ that source.
   equipment and is recognized is tested on every ladder that can be set. (`session.stet`)
 - **Where several strengths are put down to parts or adding, they agree on which steps slipped.** This
   says nothing about plain misses. (`reading.stet`)
+- **A plain miss is never put on a right tube, or on one that a right tube depends on.** Tracing a tube's
+  sources and strength for this, and finding which tubes slipped, are only tested. So is that a wrong tube
+  is found at all, and that the findings and flags name it. (`reading.stet`)
 - **The page erases your wins and repeats only after a yes to "Start over?".** Every other change that it
   saves keeps your wins, and only adds one, or clears a repeat, for a first run that works. Asking before
   it drops a plan that you haven't run is only tested. (`app.stet`, and `save` in `state.stet`)
 
 Where the proofs stop:
 
-- Recognizing a mistake, choosing the tube to blame and giving advice aren't proved. REVIEWS.md has cases
-  where the tube or the advice is wrong.
+- Recognizing a mistake and giving advice aren't proved, and nor is which of the other tubes gets the blame.
 - That each button, field and choice does what it says, and that the page shows what was worked out, is
   only tested.
 - Judging a plan and making a practice problem are proved always to finish. The other rules hold as long
@@ -201,6 +203,8 @@ Where the proofs stop:
   a simulated learner who has the habit that it's meant to bring up, and against slips of parts in any
   of its tubes, where mending those that are named has to make the plan work. Every series is tried
   with a plain miss in each tube.
+- That one wrong step is told as one miss, with a factor that gives every strength, in problems and in
+  jobs that branch, and that you're only told to mend tubes that are flagged. (`story.tests`)
 - That the search finds a plan whenever there's one within its limit, and a shortest one. It's held
   against a plain search with small kits, and against generated plans that only just meet their request.
   The slowest figures that were found for it took about a tenth of a second in Chromium, timed by hand.
@@ -218,6 +222,11 @@ Where the proofs stop:
   `saving.tests`)
 - That a volume you're told to make is just enough and fits the tube, and that liquid is called
   forgotten when it should be, for generated plans of the right strengths. (`findings/advice.tests`)
+- That you're told to scale a tube or take less only where that can work, against a count through the
+  pipette's settings, and that advice on a broken limit goes by the factor that the tube ought to have.
+  (`findings/advice.tests`)
+- That no label on the rack covers another, at widths from 360 to 1,400 px in Chromium.
+  (`views/rack.tests`)
 - That the reading is chosen as above, that a report never takes a tube for two strengths, and that it
   names just the tubes that are flagged and the mistakes that come back. (`story.tests`)
 - Reading what's typed, and all that's shown: the words, figures, colors, levels and ledger. For every
@@ -259,6 +268,14 @@ some other kind can do that by chance.
   more. Stock that would overflow a tube stops at the brim.
 - From 360 px up, no label on the rack covers another. Where it's crowded the type is smaller, and a
   tick or a flag may be left as just its color.
+
+## Known limits
+
+- A slow double click or tap on the last tube's Remove can run the plan. Run the plan moves up under the
+  pointer, and takes a second click that comes about 0.6 seconds later. If that's your first run, it can
+  cost you the win.
+- On a phone narrower than 375 px, a long volume such as 112.5 or 1,900 is cut short in the plan's fields.
+  The whole number is still kept and run.
 
 ## The code
 

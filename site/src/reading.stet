@@ -193,8 +193,7 @@ fn Reading.spare_tubes(self) -> List<Size> { @plan.tubes().filter(tube => @is_sp
 
 fn Reading.tubes_lacking(self) -> Int { max(@unmade().size - @spare_tubes().size, 0) }
 
-// Puts the strengths that have no tube down to plain misses, and never to several where one will
-// do.
+// Puts the strengths that have no tube down to plain misses. One is likelier than several.
 fn Reading.with_misses(self, kit: Kit) -> Reading {
   paired = @with_paired_misses(kit)
   single = @with_one_wrong_step(kit) else return paired

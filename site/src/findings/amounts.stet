@@ -22,7 +22,10 @@ pub fn if_it_scales(review: Review, tube: Size, needed: Int, advice: Str) -> Tex
   }
 
   if step_after_taking_less(review, tube) is some(smallest) {
-    if smallest.transfer > step.transfer { return "{reason} So take less from it, and scale it up." }
+    if smallest.transfer > step.transfer {
+      return "{reason} So take less from it, and scale it up."
+    }
+
     if not kit.has_room_for(step.transfer, factor) {
       return "{reason} So take less from it, and scale it down."
     }
@@ -30,7 +33,9 @@ pub fn if_it_scales(review: Review, tube: Size, needed: Int, advice: Str) -> Tex
     return "{reason} So take less from it."
   }
 
-  if is_stock_short { return "{reason} So change the plan to need less of the stock." }
+  if is_stock_short {
+    return "{reason} So change the plan to need less of the stock."
+  }
 
   // Another factor can suit the pipette better, but it can't make the tube any larger.
   or_else = if needed > kit.capacity { "" } else { "{other_factor(review, tube)}, or " }
@@ -55,7 +60,8 @@ fn about_factor(review: Review, tube: Size) -> Text {
   }
 
   // Splitting a step that has too little water would only leave it less.
-  has_water_to_measure = kit.capacity * (factor.whole - factor.part) >= kit.pipette_min * factor.whole
+  has_water_to_measure =
+    kit.capacity * (factor.whole - factor.part) >= kit.pipette_min * factor.whole
   remedy = if has_water_to_measure {
     other_factor(review, tube)
   } else {

@@ -46,7 +46,9 @@ fn rescale(review: Review, breach: Breach, how: Str, or_else: Str = "") -> Text 
     mended = "With the right water, for a factor of {times(factor)}, it will"
     if breach.limit == :overflows and kit.has_room_for(transfer, factor) { return "{mended} fit." }
     is_measurable = transfer * (factor.whole - factor.part) >= kit.pipette_min * factor.part
-    if breach.limit == :water_too_small and is_measurable { return "{mended} be enough to measure." }
+    if breach.limit == :water_too_small and is_measurable {
+      return "{mended} be enough to measure."
+    }
   }
 
   at_factor = if is_wrong { ", at a factor of {times(factor)}" } else { "" }
