@@ -144,3 +144,11 @@ test "nothing that a person clicks or types breaks a job" {
   set_time_limit(120s)
   open_job("1 mg/mL", "200 10 500", ["200 at 300 µg/mL", "50 at 7 µg/mL"]).run_random_steps(80)
 }
+
+test "a working plan isn't always in whole microliters, though a plan that is may be accepted" {
+  tab = open_job("300 µg/mL", "100 20 500", ["100 at 100 µg/mL"])
+  expect working_plan(tab)
+    == ["Tube A: 33.4 µL from the stock and 66.8 µL of water, to make 1 in 3"]
+  run_plan(tab, [(34, 68)])
+  expect tab.is_visible("Plan accepted")
+}

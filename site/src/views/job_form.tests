@@ -156,3 +156,22 @@ test "a job shows in a second tab, whose own form stays as she has typed it" {
   expect is_in_job(second) and targets(second) == ["200 µL at 300 µg/mL"]
   expect is_in_job(open_tab("/"))
 }
+
+test "a comma before three last digits separates thousands, and any other is a decimal mark" {
+  (typed, shown) = each(("1,250 µg/mL", "1.25 mg/mL"), ("1,25 µg/mL", "1.25 µg/mL"))
+  tab = open_tab("/")
+  enter_job(tab, figures_for(typed, "100 20 500", ["200 at 125 ng/mL"]))
+  expect is_in_job(tab) and tab.texts(css(".kit dd"))[0] == shown
+}
+
+test "Escape drops what's typed in the form, and leaves her plan" {
+  tab = open_with(two_steps)
+  write_plan(tab, [(20, 180)])
+  tab.click("Your own job")
+  tab.type("Amount 1", "200")
+  tab.press("escape")
+  expect not tab.is_visible("Open the job")
+  expect tab.value("Transfer into tube A") == "20" and tab.value("Water in tube A") == "180"
+  tab.click("Your own job")
+  expect tab.value("Amount 1") == ""
+}

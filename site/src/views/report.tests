@@ -296,3 +296,69 @@ test "water that's too little at any size isn't to be scaled up, or split" {
     == "No tube can make exactly 99 parts in 100 with this equipment, so share the "
       + "dilution more evenly between the tubes."
 }
+
+test "too little water in a tube that's too strong only needs the right water" {
+  tab = open_with(two_steps)
+  run_plan(tab, [(20, 180), (50, 10)])
+  expect headings(tab)
+    == ["Tube B is too strong for 50 µg/mL", "The water for tube B is too little to measure"]
+  expect tab.texts(css(".advice"))[1]
+    == "With the right water, for a factor of 4, it will be enough to measure."
+}
+
+test "where a larger tube would take more stock than there is, she's told to take less from it" {
+  tab = open_with(two_steps)
+  run_plan(tab, [(20, 20), (100, 400), (50, 150)])
+  expect headings(tab) == ["There isn’t enough in tube A"]
+  expect tab.texts(css(".advice"))
+    == ["At this factor, tube A would take more stock than there is. So take less from it."]
+  run_plan(tab, [(20, 20), (20, 80)])
+  expect tab.is_visible("Plan accepted")
+}
+
+test "where no smaller first transfer would leave enough stock, she's told to change the plan" {
+  tab = open_with(two_steps)
+  write_plan(tab, [(40, 40), (20, 180), (50, 150)])
+  tab.type("Source of tube B", "Stock")
+  run_plan(tab, [])
+  expect tab.texts(css(".advice"))
+    == ["That’s all the stock there is, so change the plan to need less of it."]
+}
+
+test "a tube that overflows in parts that no tube can make has her change an earlier one" {
+  tab = open_with(two_steps)
+  type_plan(tab, [("20", "181.1"), ("201.1", "598.9")])
+  run_plan(tab, [])
+  expect headings(tab) == ["Tube B overflows"]
+  expect tab.texts(css(".advice")) == [
+    "No tube can make exactly 2,011 parts in 8,000 with this equipment, so change an earlier tube.",
+  ]
+}
+
+test "a miss from the stock is to be split, if one tube can't reach the target" {
+  tab = open_with(two_steps)
+  run_plan(tab, [(20, 20)])
+  expect tab.texts(css(".advice")) == [
+    "From full strength, the factor to make is 40. That’s more than one tube can do, so split it "
+      + "into steps.",
+  ]
+}
+
+test "so is one whose factor is rounded" {
+  tab = in_a_job(500, ["200 at 30 µg/mL"])
+  run_plan(tab, [(20, 20)])
+  expect tab.texts(css(".advice")) == [
+    "From full strength, the factor to make is ≈33.33. That’s more than one tube can do, so split "
+      + "the step.",
+  ]
+}
+
+test "where a second tube is the only way and the rack is full, she's told to free one" {
+  tab = in_a_job(500, ["500 at 100 µg/mL", "200 at 10 µg/mL"])
+  run_plan(tab, [(50, 450), (20, 180), (20, 0), (20, 0), (20, 0)])
+  expect headings(tab) == ["Liquid forgotten after a transfer from tube A"]
+  expect tab.texts(css(".advice")) == [
+    "Tube A would need 520 µL, and it holds 500 µL. So make more of that strength in a second tube. "
+      + "The rack is full, so you’d have to free one.",
+  ]
+}
