@@ -33,6 +33,11 @@ pub fn Plan.tubes(self) -> List<Size> { List.filled_by(@steps.size, i => i + 1) 
 
 pub fn Plan.step_for(self, tube: Size) -> Step { @steps[tube - 1] }
 
+// Gives a tube other volumes, and leaves its source as it is.
+pub fn Plan.resize(edit self, tube: Size, transfer: Volume, water: Volume) {
+  @steps[tube - 1] = Step { source: @steps[tube - 1].source, transfer, water }
+}
+
 // All that the plan's transfers ask of a vessel.
 pub fn Plan.taken_from(self, vessel: Size) -> Int {
   @steps.filter(step => step.source == vessel).sum(step => Int(step.transfer))

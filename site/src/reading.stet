@@ -11,7 +11,7 @@ import ./request { Kit, Request }
 pub data Miss { strength: Factor, tube: Size, culprit: Size, aim: Factor }
 
 pub type Reading {
-  plan: Plan,
+  pub readonly plan: Plan,
   // These are the targets' factors, from strong to weak.
   strengths: List<Factor>,
   // Each of these lands on a strength of its own.

@@ -28,6 +28,11 @@ pub fn Kit.allows(self, step: Step) -> Bool {
   @can_pipette(step.transfer) and @can_pipette(step.water) and step.total() <= @capacity
 }
 
+// Whether the vial holds all that this one step would take from it.
+pub fn Kit.has_stock_for(self, step: Step) -> Bool {
+  step.source != stock or step.transfer <= @stock_volume
+}
+
 // Whether one tube has room to dilute a transfer by this much.
 pub fn Kit.has_room_for(self, transfer: Volume, factor: Factor) -> Bool {
   factor.whole * transfer <= factor.part * @capacity

@@ -1,6 +1,6 @@
 // Everything that the page has to say about one run of a plan.
 import ./bench { Bench }
-import ./duty { Duty }
+import ./duty { Duty, Sizing }
 import ./judge
 import ./on_paper
 import ./outcome { Outcome }
@@ -114,7 +114,9 @@ pub fn Review.faulty_tubes(self) -> List<Size> {
   @plan.tubes().filter(tube => blamed.has(tube))
 }
 
-pub fn Review.duty_of(self, tube: Size) -> Duty { duty.of(@reading, @plan, @request, tube) }
+pub fn Review.sizing(self) -> Sizing { duty.as_written(@reading, @request) }
+
+pub fn Review.duty_of(self, tube: Size) -> Duty { @sizing().duty_of(tube) }
 
 // The tubes that hold a target that has been met, and have nothing against them. One that only has
 // enough because the run stopped short isn't finished.

@@ -1,5 +1,4 @@
 // Words for a tube whose size has to change. They only offer what the equipment can do.
-import ../duty
 import ../notation { ratio, times, title, vessel, volume }
 import ../plan { Step, max_tubes }
 import ../review { Review }
@@ -10,8 +9,9 @@ pub fn if_it_scales(review: Review, tube: Size, needed: Int, advice: Str) -> Tex
   (kit, factor) = (review.request.kit, review.reading.due_factor(tube))
   if not kit.can_make(factor) { return about_factor(review, tube) }
   step = review.plan.step_for(tube)
-  if duty.smallest_step(kit, step.source, factor, needed) is not none { return advice }
-  is_stock_short = kit.smallest_step(step.source, factor, needed) is not none
+  scaled = kit.smallest_step(step.source, factor, needed)
+  if scaled is some(it) and kit.has_stock_for(it) { return advice }
+  is_stock_short = scaled is not none
   reason = if needed > kit.capacity {
     "{title(tube)} would need {volume(needed)}, and it holds {volume(kit.capacity)}."
   } else if is_stock_short {
@@ -47,9 +47,9 @@ pub fn if_it_scales(review: Review, tube: Size, needed: Int, advice: Str) -> Tex
 // The smallest step that would do for a tube, once as little is taken from it as can be. Returns
 // none if taking less is no help.
 pub fn step_after_taking_less(review: Review, tube: Size) -> Step? {
-  lean = duty.taking_least(review.reading, review.plan, review.request, tube)
+  lean = review.sizing().taking_least_from(tube)
   if lean.taken_from(tube) >= review.plan.taken_from(tube) { return none }
-  duty.least_step(review.reading, lean, review.request, tube)
+  lean.least_step_for(tube)
 }
 
 // What to do about a factor that no tube can be made in, at any size.

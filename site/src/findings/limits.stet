@@ -1,5 +1,4 @@
 // Words for a step that the equipment can't carry out.
-import ../duty
 import ../notation { times, title, vessel, volume }
 import ../plan { stock }
 import ../review { Breach, Review }
@@ -88,7 +87,7 @@ fn more_from(review: Review, source: Size) -> Text {
 }
 
 fn about_stock(review: Review) -> Text {
-  lean = duty.taking_least(review.reading, review.plan, review.request, stock)
+  lean = review.sizing().taking_least_from(stock)
   can_take_less = lean.taken_from(stock) <= review.request.kit.stock_volume
   all = "That’s all the stock there is"
   if review.bench.tubes_made() == 0 {
