@@ -40,6 +40,22 @@ pub fn Kit.has_room_for(self, transfer: Volume, factor: Factor) -> Bool {
 
 pub fn Kit.can_reach(self, factor: Factor) -> Bool { @has_room_for(@pipette_min, factor) }
 
+// Whether diluting a transfer by this much takes water enough for the pipette.
+pub fn Kit.can_measure_water_for(self, transfer: Volume, factor: Factor) -> Bool {
+  @can_measure_water(factor, factor.part, transfer)
+}
+
+// Whether the largest step of this factor does.
+pub fn Kit.can_measure_water_in_a_full_tube(self, factor: Factor) -> Bool {
+  @can_measure_water(factor, factor.whole, @capacity)
+}
+
+// If `parts` of a factor's parts come to `volume`, its water is volume × water_parts ÷ parts.
+fn Kit.can_measure_water(self, factor: Factor, parts: i128, volume: Volume) -> Bool {
+  water_parts = factor.whole - factor.part
+  volume * water_parts >= @pipette_min * parts
+}
+
 // The smallest step that dilutes by exactly `factor` and makes at least `needed`, if the equipment
 // allows any. Each part of the factor, in lowest terms, has to be a whole number of tenths.
 pub fn Kit.smallest_step(self, source: Size, factor: Factor, needed: Int) -> Step? {

@@ -13,7 +13,6 @@ import ../review { Review }
 import ../story { spoiled }
 import ./finding { Finding }
 import ./limits
-import ./misses
 
 // The working plan's ladder with other volumes. The rest of the rack may have a second tube of a
 // strength, a share of a tube with no more water, or a side tube of some other strength.
@@ -151,7 +150,6 @@ fn can_be_made(kit: Kit, part: i128, whole: i128) -> Bool {
 test "advice on a second step can be followed exactly, or says not to try" (ticket: Ticket) {
   problem = Problem(ticket)
   (kit, target) = (problem.request.kit, problem.request.targets[0])
-  review = Review(problem.request, problem.working_plan)
   var rng = random.new(ticket.seed)
   for _ in 0..20 {
     unit = [1, 10, 50][rng.below(3)]
@@ -161,7 +159,7 @@ test "advice on a second step can be followed exactly, or says not to try" (tick
       water: unit * (1 + rng.below(99)),
     }
 
-    advice = misses.step_needed(review, first.factor(), target.factor)
+    advice = on_factor(kit, first.factor(), target.factor)
     (part, whole) = (target.factor.part * first.total(), target.factor.whole * first.transfer)
     is_possible = can_be_made(kit, part, whole)
     expect advice.contains("split") == not is_possible

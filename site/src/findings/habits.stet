@@ -5,9 +5,8 @@ import ../misreading { Misreading }
 import ../notation { ratio, times, title, vessel, volume }
 import ../request { Target }
 import ../review { Review }
-import ./amounts { if_it_scales }
+import ./advice
 import ./finding { Finding }
-import ./misses { in_exact_parts, step_needed }
 import ./picture
 
 pub fn parts_for_total(review: Review, found: Misreading, tubes: [Size]) -> Finding {
@@ -17,7 +16,7 @@ pub fn parts_for_total(review: Review, found: Misreading, tubes: [Size]) -> Find
   seen = found.step_factor(review.plan, tube)
   meant = ratio(seen)
   exactly = if notation.is_rounded(seen) {
-    " {in_exact_parts(review.request.kit, review.reading.meant(step.source), seen)}"
+    " {advice.on_rounded_factor(review.request.kit, review.reading.meant(step.source), seen)}"
   } else {
     ""
   }
@@ -57,7 +56,7 @@ fn steps_needed(review: Review, found: Misreading, tubes: [Size], start: Factor)
   for tube in tubes {
     meant = found.expected_at(review.plan, tube)
     target = review.request.targets.first_where(it => meant.matches(it.factor)) else continue
-    steps.push(step_needed(review, from, target.factor))
+    steps.push(advice.on_factor(review.request.kit, from, target.factor))
     from = target.factor
   }
 
@@ -80,14 +79,14 @@ pub fn drawn_down(review: Review, tube: Size, target: Target) -> Finding {
   short = review.faulty_tubes().first_where(it => review.plan.step_for(it).source == tube)
   caution =
     short.map(it => " Mend {vessel(it)} first, since it may need a larger transfer.") else ""
-  advice = "Make enough to keep and to pass on: at least {volume(keep)} + {volume(given)} = "
+  scaling = "Make enough to keep and to pass on: at least {volume(keep)} + {volume(given)} = "
     + "{volume(keep + given)}.{caution}"
   Finding {
     heading: "Liquid forgotten after a transfer from {vessel(tube)}",
     detail: "{title(tube)} has the right strength. You made {volume(held.filled)}, but it then gave "
       + "{gifts_from(review, tube)}. That leaves {volume(held.left)}, and "
       + "{volume(keep)} is needed{besides}.",
-    advice: if_it_scales(review, tube, keep + given, advice),
+    advice: advice.on_size(review, tube, keep + given, scaling),
     picture: picture.of_leftover(keep, held.filled, held.left),
   }
 }

@@ -1,12 +1,11 @@
 // Words for a target that was missed, where no known habit explains it.
-import ../factor { Factor }
 import ../judge
 import ../notation { ratio, times, title, vessel, volume }
 import ../plan { max_tubes }
 import ../problem { Problem }
-import ../request { Kit, Target }
+import ../request { Target }
 import ../review { Review }
-import ./amounts { if_it_scales }
+import ./advice
 import ./finding { Finding }
 
 // A miss this small is probably a rounded volume.
@@ -15,12 +14,12 @@ const near_miss = 0.01
 pub fn too_little(review: Review, tube: Size, target: Target) -> Finding {
   have = judge.amount_at(review.bench, target)
   enough = review.bench.vessels[tube].filled + target.amount - have
-  advice = "Scale up the transfer and the water together, to make at least {volume(enough)}."
+  scaling = "Scale up the transfer and the water together, to make at least {volume(enough)}."
   Finding {
     heading: "Too little in {vessel(tube)}",
     detail: "The strength is right, but you end with {volume(have)} of it, and "
       + "{volume(target.amount)} is needed.",
-    advice: if_it_scales(review, tube, enough, advice),
+    advice: advice.on_size(review, tube, enough, scaling),
   }
 }
 
@@ -67,7 +66,7 @@ pub fn missed(
       + "{volume(step.total())} is a factor of {times(step.factor())}. {brings} to "
       + "{ratio(reached)}, and the target is {ratio(wanted)}"
       + "{notation.parts_if_rounded(wanted)}.{remark}{leading_in}",
-    advice: step_needed(review, start, aim),
+    advice: advice.on_factor(review.request.kit, start, aim),
   }
 }
 
@@ -83,7 +82,7 @@ pub fn inherited(review: Review, tube: Size) -> Finding {
 
 pub fn unattempted(problem: Problem, review: Review, target: Target) -> Finding {
   wanted = target.factor
-  advice = if review.plan.steps.size < max_tubes {
+  what_to_do = if review.plan.steps.size < max_tubes {
     "Add a tube for it."
   } else {
     "The rack is full, so change one of your tubes to make it."
@@ -93,39 +92,6 @@ pub fn unattempted(problem: Problem, review: Review, target: Target) -> Finding 
     heading: "No tube makes {problem.strength_at(wanted)}",
     detail: "Each strength needs a tube of its own, and this one is {ratio(wanted)}"
       + "{notation.parts_if_rounded(wanted)}.",
-    advice,
+    advice: what_to_do,
   }
-}
-
-// Says how much further there is to go from a strength, and whether one tube can do it.
-pub fn step_needed(review: Review, start: Factor, aim: Factor) -> Text {
-  (kit, needed) = (review.request.kit, aim.over(start))
-  sum = if start.is_one_in(1) {
-    "From full strength, the factor to make is {times(needed)}."
-  } else {
-    "From {ratio(start)}, the factor still to make is {times(aim)} ÷ "
-      + "{times(start)} {notation.equals(needed)}."
-  }
-
-  if [start, aim, needed].any(notation.is_rounded) {
-    return "{sum} {in_exact_parts(kit, start, needed)}"
-  }
-
-  if kit.can_make(needed) { return sum }
-  if kit.can_reach(needed) { return "{sum} {in_exact_parts(kit, start, needed)}" }
-  "{sum} That’s more than one tube can do, so split it into steps."
-}
-
-// A rounded factor can't be followed. This gives the parts of a step from `start`, unless no tube
-// can be made in them.
-pub fn in_exact_parts(kit: Kit, start: Factor, step: Factor) -> Text {
-  if kit.can_make(step) { return "To be exact, take {notation.parts(step)}." }
-  remedy = if start.is_one_in(1) {
-    "split the step"
-  } else {
-    "change an earlier tube or split the step"
-  }
-
-  if not kit.can_reach(step) { return "That’s more than one tube can do, so {remedy}." }
-  "No tube can make exactly that with this equipment, so {remedy}."
 }
