@@ -52,7 +52,9 @@ fn volume_of(plan: Plan, tubes: [Size]) -> Int { tubes.sum(tube => plan.step_for
 fn wrong_strength(reading: Reading, target: Target) -> Outcome {
   claim result is :inherited(_) | :missed(_, _) | :unattempted
 
-  miss = reading.miss_of(target.factor) else return :unattempted
-  if not reading.needs_mending(miss.culprit) { return :inherited(miss.tube) }
-  :missed(miss.tube, miss.culprit)
+  match reading.miss_of(target.factor) {
+    some(:wrong_step(tube, culprit)) => :missed(tube, culprit)
+    some(:inherited(tube)) => :inherited(tube)
+    none => :unattempted
+  }
 }

@@ -10,9 +10,17 @@ import ./request { Kit, Request }
 // misses.
 part reading/habits, reading/misses
 
-// `tube` was her try at `strength`, and no known habit explains why it missed. `culprit` is
-// where its chain went astray, and `aim` is the strength that the culprit ought to have.
-pub data Miss { strength: Factor, tube: Size, culprit: Size, aim: Factor }
+// Takes `tube` as her try at a `strength` that no known habit explains. For it to get there, the
+// tube `pivot`, which is that one or one on its way, is meant to be at `aim`. The pivot's own step
+// may give that already, once the tubes above it are mended, so an attempt isn't yet a fault.
+data Attempt { strength: Factor, tube: Size, pivot: Size, aim: Factor }
+
+// Why an attempt missed its strength.
+pub type Miss =
+  // The step of `culprit` has to change, for `tube` to have the strength.
+  | wrong_step(tube: Size, culprit: Size)
+  // The tube only inherits an error from further up, whose mending gives this strength too.
+  | inherited(tube: Size)
 
 pub type Reading {
   pub readonly plan: Plan,
@@ -20,7 +28,7 @@ pub type Reading {
   strengths: List<Factor>,
   // Each of these lands on a strength of its own.
   misreadings: List<Misreading> = [],
-  misses: List<Miss> = [],
+  attempts: List<Attempt> = [],
 }
   // No step is read in two ways.
   claim every a in @misreadings {
@@ -33,12 +41,12 @@ pub type Reading {
     }
   }
   // A miss is never put on a right tube, or on one that a right tube depends on.
-  claim every miss in @misses {
+  claim every attempt in @attempts {
     every right in @plan.tubes() {
       is_wanted = @strengths.any(it => @plan.factor_of(right).matches(it))
       chain = @plan.chain_to(right)
       is_luck = chain.any(tube => @misreadings.any(it => it.slipped_tubes().has(tube)))
-      if is_wanted and not is_luck { not chain.has(miss.culprit) }
+      if is_wanted and not is_luck { not chain.has(attempt.pivot) }
     }
   }
 
@@ -80,8 +88,11 @@ pub fn Reading.misreading_of(self, strength: Factor) -> Misreading? {
   @misreadings.first_where(it => it.expected_at(@plan, it.tube()).matches(strength))
 }
 
+// A later attempt can change what an earlier one's source is meant to be. So which kind of miss
+// each is gets worked out here, from the finished reading, and isn't stored.
 pub fn Reading.miss_of(self, strength: Factor) -> Miss? {
-  @misses.first_where(it => it.strength == strength)
+  Attempt { tube, pivot, .. } = try @attempts.first_where(it => it.strength == strength)
+  if @needs_mending(pivot) { :wrong_step(tube, pivot) } else { :inherited(tube) }
 }
 
 // The strength that she meant a vessel to have.
@@ -91,7 +102,7 @@ pub fn Reading.meant(self, vessel: Size) -> Factor {
     return found.expected_at(@plan, vessel)
   }
 
-  if @misses.first_where(it => it.culprit == vessel) is some(miss) { return miss.aim }
+  if @attempts.first_where(it => it.pivot == vessel) is some(attempt) { return attempt.aim }
   if @is_right(vessel) { @plan.factor_of(vessel) } else { @reached(vessel) }
 }
 
@@ -103,7 +114,7 @@ pub fn Reading.reached(self, tube: Size) -> Factor {
 
 // Whether a tube's own step fails to give what she meant it to.
 pub fn Reading.needs_mending(self, tube: Size) -> Bool {
-  @has_slip_in(tube) or @misses.any(it => it.culprit == tube and not @reached(tube).matches(it.aim))
+  @has_slip_in(tube) or @attempts.any(it => it.pivot == tube and not @reached(tube).matches(it.aim))
 }
 
 // The factor that a tube's step ought to have, which is its own unless it needs mending.
@@ -121,7 +132,7 @@ fn Reading.fault_count(self) -> Int {
 fn Reading.is_accounted_for(self, strength: Factor) -> Bool {
   not @right_tubes(strength).is_empty()
     or @misreading_of(strength) is not none
-    or @miss_of(strength) is not none
+    or @attempts.any(it => it.strength == strength)
 }
 
 fn Reading.unmade(self) -> List<Factor> { @strengths.filter(it => not @is_accounted_for(it)) }
@@ -131,7 +142,7 @@ fn Reading.unmade(self) -> List<Factor> { @strengths.filter(it => not @is_accoun
 fn Reading.is_spare(self, tube: Size) -> Bool {
   meant = @meant(tube)
   not @misreadings.any(it => it.chain.has(tube))
-    and not @misses.any(it => it.culprit == tube)
+    and not @attempts.any(it => it.pivot == tube)
     and not @plan.tubes().any(it => @is_right(it) and @plan.chain_to(it).has(tube))
     and not @strengths.any(strength => meant.matches(strength) and @is_accounted_for(strength))
 }
