@@ -1,6 +1,7 @@
 // A plan as it's being typed, when any field may be blank or wrong.
 import json { Json }
-import ./plan { Plan, Step, Volume, max_tubes }
+import ./plan { Plan, Step, max_tubes }
+import ./typed_number { Typo, read_transfer, read_volume }
 
 pub data Row { source: Size = 0, transfer: Text = "", water: Text = "" }
 Row is Json
@@ -9,47 +10,6 @@ pub data Draft { rows: List<Row> = [Row {}] }
   where 1 <= rows.size <= max_tubes and (every i in 0..rows.size { rows[i].source <= i })
 
 Draft is Json
-
-pub table Typo | advice: Str {
-  blank        | "Enter a volume."
-  not_a_number | "Enter a number of microliters, such as 20 or 12.5."
-  too_fine     | "The pipette is set in steps of 0.1 µL."
-  too_large    | "No tube holds that much."
-  no_transfer  | "A tube needs some dye, so take more than 0."
-}
-
-// A comma before three last digits separates thousands, as in the volumes that the page writes. Any
-// other comma is a decimal mark.
-fn without_commas(text: Str) -> Text {
-  (before, some(after)) = text.cut(',') else return text
-  is_thousands =
-    after.cut('.').0.size == 3 and not before.is_empty() and not before.starts_with("0")
-  if is_thousands { before + after } else { "{before}.{after}" }
-}
-
-// Gives the digits on each side of the decimal mark, or none if this isn't a number.
-pub fn cut_at_point(typed: Str) -> (Text, Text)? {
-  text = without_commas(typed.trim())
-  (whole, after_point) = text.cut('.')
-  decimals = after_point else ""
-  digits = whole + decimals
-  if digits.is_empty() or not digits.bytes.all(it => it.is_digit()) { return none }
-  (whole, decimals)
-}
-
-pub fn read_volume(typed: Str) -> Volume {
-  if typed.is_blank() { fail Typo.blank }
-  (whole, decimals) = cut_at_point(typed) else fail Typo.not_a_number
-  if decimals.size > 1 and decimals.bytes[1..].any(it => it != '0') { fail Typo.too_fine }
-  tenths = "{whole}{decimals}0".first_bytes(whole.size + 1).to_int() else fail Typo.too_large
-  Volume.of(tenths) else fail Typo.too_large
-}
-
-fn read_transfer(typed: Str) -> Volume {
-  transfer = read_volume(typed)
-  if transfer == 0 { fail Typo.no_transfer }
-  transfer
-}
 
 pub fn Row.transfer_typo(self) -> Typo? {
   _ = read_transfer(@transfer) catch typo { return typo }

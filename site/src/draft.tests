@@ -1,24 +1,8 @@
 import ./helpers { plan_of }
-import ./notation
 
-test "volumes are read as people write them" {
-  expect read_volume(" 20 ") == 200
-  expect read_volume(each("12.5", "12,5", "012.50")) == 125
-  expect read_volume(each("1000", "1,000", "1,000.0", "1000.")) == 10_000
-  expect read_volume(each(".5", "0,500", ",5")) == 5
-}
-
-test "each kind of typo is told apart" {
-  expect read_volume(" ") fails Typo.blank
-  expect read_volume(each("-5", "ten", ".", "1.2.3", "1e3", "1,2,3", "２")) fails Typo.not_a_number
-  expect read_volume(each("33.33", "0,125")) fails Typo.too_fine
-  expect read_volume(each("10000", "9".repeat(30))) fails Typo.too_large
+test "a tube may have no water, but has to have a transfer" {
   expect Row { transfer: "0", water: "0" }.transfer_typo() == some(:no_transfer)
   expect Row { transfer: "0", water: "0" }.water_typo() is none
-}
-
-test "any volume that the page writes reads back the same" (tenths: Volume) {
-  expect read_volume(notation.bare_volume(tenths)) == tenths
 }
 
 test "any text is either read or refused" (transfer: Text, water: Text) {

@@ -1,6 +1,5 @@
 // A job's figures as they're being typed, when any field may be blank or wrong.
 import json { Json }
-import ./draft { read_volume }
 import ./factor { Factor }
 import ./job { Job, max_targets }
 import ./notation { volume }
@@ -8,6 +7,7 @@ import ./plan { Volume, max_volume }
 import ./request { Kit, Request, Target, max_factor }
 import ./search
 import ./strength { Strength, Unit, read_strength }
+import ./typed_number { read_volume }
 
 pub data TypedStrength { number: Text = "", unit: Unit = :micrograms }
 TypedStrength is Json

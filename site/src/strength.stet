@@ -1,7 +1,7 @@
 // A strength is a whole number of hundred-thousandths of a ng/mL. That's the last of five
 // significant digits in the weakest that can be given, so none is ever rounded.
 import json { Json }
-import ./draft
+import ./typed_number
 
 pub const per_nanogram = 100_000
 pub const per_microgram = 1000 * per_nanogram
@@ -30,17 +30,9 @@ pub table Typo    | advice: Str {
   out_of_range    | "A strength is from 0.1 ng/mL to 100 mg/mL."
 }
 
-// A strength can run to millions, and so have more commas than a volume.
-fn without_millions(text: Str) -> Text {
-  whole = text.cut('.').0
-  groups = whole.split(',').list()
-  is_grouped = groups.size > 2 and groups[1..].all(it => it.size == 3)
-  if is_grouped { text.replace(whole, groups.join("")) } else { text }
-}
-
 pub fn read_strength(typed: Str, unit: Unit) -> Strength {
   if typed.is_blank() { fail Typo.blank }
-  (whole, decimals) = draft.cut_at_point(without_millions(typed.trim())) else fail Typo.not_a_number
+  (whole, decimals) = typed_number.cut_large_at_point(typed) else fail Typo.not_a_number
   digits = (whole + decimals).into_bytes()
   first = digits.find_where(it => it != '0') else fail Typo.out_of_range
   last = digits.find_last_where(it => it != '0') else first

@@ -1,7 +1,6 @@
 // She does what the page says, so its advice has to be right. These tests read the advice back for
 // plans of the right strengths and any volumes, and hold it against a plain count of the liquid.
 import random
-import ../draft
 import ../factor { Factor }
 import ../helpers { any_plan }
 import ../job { branching_job }
@@ -11,6 +10,7 @@ import ../problem { Problem, Ticket }
 import ../request { Kit, Request }
 import ../review { Review }
 import ../story { spoiled }
+import ../typed_number { read_volume }
 import ./finding { Finding }
 import ./limits
 
@@ -74,7 +74,7 @@ fn volume_advised(plan: Plan, found: Finding) -> (Size, Int)? {
   advice = try found.advice.cut_text("at least ").1
   figure = (advice.cut_text(" = ").1 else advice).cut(' ').0
   tube = plan.tubes().first_where(it => found.heading.ends_with(vessel(it))) else panic("no tube")
-  (tube, draft.read_volume(figure))
+  (tube, read_volume(figure))
 }
 
 test "the volume that she's told to make is enough, and no less would be" (ticket: Ticket) {

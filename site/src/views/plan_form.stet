@@ -1,9 +1,10 @@
 // Where the learner writes her plan, a row for each tube.
 import icons { Icon }
-import ../draft { Row, Typo }
+import ../draft { Row }
 import ../notation
 import ../plan { max_tubes }
 import ../state
+import ../typed_number { Typo }
 
 // Two clicks that are this far apart are never a double click.
 const double_click_ms = 1000.0
