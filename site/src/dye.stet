@@ -1,4 +1,5 @@
 // The color of a dye at any dilution.
+import colors { Color }
 import ./factor { Factor }
 
 // The numbers are how strongly the stock absorbs red, green and blue light.
@@ -10,9 +11,7 @@ pub table Dye    | title: Str       | absorbs: (F64, F64, F64) {
   orange_g       | "orange G"       | (0.1, 1.6, 7.0)
 }
 
-pub data Color { red: Int, green: Int, blue: Int }
-
-pub const water = Color { red: 236, green: 244, blue: 249 }
+pub const water = colors.rgb(236, 244, 249)
 
 // A problem's weakest target never looks paler than this dilution really would.
 const palest_factor = 10.0
@@ -22,13 +21,13 @@ const palest_factor = 10.0
 pub fn Dye.color(self, factor: Factor, weakest_target: Factor) -> Color {
   squeeze = min(palest_factor.ln() / weakest_target.approximate().ln(), 1.0)
   depth = factor.approximate().pow(-squeeze)
-  Color {
-    red: faded(water.red, @absorbs.0 * depth),
-    green: faded(water.green, @absorbs.1 * depth),
-    blue: faded(water.blue, @absorbs.2 * depth),
-  }
+  colors.rgb(
+    faded(water.red(), @absorbs.0 * depth),
+    faded(water.green(), @absorbs.1 * depth),
+    faded(water.blue(), @absorbs.2 * depth),
+  )
 }
 
-fn faded(light: Int, absorbance: F64) -> Int {
-  (F64(light) * (-absorbance).exp()).round().to_int_clamped(0, 255)
+fn faded(light: u8, absorbance: F64) -> u8 {
+  u8((F64(light) * (-absorbance).exp()).round().to_int_clamped(0, 255))
 }

@@ -1,9 +1,10 @@
 // A problem is a request, together with the working plan that it was built from, or that was found
 // for it.
+import colors { Color }
 import json { Json }
 import random
 import ./catalog
-import ./dye { Color, Dye }
+import ./dye { Dye }
 import ./factor { Factor }
 import ./job { Job }
 import ./judge

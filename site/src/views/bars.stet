@@ -1,4 +1,4 @@
-import ../dye { Color }
+import colors { Color }
 import ../findings/picture { Picture }
 
 // With more rules than this, they would only blur together.
@@ -7,7 +7,7 @@ const max_rules = 60.0
 pub view Bars(picture: Picture, color: Color) {
   live longest = picture.bars.map(bar => bar.length()).max() else 1.0
 
-  <figure class="bars light" style.color="rgb({color.red} {color.green} {color.blue})">
+  <figure class="bars light" style.color="{color}">
     for i, bar in picture.bars key i {
       <span class="label">{bar.label}</span>
       <div class="bar" style.width="{100.0 * bar.length() / @longest}%" aria-hidden="true">

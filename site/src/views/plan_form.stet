@@ -87,7 +87,7 @@ view StepRow(tube: Size, row: Row, shows_typos: Bool, is_faulty: Bool, on.remove
 
   <div class="step" class.faulty={is_faulty} role="group" aria-label={notation.title(tube)}>
     <span class="letter">{notation.letter(tube)}</span>
-    <VolumeField
+    <StepVolumeField
       id="transfer-{tube}"
       label="Transfer into {@name}"
       text={row.transfer}
@@ -101,7 +101,7 @@ view StepRow(tube: Size, row: Row, shows_typos: Bool, is_faulty: Bool, on.remove
     >
       for source in 0..tube { <option value={source}>{notation.title(source)}</option> }
     </select>
-    <VolumeField
+    <StepVolumeField
       id="water-{tube}"
       label="Water in {@name}"
       text={row.water}
@@ -126,7 +126,7 @@ view StepRow(tube: Size, row: Row, shows_typos: Bool, is_faulty: Bool, on.remove
   </div>
 }
 
-view VolumeField(id: HtmlName, label: Str, text: Text, typo: Typo?, on.type: Text) {
+view StepVolumeField(id: HtmlName, label: Str, text: Text, typo: Typo?, on.type: Text) {
   <div class="input">
     <input
       id={id}

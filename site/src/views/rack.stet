@@ -6,7 +6,7 @@ import ../plan { Step, stock }
 import ../problem { Problem }
 import ../review { Review }
 import ../scene { Liquid, Scene }
-import ./glassware { Tube, Vial }
+import ./glassware { Glassware, Kind }
 import ./pipette { Pipette }
 
 pub view Rack(problem: Problem, scene: Scene, review: Review?, label: Str) {
@@ -28,7 +28,7 @@ pub view Rack(problem: Problem, scene: Scene, review: Review?, label: Str) {
           problem={problem}
           name={notation.title(i)}
           liquid={liquid}
-          is_stock={i == stock}
+          kind={if i == stock { :vial } else { :tube }}
           mark={mark_for(review, i)}
         />
       }
@@ -58,22 +58,12 @@ fn mark_for(review: Review?, vessel: Size) -> Mark {
   if found.finished_tubes().has(vessel) { :finished } else { :plain }
 }
 
-view Place(
-  problem: Problem,
-  name: Str,
-  liquid: Liquid,
-  is_stock: Bool = false,
-  mark: Mark = :plain,
-) {
+view Place(problem: Problem, name: Str, liquid: Liquid, kind: Kind = :tube, mark: Mark = :plain) {
   live share = F64(liquid.volume) / F64(problem.request.kit.capacity)
   live color = liquid.factor.map(it => problem.color_at(it)) else dye.water
 
   <figure class="place" class.faulty={mark == :faulty} class.finished={mark == :finished}>
-    if is_stock {
-      <Vial share={@share} color={@color}/>
-    } else {
-      <Tube share={@share} color={@color}/>
-    }
+    <Glassware kind={kind} share={@share} color={@color}/>
     <figcaption>
       <b>
         if mark == :finished { <Icon name={icons.check}/> }

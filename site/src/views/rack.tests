@@ -1,3 +1,4 @@
+import colors
 import test_tabs { BrowserTab, css, open_tab }
 import ../helpers { figures_for }
 import ../notation { title, vessel }
@@ -17,19 +18,23 @@ test "each vessel is labeled with the strength and volume that her plan leaves i
   expect tab.texts(css(".transfer")) == ["20 µL", "30 µL"]
 }
 
+fn color_of(tab: BrowserTab, liquid: Str) -> colors.Color? {
+  colors.parse(try tab.attribute(css("{liquid} rect:first-child"), "fill"))
+}
+
 test "a tube takes the color and the level that her volumes give, right or wrong" {
   tab = open_tab("/")
   (tube, target) = (".working .inside-tube .liquid", ".wanted .liquid")
   run_plan(tab, [(20, 180)])
-  expect tab.attribute(css("{tube} rect:first-child"), "fill") == "rgb(130 188 236)"
-  expect tab.attribute(css("{target} rect:first-child"), "fill") == "rgb(130 188 236)"
+  expect color_of(tab, tube) == colors.rgb(130, 188, 236)
+  expect color_of(tab, target) == colors.rgb(130, 188, 236)
 
   // Two fifths of the tube is the cone's 48 units and 24 more, up from 164.
   expect has_style(tab, tube, " 92px")
 
   // At 1 in 5, the light is 236 × e^-1.2, 244 × e^-0.52 and 249 × e^-0.11.
   run_plan(tab, [(20, 80)])
-  expect tab.attribute(css("{tube} rect:first-child"), "fill") == "rgb(71 145 223)"
+  expect color_of(tab, tube) == colors.rgb(71, 145, 223)
   expect has_style(tab, tube, " 112px")
 }
 

@@ -1,6 +1,6 @@
 // What has to be made, and what there is to make it with.
+import colors { Color }
 import icons { Icon }
-import ../dye { Color }
 import ../factor { undiluted }
 import ../notation { volume }
 import ../plan { max_tubes }
@@ -61,5 +61,5 @@ pub view RequestCard() {
 }
 
 pub view Swatch(color: Color) {
-  <span class="swatch" style.background-color="rgb({color.red} {color.green} {color.blue})"></span>
+  <span class="swatch" style.background-color="{color}"></span>
 }
