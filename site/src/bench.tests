@@ -1,5 +1,6 @@
 import big { Integer }
-import ./helpers { any_plan, plan_of }
+import ./generators { any_plan }
+import ./helpers { plan_of }
 import ./plan { max_volume, microliters }
 
 test "a transfer leaves its source, and counts toward the new tube's total" {

@@ -1,8 +1,12 @@
+// Builds the plans, requests and figures that tests name, and reads a working plan back.
+import ./draft { Draft, Row }
 import ./factor { one_in }
 import ./figures { Figures, TypedStrength, TypedTarget }
-import ./plan { Plan, Step, max_tubes, microliters }
+import ./plan { Plan, Step, microliters }
+import ./problem { Problem }
 import ./request { Kit, Request, Target }
 import ./strength { Unit }
+import ./walkthrough
 
 // Builds a plan from (source, transfer, water), in whole microliters.
 pub fn plan_of(steps: [(Int, Int, Int)]) -> Plan {
@@ -13,12 +17,6 @@ pub fn plan_of(steps: [(Int, Int, Int)]) -> Plan {
       water: microliters(water),
     }),
   }
-}
-
-// Makes a plan out of generated steps, by pointing each at a vessel that exists.
-pub fn any_plan(steps: [Step]) -> Plan {
-  count = min(steps.size, max_tubes)
-  Plan { steps: List.filled_by(count, i => Step { ..steps[i], source: steps[i].source % (i + 1) }) }
 }
 
 // A request for (factor, amount) pairs, with 100 µL of stock, a 20 µL pipette and 500 µL tubes.
@@ -56,4 +54,20 @@ pub fn figures_for(stock: Str, kit: Str, targets: [Str]) -> Figures {
   }
 
   figures
+}
+
+// A job of one tube, whose factor isn't whole. 60 + 140 works.
+pub fn three_in_ten() -> Figures { figures_for("1 mg/mL", "100 10 500", ["200 at 300 µg/mL"]) }
+
+// What she would type for "Tube B: 50 µL from tube A and 150 µL of water, to make 1 in 40".
+pub fn row_for(instruction: Str) -> Row {
+  words = instruction.words().list()
+  source = if words[5] == "the" { 0 } else { Int(words[6][0] - 'A') + 1 }
+  Row { source, transfer: words[2], water: words[8] }
+}
+
+// The working plan, as it's typed in from the words that show it.
+pub fn working_plan_as_worded(problem: Problem) -> Plan {
+  rows = walkthrough.steps(problem).map(step => row_for(step.instruction))
+  Draft { rows }.plan() else panic("a volume can't be read")
 }

@@ -1,5 +1,5 @@
 import ./factor { one_in }
-import ./helpers { any_plan }
+import ./generators { any_plan }
 import ./plan { Plan, Step, max_volume }
 import ./strength { micrograms }
 

@@ -1,12 +1,11 @@
 // The catalog is finite, so these try every problem that the page can set.
-import ./draft { Draft, Row }
 import ./factor { one_in }
+import ./helpers { working_plan_as_worded }
 import ./plan { Step }
 import ./progress { Progress, repeats, wins_to_master }
 import ./review { Review }
 import ./session { Session }
 import ./strength { per_microgram }
-import ./walkthrough
 
 fn all_problems(skill: Skill, level: Level, minimum: Minimum) -> List<Problem> {
   var rng = random.new(1)
@@ -230,14 +229,6 @@ test "no strength that a problem gives has to be rounded, whichever stock the se
 
 test "every working plan is accepted when it's typed in from the words that show it" {
   for problem in all_problems(each(Skill.all), each(1..=3), each(Minimum.all)) {
-    rows = walkthrough.steps(problem).map(step => {
-      // As in "Tube B: 50 µL from tube A and 150 µL of water, to make 1 in 40".
-      words = step.instruction.words().list()
-      source = if words[5] == "the" { 0 } else { Int(words[6][0] - 'A') + 1 }
-      Row { source, transfer: words[2], water: words[8] }
-    })
-
-    typed = Draft { rows }.plan() else panic("a volume can't be read")
-    expect judge.accepts(problem.request, typed)
+    expect judge.accepts(problem.request, working_plan_as_worded(problem))
   }
 }

@@ -1,5 +1,6 @@
 import ./factor { Factor }
-import ./helpers { any_plan, plan_of, request_for }
+import ./generators { any_plan }
+import ./helpers { plan_of, request_for }
 
 fn review(targets: [(Int, Int)], steps: [(Int, Int, Int)]) -> Review {
   Review(request_for(targets), plan_of(steps))

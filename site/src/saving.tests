@@ -2,7 +2,7 @@
 // and problem, and that what's saved comes back, in any number of tabs.
 import json
 import test_tabs { BrowserTab, css, open_blank_tab, open_tab, role, wait }
-import ./helpers { figures_for }
+import ./helpers { three_in_ten }
 import ./minimum { Minimum }
 import ./notation
 import ./page_helpers { enter_job, open_problem, open_with, run_plan, two_steps, write_plan }
@@ -94,7 +94,7 @@ fn act(tab: BrowserTab, edit model: Model, step: Action) {
       model.move_on(none)
     }
     :open_job => {
-      enter_job(tab, figures_for("1 mg/mL", "100 10 500", ["200 at 300 µg/mL"]))
+      enter_job(tab, three_in_ten())
       if tab.is_visible("Leave it") { tab.click("Leave it") }
       model = Model {
         wins: model.wins,

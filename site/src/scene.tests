@@ -1,4 +1,5 @@
-import ./helpers { any_plan, plan_of }
+import ./generators { any_plan }
+import ./helpers { plan_of }
 
 test "no liquid appears or vanishes while the pipette carries it" (
   stock_volume: Volume,

@@ -42,7 +42,9 @@ test "a deep dilution is found if five tubes can reach it" {
   expect shortest_plan(request_with((100, 50, 200), [(100_000, 1, 100)])) is none
 }
 
-const ticket_steps = [2, 3, 4, 5, 10, 20, 50, 100]
+// The steps that README.md promises to try. They're written out again, so that a slip in the
+// search's own list shows.
+const promised_steps = [2, 3, 4, 5, 10, 20, 50, 100]
 
 // A plan of the kind that has to be found, and a request that it only just meets.
 fn planted(edit rng: random.Rng) -> (Request, Plan)? {
@@ -51,7 +53,7 @@ fn planted(edit rng: random.Rng) -> (Request, Plan)? {
   for i in 0..count {
     is_target = i == count - 1 or rng.chance(0.35)
     part = if is_target { rng.between(1, 12) } else { 1 }
-    whole = if is_target { part + rng.between(1, 30) } else { ticket_steps[rng.below(8)] }
+    whole = if is_target { part + rng.between(1, 30) } else { promised_steps[rng.below(8)] }
     steps.push(Step {
       source: if rng.chance(0.5) { i } else { rng.below(i + 1) },
       transfer: part,
@@ -133,7 +135,7 @@ fn has_plan(kit: Kit, tubes: List<Tube>, targets: [Target], helpers: Int) -> Boo
       if has_plan(kit, tubes + [tube], targets.filter(it => it != target), helpers) { return true }
     }
 
-    for step in ticket_steps {
+    for step in promised_steps {
       tube = Tube { source, whole: from.whole * step, part: from.part, keep: 0 }
       if helpers > 0 and has_plan(kit, tubes + [tube], targets, helpers - 1) { return true }
     }

@@ -1,5 +1,5 @@
 import ./draft { Row }
-import ./helpers { figures_for }
+import ./helpers { figures_for, three_in_ten }
 
 // The first problem asks for 200 µL at 1 in 10.
 fn try_volumes(edit session: Session, transfer: Str, water: Str) {
@@ -59,8 +59,6 @@ test "changes that haven't been run are unfinished work, until the problem is so
 }
 
 fn open(edit session: Session, figures: Figures) { session.make(:open_job(figures.job(), figures)) }
-
-fn three_in_ten() -> Figures { figures_for("1 mg/mL", "100 10 500", ["200 at 300 µg/mL"]) }
 
 test "a job's first run that works earns no win and clears no repeat" {
   progress = Progress { parts: 1, owed: List.filled(each(0..=2), Skill.parts) }

@@ -3,8 +3,8 @@
 import random
 import ./factor { Factor, undiluted }
 import ./findings/finding { Finding }
+import ./generators { branching_job, some_jobs, spoiled }
 import ./helpers { plan_of }
-import ./job { branching_job, some_jobs }
 import ./ledger
 import ./notation { equals, ratio, times, title, vessel }
 import ./plan { Plan, Step, max_tubes, max_volume, stock }
@@ -207,29 +207,6 @@ fn check(problem: Problem, plan: Plan) {
   report.expect_right_tubes_to_be_left_alone()
   report.expect_only_flagged_tubes_to_be_mended()
   if problem.request.targets.size > 1 { report.expect_whole_reading() }
-}
-
-// The working plan, with mistakes of every kind, and perhaps a tube too many or too few.
-pub fn spoiled(working: Plan, edit rng: random.Rng) -> Plan {
-  var steps = List<Step>()
-  for i in 0..min(working.steps.size + rng.between(-1, 2), max_tubes) {
-    var step = working.steps[min(i, working.steps.size - 1)]
-    step.source = if rng.chance(0.2) { rng.below(i + 1) } else { i }
-    before = working.factor_of(min(i, working.steps.size - 1))
-    water: Int = match rng.below(8) {
-      0 | 1 => step.total()
-      2 => step.water - step.transfer
-      3 => min(step.water * Int(before.whole / before.part) - step.transfer, 90_000)
-      4 => step.transfer * rng.below(12)
-      else => step.water
-    }
-
-    // A job's step can have less water than dye, or so much that a slip couldn't be typed.
-    step.water = water.clamp(0, max_volume)
-    steps.push(step)
-  }
-
-  Plan { steps }
 }
 
 test "a spoiled plan for any problem gets one story" (ticket: Ticket) {

@@ -1,15 +1,14 @@
-// She does what the page says, so its advice has to be right. These tests read the advice back for
-// plans of the right strengths and any volumes, and hold it against a plain count of the liquid.
+// She does what the page says, so its advice has to be right. These tests read back the advice on
+// amounts, factors and broken limits, and the ticks, for generated plans whose strengths are right
+// or spoiled. They hold them against plain counts of the liquid and of the pipette's settings.
 import random
 import ../factor { Factor }
-import ../helpers { any_plan }
-import ../job { branching_job }
+import ../generators { any_plan, branching_job, spoiled }
 import ../notation { times, title, vessel }
 import ../plan { Plan, Step, max_tubes, stock }
 import ../problem { Problem, Ticket }
 import ../request { Kit, Request }
 import ../review { Review }
-import ../story { spoiled }
 import ../typed_number { read_volume }
 import ./finding { Finding }
 import ./limits

@@ -1,6 +1,6 @@
 import random
 import ../factor { Factor }
-import ../helpers { any_plan }
+import ../generators { any_plan }
 import ../plan { Plan, Step, max_tubes, max_volume }
 import ../problem { Ticket }
 import ../request { Kit, Request }

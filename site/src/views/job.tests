@@ -1,7 +1,6 @@
 // What the whole page does while a job is open.
 import test_tabs { BrowserTab, css, open_tab, role, wait }
-import ../figures { Figures }
-import ../helpers { figures_for }
+import ../helpers { figures_for, row_for, three_in_ten }
 import ../page_helpers { enter_job, open_with, run_plan, type_plan }
 import ../progress { Progress }
 import ../session { Session }
@@ -15,8 +14,6 @@ fn open_job(stock: Str, kit: Str, targets: [Str]) -> BrowserTab {
   enter_job(tab, figures_for(stock, kit, targets))
   tab
 }
-
-fn three_in_ten() -> Figures { figures_for("1 mg/mL", "100 10 500", ["200 at 300 µg/mL"]) }
 
 fn working_plan(tab: BrowserTab) -> List<Text> {
   tab.click(role(:tab, "A working plan"))
@@ -89,7 +86,7 @@ test "a deep job's working plan is accepted as it's worded, and so is another" {
   tab = open_job("2.37 mg/mL", "20 5 200", ["100 at 100 ng/mL"])
   steps = working_plan(tab)
   expect steps.size == 4
-  type_plan(tab, steps.map(it => (copy it.words().list()[2], copy it.words().list()[8])))
+  type_plan(tab, steps.map(it => row_for(it)).map(row => (row.transfer, row.water)))
   run_plan(tab, [])
   expect tab.is_visible("Plan accepted")
   type_plan(tab, [("5", "5"), ("5", "95"), ("5", "95"), ("5.6", "160.3")])

@@ -1,6 +1,5 @@
 import test_tabs { BrowserTab, css, open_tab, role }
-import ../figures { Figures }
-import ../helpers { figures_for }
+import ../helpers { figures_for, three_in_ten }
 import ../page_helpers { enter_job, open_with, run_plan, two_steps, write_plan }
 
 with test_tabs
@@ -8,8 +7,6 @@ with test_tabs
 fn targets(tab: BrowserTab) -> List<Text> { tab.texts(css(".targets strong")) }
 
 fn is_in_job(tab: BrowserTab) -> Bool { tab.is_visible("Back to practice") }
-
-fn three_in_ten() -> Figures { figures_for("1 mg/mL", "100 10 500", ["200 at 300 µg/mL"]) }
 
 test "a job is set out in full, from strong to weak, with no strength rounded" {
   tab = open_tab("/")

@@ -1,5 +1,5 @@
 import test_tabs { BrowserTab, css, open_tab }
-import ../helpers { figures_for }
+import ../helpers { figures_for, three_in_ten }
 import ../minimum { Minimum }
 import ../page_helpers { enter_job, run_plan, write_plan }
 
@@ -73,7 +73,7 @@ test "after starting over, every tab looks as it does on a first visit" (deeds: 
       :type_typo => tab.type("Transfer into tube A", "abc")
       :write(is_right) => write_plan(tab, [(20, if is_right { 180 } else { 200 })])
       :open_job => {
-        enter_job(tab, figures_for("1 mg/mL", "100 10 500", ["200 at 300 µg/mL"]))
+        enter_job(tab, three_in_ten())
         if tab.is_visible("Leave it") { tab.click("Leave it") }
       }
       :choose(minimum) => tab.type("My pipette’s minimum", minimum.label())
