@@ -1,5 +1,5 @@
-import test_tabs { css, open_blank_tab, open_tab, role }
-import ./page_helpers { open_with, run_plan, write_plan }
+import test_tabs { css, open_tab, role }
+import ./page_helpers { open_saved, open_with, run_plan, write_plan }
 import ./problem { Ticket }
 import ./session { Session }
 
@@ -69,9 +69,7 @@ test "Enter in a field runs the plan, and a spare blank tube is dropped" {
 }
 
 test "saved data that makes no sense gives the first problem" {
-  tab = open_blank_tab()
-  tab.store(:local, "dilution-ladder", each("\{", `{"draft":{"rows":[{"source":3}]}}`))
-  tab.visit("/")
+  tab = open_saved(each("\{", `{"draft":{"rows":[{"source":3}]}}`))
   expect tab.texts(css(".targets strong")) == ["200 µL at 10 µg/mL"]
 }
 

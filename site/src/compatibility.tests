@@ -1,9 +1,10 @@
 // A saved session names its problem by a seed, so a problem and a session have to open as they did.
 import codec
 import sha256
-import test_tabs { css, open_blank_tab, role }
+import test_tabs { css, role }
 import ./factor { undiluted }
 import ./minimum { Minimum }
+import ./page_helpers { open_saved }
 import ./problem { Problem, Ticket }
 import ./skill { Skill }
 
@@ -50,9 +51,7 @@ test "a session that was saved before there were jobs opens with its problem and
   saved = `{"ticket":{"skill":"factors","level":1,"seed":156},`
     + `"draft":{"rows":[{"source":0,"transfer":"20","water":"180"}]},"stage":"open",`
     + `"progress":{"parts":3,"factors":0,"leftover":0,"owed":["leftover"]}}`
-  tab = open_blank_tab()
-  tab.store(:local, "dilution-ladder", saved)
-  tab.visit("/")
+  tab = open_saved(saved)
   expect tab.texts(css(".targets strong")) == ["200 µL at 50 µg/mL"]
   expect tab.value("Transfer into tube A") == "20" and tab.value("Water in tube A") == "180"
   expect tab.count(css(".earned")) == 3 and tab.count(css(".owed")) == 1
@@ -65,9 +64,7 @@ test "one that was won opens with its result" with test_tabs {
     + `"last_run":{"steps":[{"source":0,"transfer":200,"water":1800},`
     + `{"source":1,"transfer":500,"water":1500}]},"stage":"won",`
     + `"progress":{"parts":0,"factors":1,"leftover":0,"owed":[]}}`
-  tab = open_blank_tab()
-  tab.store(:local, "dilution-ladder", saved)
-  tab.visit("/")
+  tab = open_saved(saved)
   expect tab.texts(css(".consequence")) == ["Your first run worked, so this problem is a win."]
   expect tab.is_visible(role(:tab, "A working plan"))
 }

@@ -1,7 +1,7 @@
+// Opens the page, works its controls and reads it back, for any page test.
 import json
 import test_tabs { BrowserTab, css, open_blank_tab, open_tab, wait }
 import ./figures { Figures, TypedStrength }
-import ./helpers { figures_for }
 import ./notation
 import ./problem { Problem, Ticket }
 import ./session { Session }
@@ -13,15 +13,20 @@ pub const two_steps = Session { ticket: Ticket { skill: :factors, level: 1, seed
 // From 50 µL of red at 500 µg/mL, make 200 µL each at 1 in 10 and 1 in 100.
 pub const two_targets = Session { ticket: Ticket { skill: :leftover, level: 1, seed: 135 } }
 
-pub fn open_with(session: Session) -> BrowserTab {
+pub const storage_key = "dilution-ladder"
+
+// Opens the page in a browser that has this text saved, whether or not it's a session.
+pub fn open_saved(saved: Str) -> BrowserTab {
   tab = open_blank_tab()
-  tab.store(:local, "dilution-ladder", json.encode(session))
+  tab.store(:local, storage_key, saved)
   tab.visit("/")
   tab
 }
 
+pub fn open_with(session: Session) -> BrowserTab { open_saved(json.encode(session)) }
+
 pub fn open_problem(tab: BrowserTab) -> Problem {
-  saved = tab.stored(:local, "dilution-ladder") else panic("nothing is saved")
+  saved = tab.stored(:local, storage_key) else panic("nothing is saved")
   session = json.decode<Session>(saved)
   if session.job is some(job) { Problem.of_job(job) } else { Problem(session.ticket) }
 }
@@ -71,9 +76,21 @@ pub fn enter_job(tab: BrowserTab, figures: Figures) {
   tab.click("Open the job")
 }
 
-// Opens a job with 100 µL of stock at 1 mg/mL, a 20 µL pipette, and tubes of `capacity` µL.
-pub fn in_a_job(capacity: Int, targets: [Str]) -> BrowserTab {
+pub fn in_a_job(figures: Figures) -> BrowserTab {
   tab = open_tab("/")
-  enter_job(tab, figures_for("1 mg/mL", "100 20 {capacity}", targets))
+  enter_job(tab, figures)
   tab
 }
+
+// As in "Parts and totals · Level 1".
+pub fn topic(tab: BrowserTab) -> Text {
+  [shown] = tab.texts(css(".request .eyebrow")) else panic("the card hasn't just one topic")
+  shown
+}
+
+// Each of these has one item for each finding, in order.
+pub fn headings(tab: BrowserTab) -> List<Text> { tab.texts(css(".finding h3")) }
+
+pub fn details(tab: BrowserTab) -> List<Text> { tab.texts(css(".finding .detail")) }
+
+pub fn advice(tab: BrowserTab) -> List<Text> { tab.texts(css(".finding .advice")) }

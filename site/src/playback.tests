@@ -1,6 +1,6 @@
 import sim { always }
 import test_tabs { BrowserTab, css, open_tab, role, wait }
-import ./page_helpers { open_with, run_plan, two_steps, write_plan }
+import ./page_helpers { headings, open_with, run_plan, two_steps, write_plan }
 import ./session { Session }
 
 with test_tabs
@@ -138,7 +138,7 @@ test "with less motion, a mistake and the working plan are shown at once too" {
     () => tab.count(css(".pipette, .playing")) == 0,
     () => {
       tab.click("Run the plan")
-      expect tab.texts(css(".finding h3")) == ["Factors added together in tube B"]
+      expect headings(tab) == ["Factors added together in tube B"]
       expect tab.texts(css(".working .strength")) == ["2 mg/mL", "100 µg/mL", "5 µg/mL"]
       expect tab.texts(css(".standing.owed")) == ["Coming back, 2 wins to clear"]
       tab.click(role(:tab, "A working plan"))

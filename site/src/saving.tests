@@ -1,18 +1,19 @@
 // The proofs stop at the session. These check that the page's buttons reach it with the right plan
 // and problem, and that what's saved comes back, in any number of tabs.
 import json
-import test_tabs { BrowserTab, css, open_blank_tab, open_tab, role, wait }
+import test_tabs { BrowserTab, css, open_tab, role, wait }
 import ./helpers { three_in_ten }
 import ./minimum { Minimum }
 import ./notation
-import ./page_helpers { enter_job, open_problem, open_with, run_plan, two_steps, write_plan }
+import ./page_helpers {
+  enter_job, open_problem, open_saved, open_with, run_plan, storage_key, topic, two_steps,
+  write_plan,
+}
 import ./progress { Progress }
 import ./session { Session }
 import ./skill { Skill }
 
 with test_tabs
-
-const key = "dilution-ladder"
 
 type Try = right | parts_slip | typo
 
@@ -120,7 +121,7 @@ fn act(tab: BrowserTab, edit model: Model, step: Action) {
 
 fn expect_to_show(tab: BrowserTab, model: Model) {
   title = if model.is_job { "Your own job" } else { "{model.skill.title} · Level {model.level}" }
-  expect tab.texts(css(".request .eyebrow")) == [title]
+  expect topic(tab) == title
   expect tab.texts(css(".targets strong")).map(it => copy it.cut_text(" at ").0)
     == open_problem(tab).request.targets.map(target => notation.volume(target.amount))
 
@@ -225,11 +226,11 @@ test "a win in another tab is kept when she answers a question that was already 
 
 test "while storage is full she can work on, and what was saved isn't harmed" {
   tab = open_with(Session { ..two_steps, progress: Progress { parts: 3 } })
-  saved = tab.stored(:local, key)
+  saved = tab.stored(:local, storage_key)
   tab.set_storage_full(true)
   run_plan(tab, [(20, 180), (50, 150)])
   expect tab.is_visible("Plan accepted") and tab.count(css(".earned")) == 4
-  expect tab.stored(:local, key) == saved
+  expect tab.stored(:local, storage_key) == saved
   tab.set_storage_full(false)
   tab.click("Next problem")
   tab.reload()
@@ -238,20 +239,16 @@ test "while storage is full she can work on, and what was saved isn't harmed" {
 
 test "saved data that can't be read is set aside, and not written over" {
   damaged = `{"progress":{"parts":4},"stage":"lost"}`
-  tab = open_blank_tab()
-  tab.store(:local, key, damaged)
-  tab.visit("/")
+  tab = open_saved(damaged)
   run_plan(tab, [(20, 180)])
-  expect tab.count(css(".earned")) == 1 and tab.stored(:local, "{key}.unread") == damaged
+  expect tab.count(css(".earned")) == 1 and tab.stored(:local, "{storage_key}.unread") == damaged
 }
 
 const unreadable_notice =
   "What this browser had saved couldn’t be read, so your plan and progress are starting afresh."
 
 test "she's told when what was saved can't be read" {
-  tab = open_blank_tab()
-  tab.store(:local, key, `{"progress":{"parts":4},"stage":"lost"}`)
-  tab.visit("/")
+  tab = open_saved(`{"progress":{"parts":4},"stage":"lost"}`)
   expect tab.count(css(".earned")) == 0 and tab.is_visible(unreadable_notice)
   expect not open_tab("/", browser: "new").is_visible(unreadable_notice)
 }
@@ -260,8 +257,6 @@ test "however the saved text is damaged, her wins are shown or she's told" (at: 
   saved = json.encode(Session { ..two_steps, progress: Progress { parts: 4 } })
   (before, after) =
     (saved.first_bytes(at % saved.size), saved.bytes[at % saved.size..].utf8_lossy())
-  tab = open_blank_tab()
-  tab.store(:local, key, if is_cut { before } else { "{before}\"{after}" })
-  tab.visit("/")
+  tab = open_saved(if is_cut { before } else { "{before}\"{after}" })
   expect (tab.count(css(".earned")) == 4) != tab.is_visible(unreadable_notice)
 }

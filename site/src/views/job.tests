@@ -1,19 +1,15 @@
 // What the whole page does while a job is open.
 import test_tabs { BrowserTab, css, open_tab, role, wait }
 import ../helpers { figures_for, row_for, three_in_ten }
-import ../page_helpers { enter_job, open_with, run_plan, type_plan }
+import ../page_helpers {
+  advice, details, enter_job, headings, in_a_job, open_with, run_plan, topic, type_plan,
+}
 import ../progress { Progress }
 import ../session { Session }
 
 with test_tabs
 
 const earns_nothing = "A job earns no win and clears no repeat."
-
-fn open_job(stock: Str, kit: Str, targets: [Str]) -> BrowserTab {
-  tab = open_tab("/")
-  enter_job(tab, figures_for(stock, kit, targets))
-  tab
-}
 
 fn working_plan(tab: BrowserTab) -> List<Text> {
   tab.click(role(:tab, "A working plan"))
@@ -40,16 +36,14 @@ test "the working plan can be seen before any run, and a run that works earns no
 }
 
 test "a mistake in a job is explained, and comes back in practice" {
-  tab = open_tab("/")
-  enter_job(tab, three_in_ten())
+  tab = in_a_job(three_in_ten())
   run_plan(tab, [(61, 142)])
-  expect tab.texts(css(".detail"))[0]
-    .contains("the target is ≈1 in 3.333 (3 parts in 10). It’s very close")
-  expect tab.texts(css(".advice"))
+  expect details(tab)[0].contains("the target is ≈1 in 3.333 (3 parts in 10). It’s very close")
+  expect advice(tab)
     == ["From full strength, the factor to make is ≈3.333. To be exact, take 3 parts in 10."]
   run_plan(tab, [(60, 200)])
-  expect tab.texts(css(".finding h3")) == ["Parts confused with the total in tube A"]
-  expect tab.texts(css(".advice"))[0].contains("200 µL − 60 µL = 140 µL.")
+  expect headings(tab) == ["Parts confused with the total in tube A"]
+  expect advice(tab)[0].contains("200 µL − 60 µL = 140 µL.")
   expect tab.texts(css(".consequence")) == [
     "“Parts and totals” will come back until you’ve won 2 problems of that kind.",
     earns_nothing,
@@ -58,14 +52,14 @@ test "a mistake in a job is explained, and comes back in practice" {
   run_plan(tab, [(60, 140)])
   expect tab.texts(css(".standing"))[0] == "Coming back, 2 wins to clear"
   tab.click("Back to practice")
-  expect tab.texts(css(".request .eyebrow")) == ["Parts and totals · Level 1"]
+  expect topic(tab) == "Parts and totals · Level 1"
   expect tab.is_visible("Again")
 }
 
 test "forgotten liquid is found whatever the targets' order, and a reload loses nothing" {
-  tab = open_job("1 mg/mL", "200 10 500", ["200 at 100 µg/mL", "200 at 400 µg/mL"])
+  tab = in_a_job(figures_for("1 mg/mL", "200 10 500", ["200 at 100 µg/mL", "200 at 400 µg/mL"]))
   run_plan(tab, [(80, 120), (50, 150)])
-  expect tab.texts(css(".finding h3")) == ["Liquid forgotten after a transfer from tube A"]
+  expect headings(tab) == ["Liquid forgotten after a transfer from tube A"]
   run_plan(tab, [(100, 150), (50, 150)])
   tab.reload()
   expect tab.texts(css(".targets strong")) == ["200 µL at 400 µg/mL", "200 µL at 100 µg/mL"]
@@ -75,7 +69,7 @@ test "forgotten liquid is found whatever the targets' order, and a reload loses 
 
 test "a working plan can draw every tube from the stock" {
   wanted = ["200 at 400 µg/mL", "200 at 250 µg/mL", "200 at 100 µg/mL"]
-  expect working_plan(open_job("1 mg/mL", "150 10 200", wanted)) == [
+  expect working_plan(in_a_job(figures_for("1 mg/mL", "150 10 200", wanted))) == [
     "Tube A: 80 µL from the stock and 120 µL of water, to make 1 in 2.5",
     "Tube B: 50 µL from the stock and 150 µL of water, to make 1 in 4",
     "Tube C: 20 µL from the stock and 180 µL of water, to make 1 in 10",
@@ -83,7 +77,7 @@ test "a working plan can draw every tube from the stock" {
 }
 
 test "a deep job's working plan is accepted as it's worded, and so is another" {
-  tab = open_job("2.37 mg/mL", "20 5 200", ["100 at 100 ng/mL"])
+  tab = in_a_job(figures_for("2.37 mg/mL", "20 5 200", ["100 at 100 ng/mL"]))
   steps = working_plan(tab)
   expect steps.size == 4
   type_plan(tab, steps.map(it => row_for(it)).map(row => (row.transfer, row.water)))
@@ -96,8 +90,7 @@ test "a deep job's working plan is accepted as it's worded, and so is another" {
 }
 
 test "hints give the factors and one tube's reach, and stay out until the figures change" {
-  tab = open_tab("/")
-  enter_job(tab, three_in_ten())
+  tab = in_a_job(three_in_ten())
   tab.click("Show a hint")
   tab.click("Show another hint")
   _ = working_plan(tab)
@@ -112,7 +105,7 @@ test "hints give the factors and one tube's reach, and stay out until the figure
 }
 
 test "a job's working plan is put away in every tab when she goes back to practice" {
-  (first, second) = (open_job("1 mg/mL", "100 10 500", ["200 at 300 µg/mL"]), open_tab("/"))
+  (first, second) = (in_a_job(three_in_ten()), open_tab("/"))
   for tab in [first, second] { expect working_plan(tab).size == 1 }
   first.click("Back to practice")
   for tab in [first, second] {
@@ -139,11 +132,12 @@ test "a job can be entered, worked and left on a phone" {
 
 test "nothing that a person clicks or types breaks a job" {
   set_time_limit(120s)
-  open_job("1 mg/mL", "200 10 500", ["200 at 300 µg/mL", "50 at 7 µg/mL"]).run_random_steps(80)
+  in_a_job(figures_for("1 mg/mL", "200 10 500", ["200 at 300 µg/mL", "50 at 7 µg/mL"]))
+    .run_random_steps(80)
 }
 
 test "a working plan isn't always in whole microliters, though a plan that is may be accepted" {
-  tab = open_job("300 µg/mL", "100 20 500", ["100 at 100 µg/mL"])
+  tab = in_a_job(figures_for("300 µg/mL", "100 20 500", ["100 at 100 µg/mL"]))
   expect working_plan(tab)
     == ["Tube A: 33.4 µL from the stock and 66.8 µL of water, to make 1 in 3"]
   run_plan(tab, [(34, 68)])

@@ -1,6 +1,8 @@
 import test_tabs { BrowserTab, css, open_tab, role }
 import ../helpers { figures_for, three_in_ten }
-import ../page_helpers { enter_job, open_with, run_plan, two_steps, write_plan }
+import ../page_helpers {
+  enter_job, in_a_job, open_with, run_plan, storage_key, two_steps, write_plan,
+}
 
 with test_tabs
 
@@ -9,8 +11,7 @@ fn targets(tab: BrowserTab) -> List<Text> { tab.texts(css(".targets strong")) }
 fn is_in_job(tab: BrowserTab) -> Bool { tab.is_visible("Back to practice") }
 
 test "a job is set out in full, from strong to weak, with no strength rounded" {
-  tab = open_tab("/")
-  enter_job(tab, figures_for("2,469 µg/mL", "120.5 2.5 1,500", [
+  tab = in_a_job(figures_for("2,469 µg/mL", "120.5 2.5 1,500", [
     "20 at 1234.5 ng/mL",
     "50.5 at 1.2345 mg/mL",
   ]))
@@ -87,11 +88,11 @@ test "she's told when no plan was found, and her figures stay in the form" {
 test "she's asked before a job takes the place of a plan that she hasn't run" {
   tab = open_with(two_steps)
   write_plan(tab, [(20, 180)])
-  saved = tab.stored(:local, "dilution-ladder")
+  saved = tab.stored(:local, storage_key)
   enter_job(tab, figures_for("2 mg/mL", "30 20 500", ["200 at 50 µg/mL"]))
   expect tab.is_visible("Leave this problem?")
   tab.click(css(".confirm-buttons button", text: "Cancel"))
-  expect tab.stored(:local, "dilution-ladder") == saved and tab.value("Amount 1") == "200"
+  expect tab.stored(:local, storage_key) == saved and tab.value("Amount 1") == "200"
   tab.click("Open the job")
   tab.click("Leave it")
   expect is_in_job(tab) and tab.value("Water in tube A") == ""
@@ -110,8 +111,7 @@ test "canceling the form loses nothing" {
 }
 
 test "changing the figures asks nothing, puts the result away and keeps her plan" {
-  tab = open_tab("/")
-  enter_job(tab, three_in_ten())
+  tab = in_a_job(three_in_ten())
   run_plan(tab, [(60, 141)])
   write_plan(tab, [(60, 140)])
   tab.click("Change the figures")
@@ -126,8 +126,7 @@ test "changing the figures asks nothing, puts the result away and keeps her plan
 }
 
 test "the form remembers the last job that opened, until she starts over" {
-  tab = open_tab("/")
-  enter_job(tab, three_in_ten())
+  tab = in_a_job(three_in_ten())
   enter_job(tab, figures_for("1 mg/mL", "1 10 500", ["400 at 300 µg/mL"]))
   tab.click("Cancel")
   tab.click("Back to practice")
@@ -156,8 +155,7 @@ test "a job shows in a second tab, whose own form stays as she has typed it" {
 
 test "a comma before three last digits separates thousands, and any other is a decimal mark" {
   (typed, shown) = each(("1,250 µg/mL", "1.25 mg/mL"), ("1,25 µg/mL", "1.25 µg/mL"))
-  tab = open_tab("/")
-  enter_job(tab, figures_for(typed, "100 20 500", ["200 at 125 ng/mL"]))
+  tab = in_a_job(figures_for(typed, "100 20 500", ["200 at 125 ng/mL"]))
   expect is_in_job(tab) and tab.texts(css(".kit dd"))[0] == shown
 }
 

@@ -1,7 +1,7 @@
 import test_tabs { BrowserTab, css, open_tab }
 import ../helpers { figures_for, three_in_ten }
 import ../minimum { Minimum }
-import ../page_helpers { enter_job, run_plan, write_plan }
+import ../page_helpers { enter_job, in_a_job, run_plan, topic, write_plan }
 
 with test_tabs
 
@@ -86,8 +86,7 @@ test "after starting over, every tab looks as it does on a first visit" (deeds: 
 }
 
 fn in_a_job_with_a_plan() -> BrowserTab {
-  tab = open_tab("/")
-  enter_job(tab, figures_for("300 µg/mL", "100 20 500", ["100 at 100 µg/mL"]))
+  tab = in_a_job(figures_for("300 µg/mL", "100 20 500", ["100 at 100 µg/mL"]))
   write_plan(tab, [(34, 68)])
   tab
 }
@@ -99,13 +98,13 @@ test "once a run of a job has worked, Back to practice asks nothing about a plan
   write_plan(tab, [(40, 80)])
   tab.click("Back to practice")
   expect tab.count(css("dialog")) == 0
-  expect tab.texts(css(".request .eyebrow")) == ["Parts and totals · Level 1"]
+  expect topic(tab) == "Parts and totals · Level 1"
 }
 
 test "starting over erases a job too, and its plan" {
   tab = in_a_job_with_a_plan()
   start_over_in(tab)
-  expect tab.texts(css(".request .eyebrow")) == ["Parts and totals · Level 1"]
+  expect topic(tab) == "Parts and totals · Level 1"
   expect tab.texts(css(".targets strong")) == ["200 µL at 10 µg/mL"]
   expect tab.value("Transfer into tube A") == "" and tab.value("Water in tube A") == ""
 }

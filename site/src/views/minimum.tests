@@ -1,8 +1,9 @@
 // The choice of her own pipette's minimum.
-import test_tabs { BrowserTab, css, open_blank_tab, open_tab, wait }
+import test_tabs { BrowserTab, css, open_tab, wait }
 import ../helpers { figures_for }
 import ../page_helpers {
-  enter_job, open_problem, open_with, run_plan, two_steps, type_plan, write_plan,
+  enter_job, headings, open_problem, open_saved, open_with, run_plan, topic, two_steps, type_plan,
+  write_plan,
 }
 import ../problem { Problem, Ticket }
 import ../session { Session }
@@ -17,15 +18,6 @@ fn chosen(tab: BrowserTab) -> Text {
 }
 
 fn minimum_on_card(tab: BrowserTab) -> Text { tab.texts(css(".kit dd"))[2] }
-
-fn topic(tab: BrowserTab) -> Text { tab.texts(css(".request .eyebrow"))[0] }
-
-fn open_saved(saved: Str) -> BrowserTab {
-  tab = open_blank_tab()
-  tab.store(:local, "dilution-ladder", saved)
-  tab.visit("/")
-  tab
-}
 
 test "it starts at Any, and each volume that it offers is the next problem's minimum" {
   tab = open_tab("/")
@@ -90,7 +82,7 @@ test "a repeat has her minimum, and her plan is held to it" {
   tab = open_with(two_steps)
   tab.type(choice, "10 µL")
   run_plan(tab, [(20, 200), (50, 200)])
-  expect tab.texts(css(".finding h3"))[0].starts_with("Parts confused with the total")
+  expect headings(tab)[0].starts_with("Parts confused with the total")
   tab.click("Skip this problem")
   expect topic(tab) == "Parts and totals · Level 1" and tab.is_visible("Again")
   expect minimum_on_card(tab) == "10 µL"

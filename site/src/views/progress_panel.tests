@@ -1,6 +1,8 @@
 import test_tabs { BrowserTab, css, open_tab, role, wait }
 import ../draft { Draft, Row }
-import ../page_helpers { open_problem, open_with, run_plan, two_steps, two_targets, write_plan }
+import ../page_helpers {
+  headings, open_problem, open_with, run_plan, topic, two_steps, two_targets, write_plan,
+}
 import ../problem { Ticket }
 import ../progress { Progress }
 import ../session { Session }
@@ -8,8 +10,6 @@ import ../session { Session }
 with test_tabs
 
 fn standings(tab: BrowserTab) -> List<Text> { tab.texts(css(".standing")) }
-
-fn topic(tab: BrowserTab) -> Text { tab.texts(css(".request .eyebrow"))[0] }
 
 // Reads "200 µL at 10 µg/mL" and "1 in 10" off the page, and makes that in one tube.
 fn solve_in_one_tube(tab: BrowserTab) {
@@ -60,7 +60,7 @@ test "adding comes back at level 2, and she has level 3 again once it's cleared"
   ticket = Ticket { skill: :leftover, level: 2, seed: 185 }
   tab = open_with(Session { ticket, progress: Progress { factors: 4 } })
   run_plan(tab, [(35, 70), (40, 80), (20, 100)])
-  expect tab.texts(css(".finding h3"))[0].starts_with("Factors added together")
+  expect headings(tab)[0].starts_with("Factors added together")
   tab.click(each("Skip this problem", "Practice Multiplying factors"))
   for standing in ["Coming back, 1 win to clear", "Level 3 of 3"] {
     expect topic(tab) == "Multiplying factors · Level 2" and tab.is_visible("Again")

@@ -1,13 +1,13 @@
 import test_tabs { BrowserTab, css, open_tab }
+import ../helpers { figures_for }
 import ../page_helpers {
-  has_style, in_a_job, open_with, run_plan, two_steps, two_targets, type_plan, write_plan,
+  advice, has_style, headings, in_a_job, open_with, run_plan, two_steps, two_targets, type_plan,
+  write_plan,
 }
 import ../problem { Ticket }
 import ../session { Session }
 
 with test_tabs
-
-fn headings(tab: BrowserTab) -> List<Text> { tab.texts(css(".finding h3")) }
 
 fn words(tab: BrowserTab) -> List<Text> { tab.texts(css(".finding .detail, .finding .advice")) }
 
@@ -125,7 +125,7 @@ test "drawing the same liquid twice is forgotten liquid too" {
 test "where one short tube feeds another, she's told to mend the later one first" {
   tab = open_with(two_targets)
   run_plan(tab, [(20, 180), (20, 180), (20, 180)])
-  expect tab.texts(css(".advice")) == [
+  expect advice(tab) == [
     "Make enough to keep and to pass on: at least 200 µL + 20 µL = 220 µL. Mend tube B first, since "
       + "it may need a larger transfer.",
     "Make enough to keep and to pass on: at least 200 µL + 20 µL = 220 µL.",
@@ -159,7 +159,7 @@ test "the pipette's minimum applies to the water too" {
 test "advice with a rounded factor gives its exact parts, and following them works" {
   tab = open_with(two_steps)
   run_plan(tab, [(20, 181), (50, 150)])
-  expect tab.texts(css(".advice")) == [
+  expect advice(tab) == [
     "From 1 in 10.05, the factor still to make is 40 ÷ 10.05 ≈ 3.98. To be exact, take 201 parts in "
       + "800.",
   ]
@@ -175,7 +175,7 @@ test "where no tube can be made in the exact parts, she's told what to change in
   // This would take 2,011 parts in 8,000, and a tube holds 5,000 tenths of a microliter.
   type_plan(tab, [("20", "181.1"), ("50", "150")])
   run_plan(tab, [])
-  expect tab.texts(css(".advice")) == [
+  expect advice(tab) == [
     "From 1 in 10.055, the factor still to make is 40 ÷ 10.055 ≈ 3.978. No tube can make exactly "
       + "that with this equipment, so change an earlier tube or split the step.",
   ]
@@ -189,17 +189,17 @@ test "where no tube can be made in the exact parts, she's told what to change in
 test "advice on parts for the total gives the exact parts too" {
   tab = open_with(two_steps)
   run_plan(tab, [(20, 220), (60, 200)])
-  expect tab.texts(css(".advice")) == [
+  expect advice(tab) == [
     "For ≈1 in 3.333, 200 µL is the total, so the water is 200 µL − 60 µL = 140 µL. To be exact, "
       + "take 3 parts in 10.",
   ]
 }
 
 test "a tube that overflows with the wrong water is advised by the factor that it ought to have" {
-  tab = in_a_job(200, ["200 at 100 µg/mL"])
+  tab = in_a_job(figures_for("1 mg/mL", "100 20 200", ["200 at 100 µg/mL"]))
   run_plan(tab, [(20, 200)])
   expect headings(tab) == ["Parts confused with the total in tube A", "Tube A overflows"]
-  expect tab.texts(css(".advice")) == [
+  expect advice(tab) == [
     "For 1 in 10, 200 µL is the total, so the water is 200 µL − 20 µL = 180 µL.",
     "With the right water, for a factor of 10, it will fit.",
   ]
@@ -230,10 +230,10 @@ test "she isn't told to scale a tube that no size of its step would suit" {
     "With this equipment, no step of 1 in 6 makes the 100 µL that tube B needs. So change an "
       + "earlier tube, or make more of that strength in a second tube."
   run_plan(tab, [(5, 15), (15, 75)])
-  expect headings(tab) == ["Too little in tube B"] and tab.texts(css(".advice")) == [way_out]
+  expect headings(tab) == ["Too little in tube B"] and advice(tab) == [way_out]
   type_plan(tab, [("5", "15"), ("16.7", "83.5")])
   run_plan(tab, [])
-  expect headings(tab) == ["Tube B overflows"] and tab.texts(css(".advice")) == [way_out]
+  expect headings(tab) == ["Tube B overflows"] and advice(tab) == [way_out]
   run_plan(tab, [(5, 25), (25, 75)])
   expect tab.is_visible("Plan accepted")
 }
@@ -242,18 +242,17 @@ test "a step that has to be split isn't also to be scaled up" {
   tab = open_with(two_steps)
   run_plan(tab, [(2, 78)])
   expect headings(tab) == ["Too little in tube A", "The transfer into tube A is too small"]
-  expect tab.texts(css(".advice"))
+  expect advice(tab)
     == List.filled(2, "A factor of 40 is more than one tube can do, so split it into steps.")
   run_plan(tab, [(20, 180), (25, 75)])
-  expect tab.texts(css(".advice"))
-    == ["Scale up the transfer and the water together, to make at least 200 µL."]
+  expect advice(tab) == ["Scale up the transfer and the water together, to make at least 200 µL."]
 }
 
 test "she isn't told to take less where no transfer would leave enough" {
-  tab = in_a_job(500, ["500 at 100 µg/mL", "200 at 10 µg/mL"])
+  tab = in_a_job(figures_for("1 mg/mL", "100 20 500", ["500 at 100 µg/mL", "200 at 10 µg/mL"]))
   run_plan(tab, [(50, 450), (20, 180)])
   expect headings(tab) == ["Liquid forgotten after a transfer from tube A"]
-  expect tab.texts(css(".advice")) == [
+  expect advice(tab) == [
     "Tube A would need 520 µL, and it holds 500 µL. So make more of that strength in a second tube.",
   ]
 
@@ -268,7 +267,7 @@ test "nor to take less of the stock, where two of the smallest transfers are too
   write_plan(tab, [(20, 180), (20, 180), (50, 150)])
   tab.type("Source of tube B", "Stock")
   run_plan(tab, [])
-  expect tab.texts(css(".advice")) == [
+  expect advice(tab) == [
     "That’s all the stock there is. Change an earlier tube, or draw on a tube that you’ve already made.",
   ]
 }
@@ -302,15 +301,14 @@ test "too little water in a tube that's too strong only needs the right water" {
   run_plan(tab, [(20, 180), (50, 10)])
   expect headings(tab)
     == ["Tube B is too strong for 50 µg/mL", "The water for tube B is too little to measure"]
-  expect tab.texts(css(".advice"))[1]
-    == "With the right water, for a factor of 4, it will be enough to measure."
+  expect advice(tab)[1] == "With the right water, for a factor of 4, it will be enough to measure."
 }
 
 test "where a larger tube would take more stock than there is, she's told to take less from it" {
   tab = open_with(two_steps)
   run_plan(tab, [(20, 20), (100, 400), (50, 150)])
   expect headings(tab) == ["There isn’t enough in tube A"]
-  expect tab.texts(css(".advice"))
+  expect advice(tab)
     == ["At this factor, tube A would take more stock than there is. So take less from it."]
   run_plan(tab, [(20, 20), (20, 80)])
   expect tab.is_visible("Plan accepted")
@@ -321,8 +319,7 @@ test "where no smaller first transfer would leave enough stock, she's told to ch
   write_plan(tab, [(40, 40), (20, 180), (50, 150)])
   tab.type("Source of tube B", "Stock")
   run_plan(tab, [])
-  expect tab.texts(css(".advice"))
-    == ["That’s all the stock there is, so change the plan to need less of it."]
+  expect advice(tab) == ["That’s all the stock there is, so change the plan to need less of it."]
 }
 
 test "a tube that overflows in parts that no tube can make has her change an earlier one" {
@@ -330,7 +327,7 @@ test "a tube that overflows in parts that no tube can make has her change an ear
   type_plan(tab, [("20", "181.1"), ("201.1", "598.9")])
   run_plan(tab, [])
   expect headings(tab) == ["Tube B overflows"]
-  expect tab.texts(css(".advice")) == [
+  expect advice(tab) == [
     "No tube can make exactly 2,011 parts in 8,000 with this equipment, so change an earlier tube.",
   ]
 }
@@ -338,26 +335,26 @@ test "a tube that overflows in parts that no tube can make has her change an ear
 test "a miss from the stock is to be split, if one tube can't reach the target" {
   tab = open_with(two_steps)
   run_plan(tab, [(20, 20)])
-  expect tab.texts(css(".advice")) == [
+  expect advice(tab) == [
     "From full strength, the factor to make is 40. That’s more than one tube can do, so split it "
       + "into steps.",
   ]
 }
 
 test "so is one whose factor is rounded" {
-  tab = in_a_job(500, ["200 at 30 µg/mL"])
+  tab = in_a_job(figures_for("1 mg/mL", "100 20 500", ["200 at 30 µg/mL"]))
   run_plan(tab, [(20, 20)])
-  expect tab.texts(css(".advice")) == [
+  expect advice(tab) == [
     "From full strength, the factor to make is ≈33.33. That’s more than one tube can do, so split "
       + "the step.",
   ]
 }
 
 test "where a second tube is the only way and the rack is full, she's told to free one" {
-  tab = in_a_job(500, ["500 at 100 µg/mL", "200 at 10 µg/mL"])
+  tab = in_a_job(figures_for("1 mg/mL", "100 20 500", ["500 at 100 µg/mL", "200 at 10 µg/mL"]))
   run_plan(tab, [(50, 450), (20, 180), (20, 0), (20, 0), (20, 0)])
   expect headings(tab) == ["Liquid forgotten after a transfer from tube A"]
-  expect tab.texts(css(".advice")) == [
+  expect advice(tab) == [
     "Tube A would need 520 µL, and it holds 500 µL. So make more of that strength in a second tube. "
       + "The rack is full, so you’d have to free one.",
   ]

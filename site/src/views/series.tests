@@ -1,6 +1,11 @@
-// What the whole page says of a run, where a problem asks for several strengths.
+// What the whole page says of a run of several tubes: which are blamed, flagged and ticked, what
+// she's advised, and which mistakes come back. Most of these problems ask for a series of
+// strengths, and a few show the same rules for a single one.
 import test_tabs { BrowserTab, css }
-import ../page_helpers { in_a_job, open_with, run_plan, two_steps, write_plan }
+import ../helpers { figures_for }
+import ../page_helpers {
+  advice, details, headings, in_a_job, open_with, run_plan, two_steps, write_plan,
+}
 import ../problem { Ticket }
 import ../session { Session }
 import ../skill { Level, Skill }
@@ -12,12 +17,6 @@ fn after_running(skill: Skill, level: Level, seed: u32, steps: [(Int, Int)]) -> 
   run_plan(tab, steps)
   tab
 }
-
-fn headings(tab: BrowserTab) -> List<Text> { tab.texts(css(".finding h3")) }
-
-fn details(tab: BrowserTab) -> List<Text> { tab.texts(css(".finding .detail")) }
-
-fn advice(tab: BrowserTab) -> List<Text> { tab.texts(css(".finding .advice")) }
 
 fn expectations(tab: BrowserTab) -> List<Text> { tab.texts(css("td:has(.expected)")) }
 
@@ -219,7 +218,7 @@ test "a series that lacks its last tube is told so, and the tube that leads in i
 }
 
 test "where a plan branches, the miss is put on the branch that went wrong" {
-  tab = in_a_job(500, ["200 at 200 µg/mL", "200 at 5 µg/mL"])
+  tab = in_a_job(figures_for("1 mg/mL", "100 20 500", ["200 at 200 µg/mL", "200 at 5 µg/mL"]))
   write_plan(tab, [(40, 170), (20, 180), (20, 380)])
   tab.type("Source of tube B", "Stock")
   run_plan(tab, [])
