@@ -1,25 +1,33 @@
 import test_tabs { BrowserTab, css, open_tab }
 import ../helpers { figures_for }
 import ../page_helpers {
-  advice, has_style, headings, in_a_job, open_with, run_plan, two_steps, two_targets, type_plan,
-  write_plan,
+  advice, details, has_style, headings, in_a_job, open_with, run_plan, two_steps, two_targets,
+  type_plan, write_plan,
 }
 import ../problem { Ticket }
 import ../session { Session }
 
 with test_tabs
 
-fn words(tab: BrowserTab) -> List<Text> { tab.texts(css(".finding .detail, .finding .advice")) }
+fn place_of(tab: BrowserTab, heading: Str) -> Size {
+  headings(tab).find(heading) else panic("no finding is headed {heading}")
+}
+
+fn detail_of(tab: BrowserTab, heading: Str) -> Text { details(tab)[place_of(tab, heading)] }
+
+fn advice_on(tab: BrowserTab, heading: Str) -> Text { advice(tab)[place_of(tab, heading)] }
 
 test "parts taken for totals are explained in her own volumes" {
   tab = open_tab("/")
   run_plan(tab, [(25, 250)])
   expect headings(tab) == ["Parts confused with the total in tube A"]
-  expect words(tab) == [
+  expect details(tab) == [
     "It looks as if you meant 25 µL with 250 µL of water to be 1 in 10. But the transfer is part "
       + "of the total too, and 25 µL in 275 µL is 1 in 11.",
-    "For 1 in 10, 250 µL is the total, so the water is 250 µL − 25 µL = 225 µL.",
   ]
+
+  expect advice(tab)
+    == ["For 1 in 10, 250 µL is the total, so the water is 250 µL − 25 µL = 225 µL."]
 
   expect tab.texts(css(".bars .reading")) == ["1 in 10", "1 in 11"]
 }
@@ -28,18 +36,19 @@ test "a habit that spoils two targets is told once" {
   tab = open_with(two_targets)
   run_plan(tab, [(25, 250), (20, 200)])
   expect headings(tab) == ["Parts confused with the total in tube A"]
-  expect words(tab)[0].ends_with("The same happened in tube B.")
+  expect details(tab)[0].ends_with("The same happened in tube B.")
 }
 
 test "added factors are explained in her own volumes" {
   tab = open_with(two_steps)
   run_plan(tab, [(20, 300), (20, 460)])
   expect headings(tab) == ["Factors added together in tube B"]
-  expect words(tab) == [
+  expect details(tab) == [
     "It looks as if you added: 16 + 24 = 40. But tube B dilutes what is already diluted, so the "
       + "factors multiply: 16 × 24 = 384.",
-    "From 1 in 16, the factor still to make is 40 ÷ 16 = 2.5.",
   ]
+
+  expect advice(tab) == ["From 1 in 16, the factor still to make is 40 ÷ 16 = 2.5."]
 
   expect tab.texts(css(".bars .reading")) == ["16 + 24 = 40", "16 × 24 = 384"]
 }
@@ -48,11 +57,12 @@ test "forgotten liquid is explained in her own volumes, and following the advice
   tab = open_with(two_targets)
   run_plan(tab, [(21, 189), (30, 270)])
   expect headings(tab) == ["Liquid forgotten after a transfer from tube A"]
-  expect words(tab) == [
+  expect details(tab) == [
     "Tube A has the right strength. You made 210 µL, but it then gave 30 µL to tube B. That leaves "
       + "180 µL, and 200 µL is needed.",
-    "Make enough to keep and to pass on: at least 200 µL + 30 µL = 230 µL.",
   ]
+
+  expect advice(tab) == ["Make enough to keep and to pass on: at least 200 µL + 30 µL = 230 µL."]
 
   expect tab.texts(css(".bars .reading")) == ["200 µL", "210 − 30 = 180 µL"]
   run_plan(tab, [(23, 207), (30, 270)])
@@ -66,18 +76,20 @@ test "a miss with no known habit is traced to its tube" {
   tab = open_with(two_steps)
   run_plan(tab, [(20, 80), (50, 250)])
   expect headings(tab) == ["Tube B is too strong for 50 µg/mL"]
-  expect words(tab) == [
+  expect details(tab) == [
     "50 µL from tube A in a total of 300 µL is a factor of 6. That brings it to 1 in 30, and the "
       + "target is 1 in 40.",
-    "From 1 in 5, the factor still to make is 40 ÷ 5 = 8.",
   ]
+
+  expect advice(tab) == ["From 1 in 5, the factor still to make is 40 ÷ 5 = 8."]
 }
 
 test "a near miss, a missing tube and an inherited error each get their own words" {
   tab = open_with(two_targets)
   run_plan(tab, [(30, 271)])
   expect headings(tab) == ["Tube A is too weak for 50 µg/mL", "No tube makes 5 µg/mL"]
-  expect words(tab)[0].contains("≈1 in 10.03, and the target is 1 in 10. It’s very close")
+  expect detail_of(tab, "Tube A is too weak for 50 µg/mL")
+    .contains("≈1 in 10.03, and the target is 1 in 10. It’s very close")
   run_plan(tab, [(30, 210), (20, 180)])
   expect headings(tab) == ["Tube A is too strong for 50 µg/mL", "Tube B inherits the error"]
 }
@@ -85,25 +97,25 @@ test "a near miss, a missing tube and an inherited error each get their own word
 test "too little of the right strength says how much to make" {
   tab = open_with(two_steps)
   run_plan(tab, [(20, 180), (30, 90)])
-  expect words(tab) == [
-    "The strength is right, but you end with 120 µL of it, and 200 µL is needed.",
-    "Scale up the transfer and the water together, to make at least 200 µL.",
-  ]
+  expect details(tab)
+    == ["The strength is right, but you end with 120 µL of it, and 200 µL is needed."]
+
+  expect advice(tab) == ["Scale up the transfer and the water together, to make at least 200 µL."]
 }
 
 test "the right strength is still refused if the equipment can't make it" {
   tab = open_with(two_steps)
   run_plan(tab, [(5, 195)])
-  expect words(tab)[0] == "5 µL is less than the pipette’s 20 µL minimum."
-  expect words(tab)[1] == "A factor of 40 is more than one tube can do, so split it into steps."
+  expect details(tab) == ["5 µL is less than the pipette’s 20 µL minimum."]
+  expect advice(tab) == ["A factor of 40 is more than one tube can do, so split it into steps."]
   run_plan(tab, [(10, 90), (50, 150)])
-  expect words(tab)[1] == "Scale up the transfer and the water together."
+  expect advice(tab) == ["Scale up the transfer and the water together."]
   tab.click("Remove tube B")
   run_plan(tab, [(20, 780)])
-  expect words(tab)[0] == "20 µL + 780 µL = 800 µL, and a tube holds 500 µL."
+  expect details(tab) == ["20 µL + 780 µL = 800 µL, and a tube holds 500 µL."]
   run_plan(tab, [(40, 360), (50, 150)])
-  expect words(tab)[0]
-    == "Tube A asks for 40 µL, but the stock has only 30 µL, so the run stopped there."
+  expect details(tab)
+    == ["Tube A asks for 40 µL, but the stock has only 30 µL, so the run stopped there."]
   expect headings(tab).size == 1 and tab.is_visible("Not there yet")
 }
 
@@ -115,11 +127,12 @@ test "drawing the same liquid twice is forgotten liquid too" {
   tab.type("Source of tube C", "Tube A")
   run_plan(tab, [])
   expect headings(tab) == ["Liquid forgotten after a transfer from tube A"]
-  expect words(tab) == [
+  expect details(tab) == [
     "Tube C asks for 20 µL, but tube A has already given 100 µL to tube B. That leaves 0 µL of its "
       + "100 µL, so the run stopped there.",
-    "Make at least 120 µL in tube A.",
   ]
+
+  expect advice(tab) == ["Make at least 120 µL in tube A."]
 }
 
 test "where one short tube feeds another, she's told to mend the later one first" {
@@ -143,17 +156,18 @@ test "a mistake's bars are drawn to one scale" {
 test "advice on too little allows for what the tube passes on" {
   tab = open_with(two_targets)
   run_plan(tab, [(15, 135), (30, 270)])
-  expect words(tab)[..2] == [
-    "The strength is right, but you end with 120 µL of it, and 200 µL is needed.",
-    "Scale up the transfer and the water together, to make at least 230 µL.",
-  ]
+  expect headings(tab) == ["Too little in tube A", "The transfer into tube A is too small"]
+  expect detail_of(tab, "Too little in tube A")
+    == "The strength is right, but you end with 120 µL of it, and 200 µL is needed."
+  expect advice_on(tab, "Too little in tube A")
+    == "Scale up the transfer and the water together, to make at least 230 µL."
 }
 
 test "the pipette's minimum applies to the water too" {
   tab = open_with(two_steps)
   run_plan(tab, [(30, 10), (20, 280), (100, 100)])
   expect headings(tab) == ["The water for tube A is too little to measure"]
-  expect words(tab)[0] == "10 µL is less than the pipette’s 20 µL minimum."
+  expect details(tab) == ["10 µL is less than the pipette’s 20 µL minimum."]
 }
 
 test "advice with a rounded factor gives its exact parts, and following them works" {
@@ -181,7 +195,9 @@ test "where no tube can be made in the exact parts, she's told what to change in
   ]
 
   run_plan(tab, [(30, 15), (20, 400)])
-  expect words(tab)[1].ends_with(
+  expect headings(tab)
+    == ["Tube B is too strong for 50 µg/mL", "The water for tube A is too little to measure"]
+  expect advice_on(tab, "Tube B is too strong for 50 µg/mL").ends_with(
     "≈ 26.67. That’s more than one tube can do, so change an earlier tube or split the step."
   )
 }
@@ -205,17 +221,25 @@ test "a tube that overflows with the wrong water is advised by the factor that i
   ]
 
   run_plan(tab, [(30, 300)])
-  expect words(tab)[3] == "Scale down the transfer and the water together, at a factor of 10."
+  expect headings(tab) == ["Parts confused with the total in tube A", "Tube A overflows"]
+  expect advice_on(tab, "Tube A overflows")
+    == "Scale down the transfer and the water together, at a factor of 10."
   run_plan(tab, [(20, 230)])
   expect headings(tab) == ["Tube A is too weak for 100 µg/mL", "Tube A overflows"]
-  expect words(tab)[3] == "With the right water, for a factor of 10, it will fit."
+  expect advice_on(tab, "Tube A overflows")
+    == "With the right water, for a factor of 10, it will fit."
 }
 
 test "a step is still to be split if the factor that it ought to have is out of reach" {
   tab = open_with(two_steps)
-  for volumes in [(20, 780), (20, 800), (10, 90)] {
+  for (volumes, limit) in [
+    ((20, 780), "Tube A overflows"),
+    ((20, 800), "Tube A overflows"),
+    ((10, 90), "The transfer into tube A is too small"),
+  ] {
     run_plan(tab, [volumes])
-    expect words(tab).last()
+    expect headings(tab).last() == limit
+    expect advice_on(tab, limit)
       == "A factor of 40 is more than one tube can do, so split it into steps."
   }
 }
@@ -274,13 +298,17 @@ test "nor to take less of the stock, where two of the smallest transfers are too
 
 test "she's still told to take less where that works, and to scale the tube if it needs that too" {
   tab = open_with(two_targets)
+  ran_dry = "There isn’t enough in tube A"
   run_plan(tab, [(25, 225), (300, 2700)])
-  expect words(tab)[3] == "Make at least 500 µL in tube A, so that it keeps 200 µL, or take less."
+  expect headings(tab) == ["Tube B overflows", ran_dry]
+  expect advice_on(tab, ran_dry)
+    == "Make at least 500 µL in tube A, so that it keeps 200 µL, or take less."
   run_plan(tab, [(20, 180), (400, 3600)])
-  expect words(tab)[2..] == [
-    "Tube B asks for 400 µL, but tube A has only 200 µL, so the run stopped there.",
-    "Tube A would need 600 µL, and it holds 500 µL. So take less from it, and scale it up.",
-  ]
+  expect headings(tab) == ["Tube B overflows", ran_dry]
+  expect detail_of(tab, ran_dry)
+    == "Tube B asks for 400 µL, but tube A has only 200 µL, so the run stopped there."
+  expect advice_on(tab, ran_dry)
+    == "Tube A would need 600 µL, and it holds 500 µL. So take less from it, and scale it up."
 
   run_plan(tab, [(22, 198), (20, 180)])
   expect tab.is_visible("Plan accepted")
@@ -291,7 +319,7 @@ test "water that's too little at any size isn't to be scaled up, or split" {
   run_plan(tab, [(20, 180), (99, 1), (99, 297)])
   expect headings(tab)
     == ["Tube C is too weak for 50 µg/mL", "The water for tube B is too little to measure"]
-  expect words(tab)[3]
+  expect advice_on(tab, "The water for tube B is too little to measure")
     == "No tube can make exactly 99 parts in 100 with this equipment, so share the "
       + "dilution more evenly between the tubes."
 }
@@ -301,7 +329,8 @@ test "too little water in a tube that's too strong only needs the right water" {
   run_plan(tab, [(20, 180), (50, 10)])
   expect headings(tab)
     == ["Tube B is too strong for 50 µg/mL", "The water for tube B is too little to measure"]
-  expect advice(tab)[1] == "With the right water, for a factor of 4, it will be enough to measure."
+  expect advice_on(tab, "The water for tube B is too little to measure")
+    == "With the right water, for a factor of 4, it will be enough to measure."
 }
 
 test "where a larger tube would take more stock than there is, she's told to take less from it" {
