@@ -1,5 +1,7 @@
 import test_tabs { css, open_tab, role }
-import ./page_helpers { open_saved, open_with, run_plan, write_plan }
+import ./page_helpers {
+  advice, details, headings, open_saved, open_with, run_plan, topic, write_plan,
+}
 import ./problem { Ticket }
 import ./session { Session }
 
@@ -23,6 +25,24 @@ test "a plan that works is accepted, and leads to a new problem with a blank pla
   tab.click("Next problem")
   expect tab.texts(css(".targets strong")) != ["200 µL at 10 µg/mL"]
   expect tab.value("Water in tube A") == "" and not tab.is_visible("Plan accepted")
+}
+
+test "README.md's example runs as it's shown" {
+  tab = open_tab("/")
+  run_plan(tab, [(20, 200)])
+  expect tab.texts(css(".place.faulty .strength")) == ["≈9.091 µg/mL"]
+  expect headings(tab) == ["Parts confused with the total in tube A"]
+  expect details(tab) == [
+    "It looks as if you meant 20 µL with 200 µL of water to be 1 in 10. But the transfer is part "
+      + "of the total too, and 20 µL in 220 µL is 1 in 11.",
+  ]
+
+  expect advice(tab)
+    == ["For 1 in 10, 200 µL is the total, so the water is 200 µL − 20 µL = 180 µL."]
+  run_plan(tab, [(20, 180)])
+  expect tab.is_visible("Plan accepted")
+  tab.click("Next problem")
+  expect topic(tab) == "Parts and totals · Level 1" and tab.is_visible("Again")
 }
 
 test "a half-filled plan isn't run, and the focus goes to what's missing" {
