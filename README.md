@@ -101,12 +101,12 @@ the tests check.
   mending those that are named has to make the plan work. Every series is tried with a plain miss in each
   tube. Generated plans, in problems and in jobs that branch, check the reading, and that one wrong step
   is told as one miss, with a factor that gives every strength. (`problem.tests`, `story.tests`)
-- **Advice can be followed,** and liquid is called forgotten when it should be. Both are read back for
+- **Advice keeps to its rules,** and liquid is called forgotten when it should be. Both are read back for
   generated plans, and held against plain counts of the liquid and of the pipette's settings.
   (`findings/advice.tests`, `request.tests`)
-- **What you type is read rightly,** in a plan or a job's form. That includes which field is marked, which tubes
-  the others draw on after a removal, and turning your figures into a job's targets, equipment and the
-  stock that it needs. (`typed_number.tests`, `strength.tests`, `draft.tests`, `figures.tests`)
+- **What you type is read rightly,** in a plan or a job's form. That includes which field is marked, which
+  tubes the others draw on after a removal, and turning your figures into a job's targets, equipment and
+  the stock that it needs. (`typed_number.tests`, `strength.tests`, `draft.tests`, `figures.tests`)
 - **The words, figures, colors, levels and ledger are as worked out.** For every ladder, and for generated
   jobs, the working plan is typed in from its own words and has to be accepted. The rack's labels are
   measured in Chromium, from 360 to 1,400 px. (`problem.tests`, `job.tests`, and the tests in `views/`)
@@ -116,11 +116,11 @@ the tests check.
 - **The search finds a shortest plan for a job, if there's one within its limit.** It's held against a
   plain search with small kits, and against generated plans that only just meet their request. Its slowest
   known figures took about a tenth of a second in Chromium, timed by hand. (`search.tests`)
-- **Each button, field and choice does what it says,** and the page asks before it drops a plan.
-  Two tabs are compared with a plain model of the score, on generated visits that include reloads. In
-  every page test, each time that the page settles, it's checked that the working plan isn't out too soon
-  and that the result is the last run's. (`saving.tests`, `playback.tests`, `state.stet`, and the tests in
-  `views/`)
+- **Each button, field and choice does what it says,** and the page asks before it drops a plan that you
+  haven't run in an unsolved problem. Two tabs are compared with a plain model of the score, on generated
+  visits that include reloads. In every page test, each time that the page settles, it's checked that the
+  working plan isn't out too soon and that the result is the last run's. (`saving.tests`,
+  `playback.tests`, `state.stet`, and the tests in `views/`)
 - **Older saves open as they did.** That's tried for 108 problems and two sessions from before there
   were jobs, and for a problem and a job from before there was a choice of minimum.
   (`compatibility.tests`, `views/minimum.tests`)
